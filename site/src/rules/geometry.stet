@@ -1,8 +1,14 @@
 // Distances and lines of hearing, in whole numbers so that no rule depends on rounding.
 
+pub const last_column = 20
+pub const last_row = 8
+
+pub type Column = Int where 0 <= it <= last_column
+pub type Row = Int where 0 <= it <= last_row
+
 // A point on a triangular grid. `x` counts half paces and `y` counts rows, so a point's six
 // neighbors are each one pace away.
-pub data Point { x: Int, y: Int }
+pub data Point { x: Column, y: Row }
 
 // One straight stretch of a ridge.
 pub data Ridge { from: Point, to: Point }

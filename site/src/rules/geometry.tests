@@ -1,5 +1,3 @@
-type Coordinate = Int where 0 <= it <= 20
-
 fn at(x: Int, y: Int) -> Point { Point { x, y } }
 
 test "paces are the straight distance, rounded" {
@@ -26,7 +24,7 @@ test "a ridge isn't in the way of a line that passes it or stops short" {
   expect not ridge.is_between(at(5, 1), at(5, 1))
 }
 
-test "a ridge blocks both ways" (x: Coordinate, y: Coordinate, u: Coordinate, v: Coordinate) {
+test "a ridge blocks both ways" (a: Point, b: Point) {
   ridge = Ridge { from: at(3, 3), to: at(4, 4) }
-  expect ridge.is_between(at(x, y), at(u, v)) == ridge.is_between(at(u, v), at(x, y))
+  expect ridge.is_between(a, b) == ridge.is_between(b, a)
 }
