@@ -1,0 +1,90 @@
+// Who gets to move when the cows' wishes collide. A cow is known by her position in each list,
+// which is one less than the number that she wears.
+
+// A cow at home has a stall of her own, so she's in nobody's way.
+pub type Spot = out(place: Size) | home
+
+pub fn is_taken(spots: [Spot], spot: Spot) -> Bool { spot != :home and spots.has(spot) }
+
+pub spec fn are_apart(spots: [Spot]) -> Bool {
+  every a in 0..spots.size {
+    every b in 0..spots.size { a == b or spots[a] == :home or spots[a] != spots[b] }
+  }
+}
+
+pub fn is_bridge(bridges: [Size], spot: Spot) -> Bool { spot is :out(place) and bridges.has(place) }
+
+// A cow doesn't get onto a bridge that a cow with a lower number also wants.
+pub spec fn keeps_bridge_order(from: [Spot], wishes: [Spot], to: [Spot], bridges: [Size]) -> Bool {
+  require from.size == wishes.size == to.size
+
+  every late in 0..from.size {
+    every early in 0..late {
+      if wishes[early] == wishes[late] and is_bridge(bridges, wishes[late]) {
+        to[late] == from[late]
+      }
+    }
+  }
+}
+
+pub spec fn nobody_passes_on_bridges(from: [Spot], to: [Spot], bridges: [Size]) -> Bool {
+  require from.size == to.size
+
+  every a in 0..from.size {
+    every b in 0..from.size {
+      if a != b and is_bridge(bridges, from[a]) { to[a] != from[b] or to[b] != from[a] }
+    }
+  }
+}
+
+// Returns where the cows stand after one step. The lowest number that can move does so, again and
+// again, so a whole procession moves up at once. A cow who wants to stay wishes for her own spot.
+pub fn advance(from: [Spot], wishes: [Spot], bridges: [Size]) -> List<Spot> {
+  proved require from.size == wishes.size and are_apart(from)
+  proved require every cow in 0..from.size {
+    if from[cow] == :home { wishes[cow] == :home }
+  }
+
+  claim result.size == from.size and are_apart(result)
+  claim keeps_bridge_order(from, wishes, result, bridges)
+  claim nobody_passes_on_bridges(from, result, bridges)
+
+  // A cow gets her wish, or else she waits because another cow stands there.
+  claim every cow in 0..from.size {
+    result[cow] == wishes[cow] or (result[cow] == from[cow] and is_taken(result, wishes[cow]))
+  }
+
+  var spots: List<Spot> = from
+  loop {
+    invariant spots.size == from.size and are_apart(spots)
+    invariant every cow in 0..from.size { spots[cow] == wishes[cow] or spots[cow] == from[cow] }
+    invariant keeps_bridge_order(from, wishes, spots, bridges)
+    invariant nobody_passes_on_bridges(from, spots, bridges)
+
+    if first_with_room(spots, wishes) is some(cow) {
+      spots[cow] = wishes[cow]
+    } else if pair_to_pass(spots, wishes, bridges) is some((cow, other)) {
+      spots.swap(cow, other)
+    } else {
+      return spots
+    }
+  }
+}
+
+fn first_with_room(spots: [Spot], wishes: [Spot]) -> Size? {
+  for cow, wish in wishes {
+    if spots[cow] != wish and not is_taken(spots, wish) { return cow }
+  }
+
+  none
+}
+
+// Two cows who meet head on can squeeze past each other, except on a bridge.
+fn pair_to_pass(spots: [Spot], wishes: [Spot], bridges: [Size]) -> (Size, Size)? {
+  for cow, wish in wishes {
+    if spots[cow] == wish or is_bridge(bridges, spots[cow]) or is_bridge(bridges, wish) { continue }
+    if spots.find(wish) is some(other) and wishes[other] == spots[cow] { return (cow, other) }
+  }
+
+  none
+}
