@@ -1,7 +1,7 @@
 // The cows, where they stand and who wears which bell.
 import ./bells { Bell }
 import ./mountain { Farm }
-import ./traffic { Spot, are_apart, is_taken }
+import ./traffic { Spot, advance, are_apart, is_taken }
 
 // A bell, and the cow that it hangs on. A move is named by the collar that it makes.
 pub data Collar { bell: Bell, cow: Size }
@@ -70,4 +70,13 @@ pub fn Herd.transfer(edit self, move: Collar) {
   if @collars.any(collar => collar.cow == move.cow) { fail Refusal.already_belled }
   at = @collars.find_where(collar => collar.bell == move.bell) else fail Refusal.no_such_bell
   @collars[at] = move
+}
+
+pub fn Herd.walk_toward(edit self, wishes: [Spot], bridges: [Size]) {
+  proved require wishes.size == @spots.size
+  proved require every cow, spot in @spots {
+    if spot == :home { wishes[cow] == :home }
+  }
+
+  @spots = advance(@spots, wishes, bridges)
 }

@@ -1,0 +1,116 @@
+// What each cow wants, and how the herd walks.
+import ./bells { Bell, Peal, loudest }
+import ./herd { Collar, Herd }
+import ./mountain { Mountain }
+import ./traffic { Spot, is_taken, keeps_bridge_order, nobody_passes_on_bridges }
+
+pub const steps_per_move = 4
+
+pub type Intent = resting | leading(Bell) | following(Peal) | grazing
+
+// A cow at home is at her barn, so her bell is heard from there.
+pub fn place_of(herd: Herd, mountain: Mountain, cow: Size) -> Size {
+  match herd.spots[cow] {
+    :out(place) => place
+    :home => mountain.barn(herd.farms[cow])
+  }
+}
+
+pub fn peals_of(herd: Herd, mountain: Mountain) -> List<Peal> {
+  herd.collars.map(collar => Peal {
+    bell: collar.bell,
+    place: place_of(herd, mountain, collar.cow),
+  })
+}
+
+pub fn intent_of(herd: Herd, mountain: Mountain, cow: Size) -> Intent {
+  require cow < herd.spots.size
+  spec is_belled = herd.collars.any(collar => collar.cow == cow)
+  claim match herd.spots[cow] {
+    :home => result == :resting
+    :out(_) if is_belled => result is :leading(bell) and herd.collars.has(Collar { bell, cow })
+    :out(place) => match loudest(peals_of(herd, mountain), mountain, place) {
+      some(peal) => result == :following(peal)
+      none => result == :grazing
+    }
+  }
+
+  :out(place) = herd.spots[cow] else return :resting
+  if herd.bell_on(cow) is some(bell) { return :leading(bell) }
+
+  :following(loudest(peals_of(herd, mountain), mountain, place) else return :grazing)
+}
+
+// Where a cow would step if nobody were in her way. She won't go into another farm's barn.
+fn wish_of(herd: Herd, mountain: Mountain, cow: Size) -> Spot {
+  goal = match intent_of(herd, mountain, cow) {
+    :resting | :grazing => return herd.spots[cow]
+    :leading(_) => mountain.barn(herd.farms[cow])
+    :following(peal) => peal.place
+  }
+
+  next = mountain.next_toward(place_of(herd, mountain, cow), goal)
+  match mountain.places[next].ground {
+    :barn(farm) => if farm == herd.farms[cow] { :home } else { herd.spots[cow] }
+    else => :out(next)
+  }
+}
+
+fn wishes_of(herd: Herd, mountain: Mountain) -> List<Spot> {
+  List.filled_by(herd.spots.size, cow => wish_of(herd, mountain, cow))
+}
+
+// Every cow listens, and then they all take one step.
+pub fn step(edit herd: Herd, mountain: Mountain) {
+  claim herd.collars == old herd.collars and herd.farms == old herd.farms
+  claim every cow in 0..herd.spots.size { walks_rightly(old herd, herd, mountain, cow) }
+  claim keeps_bridge_order(
+    old herd.spots,
+    wishes_of(old herd, mountain),
+    herd.spots,
+    mountain.bridges,
+  )
+  claim nobody_passes_on_bridges(old herd.spots, herd.spots, mountain.bridges)
+
+  wishes = wishes_of(herd, mountain)
+  herd.walk_toward(wishes, mountain.bridges)
+}
+
+spec fn walks_rightly(before: Herd, after: Herd, mountain: Mountain, cow: Size) -> Bool {
+  require cow < before.spots.size and cow < after.spots.size
+
+  (from, to) = (before.spots[cow], after.spots[cow])
+  goal = match intent_of(before, mountain, cow) {
+    :leading(_) => mountain.barn(before.farms[cow])
+    :following(peal) => peal.place
+    else => return to == from
+  }
+
+  next = mountain.next_toward(place_of(before, mountain, cow), goal)
+  ground = mountain.places[next].ground
+  if ground == :barn(before.farms[cow]) { return to == :home }
+  if ground is :barn(_) { return to == from }
+
+  to == :out(next) or (to == from and is_taken(after.spots, :out(next)))
+}
+
+// One move of the game. Returns the herd just after the transfer, and then after each step.
+pub fn stretch(herd: Herd, mountain: Mountain, move: Collar) -> List<Herd> {
+  var walking = copy herd
+  walking.transfer(move)
+
+  var stages: List<Herd> = [walking]
+  for _ in 0..steps_per_move {
+    step(edit walking, mountain)
+    stages.push(walking)
+  }
+
+  stages
+}
+
+pub fn after_move(herd: Herd, mountain: Mountain, move: Collar) -> Herd {
+  // The number of bells never changes.
+  claim if succeeds { result.collars.size == herd.collars.size }
+
+  stretch(herd, mountain, move)[steps_per_move]
+}
