@@ -109,8 +109,12 @@ pub fn stretch(herd: Herd, mountain: Mountain, move: Collar) -> List<Herd> {
 }
 
 pub fn after_move(herd: Herd, mountain: Mountain, move: Collar) -> Herd {
-  // The number of bells never changes.
   claim if succeeds { result.collars.size == herd.collars.size }
+  claim if succeeds {
+    every at, collar in herd.collars {
+      result.collars[at] == if collar.bell == move.bell { move } else { collar }
+    }
+  }
 
   stretch(herd, mountain, move)[steps_per_move]
 }
