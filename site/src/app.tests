@@ -7,3 +7,11 @@ test "the first pasture's trails are drawn where the chart has them" {
   expect trails.starts_with("M280,265 L360,265 M360,265 L440,265")
   expect trails.bytes.count(letter => letter == 'M') == 16
 }
+
+test "cows, bells and stalls are drawn where the chart has them" {
+  tab = open_tab("/")
+  expect tab.attribute(css("#cow-1"), "style") == "translate: 600px 265px;"
+  expect tab.attribute(css("#worn-middle"), "style") == "translate: 623px 251px;"
+  expect tab.texts(css(".barn.farm-rowan .stall")) == ["1", "2", "3"]
+  expect tab.texts(css(".barn.farm-gentian .stall")) == ["4", "5"]
+}

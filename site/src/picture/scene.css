@@ -15,3 +15,5 @@ svg {
   stroke-linecap: round;
   stroke-linejoin: round;
 }
+
+.moving { will-change: transform; }

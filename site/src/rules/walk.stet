@@ -41,14 +41,18 @@ pub fn intent_of(herd: Herd, mountain: Mountain, cow: Size) -> Intent {
   :following(loudest(peals_of(herd, mountain), mountain, place) else return :grazing)
 }
 
-// Where a cow would step if nobody were in her way. She won't go into another farm's barn.
-fn wish_of(herd: Herd, mountain: Mountain, cow: Size) -> Spot {
-  goal = match intent_of(herd, mountain, cow) {
-    :resting | :grazing => return herd.spots[cow]
+// The place that a cow is making for, if any.
+pub fn goal_of(herd: Herd, mountain: Mountain, cow: Size) -> Size? {
+  match intent_of(herd, mountain, cow) {
+    :resting | :grazing => none
     :leading(_) => mountain.barn(herd.farms[cow])
     :following(peal) => peal.place
   }
+}
 
+// Where a cow would step if nobody were in her way. She won't go into another farm's barn.
+fn wish_of(herd: Herd, mountain: Mountain, cow: Size) -> Spot {
+  goal = goal_of(herd, mountain, cow) else return herd.spots[cow]
   next = mountain.next_toward(place_of(herd, mountain, cow), goal)
   match mountain.places[next].ground {
     :barn(farm) => if farm == herd.farms[cow] { :home } else { herd.spots[cow] }

@@ -1,0 +1,61 @@
+// The herd on the mountain, and its bells.
+import ../rules/herd { Collar, Herd }
+import ../rules/mountain { Mountain }
+import ../rules/walk { goal_of }
+import ./barn { at_stall }
+import ./figures { BellFigure, Cow, Head, Tag }
+import ./layout { Xy, at_place }
+
+pub view Cattle(herd: Herd, mountain: Mountain) {
+  for cow in 0..herd.spots.size { <HerdCow cow={cow} herd={herd} mountain={mountain}/> }
+  for collar in herd.collars key collar.bell {
+    <WornBell collar={collar} herd={herd} mountain={mountain}/>
+  }
+}
+
+pub fn at_cow(herd: Herd, mountain: Mountain, cow: Size) -> Xy {
+  match herd.spots[cow] {
+    :out(place) => at_place(mountain, place)
+    :home => at_stall(herd, mountain, cow)
+  }
+}
+
+// A cow faces the way that she wants to go.
+fn faces_left(herd: Herd, mountain: Mountain, cow: Size) -> Bool {
+  :out(place) = herd.spots[cow] else return false
+  next = mountain.next_toward(place, goal_of(herd, mountain, cow) else return cow % 2 == 0)
+  mountain.places[next].point.x < mountain.places[place].point.x
+}
+
+view HerdCow(cow: Size, herd: Herd, mountain: Mountain) {
+  at = at_cow(herd, mountain, cow)
+  farm = herd.farms[cow]
+
+  <g
+    id="cow-{cow + 1}"
+    class="cow farm-{farm.name}"
+    class.home={herd.spots[cow] == :home}
+    class.faces-left={faces_left(herd, mountain, cow)}
+    style.translate="{at.x.round()}px {at.y.round()}px"
+  >
+    <g class="outdoors"><Cow number={cow + 1} farm={farm}/></g>
+    <g class="indoors">
+      <Head/>
+      <g transform="translate(0 23) scale(0.8)"><Tag number={cow + 1} farm={farm}/></g>
+    </g>
+  </g>
+}
+
+// A bell is drawn apart from its cow, so that it can be seen to fly to the next one.
+view WornBell(collar: Collar, herd: Herd, mountain: Mountain) {
+  cow = at_cow(herd, mountain, collar.cow)
+  at = if herd.spots[collar.cow] == :home {
+    cow.plus(0.0, 35.0)
+  } else {
+    cow.plus(if faces_left(herd, mountain, collar.cow) { -23.0 } else { 23.0 }, -14.0)
+  }
+
+  <g id="worn-{collar.bell.name}" class="worn" style.translate="{at.x.round()}px {at.y.round()}px">
+    <g class="swing"><BellFigure bell={collar.bell}/></g>
+  </g>
+}
