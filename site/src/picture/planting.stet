@@ -3,6 +3,7 @@
 import random
 import ../rules/chart { Chart }
 import ./layout { Xy, at_point, xy }
+import ./river { bends }
 
 pub type Species = spruce | larch | maple | tuft | flowers | stone
 pub data Plant { species: Species, at: Xy, scale: F64 }
@@ -17,7 +18,7 @@ pub fn scatter(chart: Chart) -> List<Plant> {
     room = features.map(feature => feature.distance_to(at.plus(0.0, -18.0))).min() else 0.0
     if room < 50.0 or plants.any(plant => plant.at.distance_to(at) < 24.0) { continue }
 
-    species = if room > 92.0 and rng.chance(woodedness(at)) {
+    species = if room > 78.0 and rng.chance(woodedness(at)) {
       [Species.spruce, :spruce, :spruce, :larch, :larch, :maple][rng.below(6)]
     } else {
       [Species.tuft, :tuft, :tuft, :tuft, :flowers, :stone][rng.below(6)]
@@ -36,7 +37,13 @@ fn woodedness(at: Xy) -> F64 {
 }
 
 fn feature_positions(chart: Chart) -> List<Xy> {
-  places = chart.mountain.places.map(place => place.point)
-  peaks = chart.mountain.ridges.flat_map(ridge => [ridge.from, ridge.to])
-  (places + peaks + chart.water).map(at_point)
+  var positions = bends(chart.water).map(bend => bend.round)
+  for ridge in chart.mountain.ridges { positions += [at_point(ridge.from), at_point(ridge.to)] }
+  for place in chart.mountain.places {
+    at = at_point(place.point)
+    positions.push(at)
+    if place.ground is :barn(_) { positions += [at.plus(-40.0, 10.0), at.plus(40.0, 10.0)] }
+  }
+
+  positions
 }

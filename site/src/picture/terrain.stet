@@ -1,50 +1,18 @@
 // The parts of a chart that never move: water, trails, bridges and ridges.
 import math { pi }
 import ../rules/chart { Chart }
-import ../rules/geometry { Point, Ridge, are_neighbors, last_column, last_row }
+import ../rules/geometry { Point, Ridge }
 import ../rules/mountain { Mountain }
 import ./layout { Xy, at_place, at_point }
+import ./river { River, water_beside }
 
 pub view Terrain(chart: Chart) {
-  <Water water={chart.water}/>
+  <River water={chart.water}/>
   <Trails mountain={chart.mountain}/>
   for place in chart.mountain.bridges {
     <Bridge point={chart.mountain.places[place].point} water={chart.water}/>
   }
   <Ridges ridges={chart.mountain.ridges}/>
-}
-
-view Water(water: [Point]) {
-  course = water.map(point => river_bend(point, water)).join(" ")
-  tarns = water.filter(point => water_beside(point, water).size == 1 and outflow(point) is none)
-  pools = tarns.map(point => "M{at_point(point).plus(-9.0, 0.0).pair()} h18").join(" ")
-
-  <g fill="none">
-    <g stroke="#dfe3b4"><path d={course} stroke-width="42"/><path d={pools} stroke-width="60"/></g>
-    <g stroke="#74b6cf"><path d={course} stroke-width="32"/><path d={pools} stroke-width="50"/></g>
-    <path d={course} stroke="#8cc7db" stroke-width="16"/>
-    <path d={course} stroke="#e8f7fa" stroke-width="2.5" stroke-dasharray="13 34 5 45"/>
-  </g>
-}
-
-pub fn water_beside(point: Point, water: [Point]) -> List<Xy> {
-  water.filter(other => are_neighbors(point, other)).map(at_point)
-}
-
-fn river_bend(point: Point, water: [Point]) -> Text {
-  here = at_point(point)
-  ends = water_beside(point, water).map(other => here.toward(other, 0.5))
-  from = ends.first() else here
-  to = ends.get(1) else outflow(point) else here
-  "M{from.pair()} Q{here.pair()} {to.pair()}"
-}
-
-// A river that reaches the side or the foot of the map runs on out of sight.
-fn outflow(point: Point) -> Xy? {
-  if point.x <= 1 { return at_point(point).plus(-900.0, 220.0) }
-  if point.x >= last_column - 1 { return at_point(point).plus(900.0, 220.0) }
-  if point.y == last_row { return at_point(point).plus(-150.0, 900.0) }
-  none
 }
 
 view Trails(mountain: Mountain) {
