@@ -5,6 +5,13 @@
 :root {
   --font-heading: "Iowan Old Style", Palatino, "Palatino Linotype", Georgia, serif;
   --ink: #3b2a1e;
+  --faded-ink: #6b5847;
+  --paper: #fcf6e6;
+  --paper-dark: #f1e7cc;
+  --rule: #dfd1ae;
+
+  /* How long a cow takes over one step. This matches `step_time` in src/play.stet. */
+  --step: 400ms;
 }
 
 .farm-rowan { --farm: #c73a2e; --on-farm: white; --coat: #fffaf0; --patch: #b3602f; }
@@ -15,6 +22,6 @@
 .bell-middle { --bell: #0fb0a0; }
 .bell-little { --bell: #ff77b0; }
 
-main {
-  height: 100dvh;
+@media (prefers-reduced-motion: reduce) {
+  * { animation: none !important; transition: none !important; }
 }

@@ -1,4 +1,5 @@
 // The herd on the mountain, and its bells.
+import ../play
 import ../rules/herd { Collar, Herd }
 import ../rules/mountain { Mountain }
 import ../rules/walk { goal_of }
@@ -37,9 +38,15 @@ view HerdCow(cow: Size, herd: Herd, mountain: Mountain) {
     class.home={herd.spots[cow] == :home}
     class.faces-left={faces_left(herd, mountain, cow)}
     style.translate="{at.x.round()}px {at.y.round()}px"
+    role="presentation"
+    on.click={play.choose(cow)}
   >
-    <g class="outdoors"><Cow number={cow + 1} farm={farm}/></g>
+    <g class="outdoors">
+      <rect class="target" x="-39" y="-46" width="78" height="68"/>
+      <Cow number={cow + 1} farm={farm} is_walking={play.is_stepping(cow)}/>
+    </g>
     <g class="indoors">
+      <rect class="target" x="-17" y="-24" width="34" height="88"/>
       <Head/>
       <g transform="translate(0 23) scale(0.8)"><Tag number={cow + 1} farm={farm}/></g>
     </g>
@@ -55,7 +62,14 @@ view WornBell(collar: Collar, herd: Herd, mountain: Mountain) {
     cow.plus(if faces_left(herd, mountain, collar.cow) { -23.0 } else { 23.0 }, -14.0)
   }
 
-  <g id="worn-{collar.bell.name}" class="worn" style.translate="{at.x.round()}px {at.y.round()}px">
+  <g
+    id="worn-{collar.bell.name}"
+    class="worn"
+    class.held={play.held == collar.bell}
+    class.ringing={play.is_walking}
+    style.translate="{at.x.round()}px {at.y.round()}px"
+  >
+    <circle class="halo" cy="15" r="25"/>
     <g class="swing"><BellFigure bell={collar.bell}/></g>
   </g>
 }

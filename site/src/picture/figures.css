@@ -27,3 +27,16 @@ text {
 
 .tag circle { fill: var(--farm); stroke: white; stroke-width: 2; }
 .tag text { font-size: 14px; }
+
+.walking { animation: bob calc(var(--step) / 2) ease-in-out infinite alternate; }
+.walking .legs { animation: stride calc(var(--step) / 2) ease-in-out infinite alternate; }
+.walking .legs.far { animation-direction: alternate-reverse; }
+
+@keyframes bob {
+  to { translate: 0 -2.5px; }
+}
+
+@keyframes stride {
+  from { transform: skewX(-22deg); }
+  to { transform: skewX(22deg); }
+}

@@ -3,8 +3,8 @@ import ../rules/bells { Bell }
 import ../rules/mountain { Farm }
 
 // She faces right, and stands on the origin.
-pub view Cow(number: Int, farm: Farm) {
-  <g class="figure">
+pub view Cow(number: Int, farm: Farm, is_walking: Bool = false) {
+  <g class="figure" class.walking={is_walking}>
     <path class="legs far" d="M-13,-6 v14 M8,-6 v14"/>
     <path class="legs near" d="M-20,-6 v16 M14,-6 v16"/>
     <g class="tail">

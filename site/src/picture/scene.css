@@ -17,3 +17,7 @@ svg {
 }
 
 .moving { will-change: transform; }
+
+@media (orientation: portrait) {
+  .scene { width: 100%; height: auto; max-height: 58dvh; aspect-ratio: 960 / 820; }
+}

@@ -14,7 +14,7 @@ pub type Game {
   claim @herd.collars.size == @chart.herd.collars.size
   claim every at, collar in @herd.collars { collar.bell == @chart.herd.collars[at].bell }
 
-pub type AlreadyHome {}
+pub data AlreadyHome {}
 
 // `moves` may come from an old save, so they're replayed only as far as they're allowed.
 pub fn Game.new(level: Level, moves: [Collar] = []) -> Game {

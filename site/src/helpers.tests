@@ -1,0 +1,16 @@
+// What the page tests share.
+import test_tabs { BrowserTab, css, wait }
+
+pub fn click_cow(tab: BrowserTab, number: Int) { tab.click(css("#cow-{number}")) }
+
+// Moves a bell from one cow to another, and waits for the herd to walk.
+pub fn transfer(tab: BrowserTab, from: Int, to: Int) {
+  click_cow(tab, from)
+  click_cow(tab, to)
+  wait(3s)
+}
+
+pub fn prompt(tab: BrowserTab) -> Text { tab.texts(css(".prompt")).join("") }
+
+// The transfers, the fewest possible, and how many cows are home.
+pub fn score(tab: BrowserTab) -> List<Text> { tab.texts(css(".score dd")) }

@@ -1,0 +1,33 @@
+// The herd as a list, which is also how it's played with a keyboard or a screen reader.
+import ../picture/figures { BellFigure }
+import ../play
+import ../rules/bells { Bell }
+import ../words { doing, name_of }
+
+pub view Roster() {
+  <ul class="roster" aria-label="The herd">
+    for cow in 0..play.shown.spots.size { <li><CowButton cow={cow}/></li> }
+  </ul>
+}
+
+view CowButton(cow: Size) {
+  farm = play.shown.farms.get(cow) else return
+  worn = play.current.herd.bell_on(cow)
+
+  <button
+    class="plain farm-{farm.name}"
+    aria-label="{name_of(cow)}, number {cow + 1}, of {farm.label}"
+    aria-describedby="doing-{cow + 1}"
+    aria-pressed={if worn is not none { play.held == worn }}
+    on.click={play.choose(cow)}
+  >
+    <span class="ear-tag">"{cow + 1}"</span>
+    <b>{name_of(cow)}</b>
+    <span id="doing-{cow + 1}" class="doing">{doing(play.shown, play.mountain, cow)}</span>
+    if play.shown.bell_on(cow) is some(bell) { <BellIcon bell={bell}/> }
+  </button>
+}
+
+pub view BellIcon(bell: Bell) {
+  <svg class="bell-icon" viewBox="-15 -3 30 31" aria-hidden="true"><BellFigure bell={bell}/></svg>
+}
