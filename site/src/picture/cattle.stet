@@ -2,7 +2,7 @@
 import ../play
 import ../rules/herd { Collar, Herd }
 import ../rules/mountain { Mountain }
-import ../rules/walk { goal_of }
+import ../rules/walk { Intent, goal_of, intent_of }
 import ./barn { at_stall }
 import ./figures { BellFigure, Cow, Head, Tag }
 import ./layout { Xy, at_place }
@@ -31,6 +31,7 @@ fn faces_left(herd: Herd, mountain: Mountain, cow: Size) -> Bool {
 view HerdCow(cow: Size, herd: Herd, mountain: Mountain) {
   at = at_cow(herd, mountain, cow)
   farm = herd.farms[cow]
+  intent = intent_of(herd, mountain, cow)
 
   <g
     id="cow-{cow + 1}"
@@ -43,13 +44,33 @@ view HerdCow(cow: Size, herd: Herd, mountain: Mountain) {
   >
     <g class="outdoors">
       <rect class="target" x="-39" y="-46" width="78" height="68"/>
-      <Cow number={cow + 1} farm={farm} is_walking={play.is_stepping(cow)}/>
+      <Cow
+        number={cow + 1}
+        farm={farm}
+        is_walking={play.is_stepping(cow)}
+        is_grazing={intent == :grazing}
+      />
     </g>
+    <Thought intent={intent}/>
     <g class="indoors">
       <rect class="target" x="-17" y="-24" width="34" height="88"/>
       <Head/>
       <g transform="translate(0 23) scale(0.8)"><Tag number={cow + 1} farm={farm}/></g>
     </g>
+  </g>
+}
+
+// A bubble over an unbelled cow, with the bell that she's following.
+view Thought(intent: Intent) {
+  if intent is :resting | :leading(_) { return }
+
+  <g class="thought" transform="translate(0 -46)">
+    <path d="M-3,11 a11.5,11.5 0 1 1 6,0 l-3,4Z"/>
+    if intent is :following(peal) {
+      <g transform="translate(0 -7) scale(0.64)"><BellFigure bell={peal.bell}/></g>
+    } else {
+      <text y="5.5">"?"</text>
+    }
   </g>
 }
 
@@ -64,7 +85,7 @@ view WornBell(collar: Collar, herd: Herd, mountain: Mountain) {
 
   <g
     id="worn-{collar.bell.name}"
-    class="worn"
+    class="worn bell-{collar.bell.name}"
     class.held={play.held == collar.bell}
     class.ringing={play.is_walking}
     style.translate="{at.x.round()}px {at.y.round()}px"

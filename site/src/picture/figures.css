@@ -23,7 +23,8 @@ text {
   scale: var(--facing, 1) 1;
 }
 
-.head { translate: 22px -28px; }
+.head { translate: 22px -28px; transition: translate var(--step), rotate var(--step); }
+.grazing .head { translate: 26px -3px; rotate: 14deg; }
 
 .tag circle { fill: var(--farm); stroke: white; stroke-width: 2; }
 .tag text { font-size: 14px; }

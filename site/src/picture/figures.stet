@@ -3,8 +3,8 @@ import ../rules/bells { Bell }
 import ../rules/mountain { Farm }
 
 // She faces right, and stands on the origin.
-pub view Cow(number: Int, farm: Farm, is_walking: Bool = false) {
-  <g class="figure" class.walking={is_walking}>
+pub view Cow(number: Int, farm: Farm, is_walking: Bool, is_grazing: Bool) {
+  <g class="figure" class.walking={is_walking} class.grazing={is_grazing}>
     <path class="legs far" d="M-13,-6 v14 M8,-6 v14"/>
     <path class="legs near" d="M-20,-6 v16 M14,-6 v16"/>
     <g class="tail">

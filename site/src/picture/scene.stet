@@ -1,12 +1,15 @@
 import ../play
 import ./backdrop { Backdrop, Plants }
 import ../rules/mountain { Farm }
+import ../rules/walk { peals_of }
 import ./barn { Barn }
 import ./cattle { Cattle }
+import ./hearing { Earshot, SoundMap }
 import ./layout { height, width }
 import ./terrain { Terrain }
 
 live chart = play.current.chart
+live peals = peals_of(play.shown, play.mountain)
 
 // What moves has a layer of its own, so that the scenery isn't painted again for each frame.
 pub view Scene() {
@@ -18,6 +21,10 @@ pub view Scene() {
       role="img"
       aria-label="The herd on the mountain"
     >
+      if @peals.first_where(it => it.bell == play.held) is some(peal) {
+        <Earshot peal={peal} mountain={play.mountain}/>
+      }
+      <SoundMap peals={@peals} mountain={play.mountain}/>
       <Cattle herd={play.shown} mountain={play.mountain}/>
     </svg>
   </div>
