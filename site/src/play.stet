@@ -13,6 +13,12 @@ pub var current = Game(levels[0])
 // The bell that the player has picked up. It stays on its cow until it's given to another.
 pub var held: Bell? = none
 
+// The cow under the mouse, or the one with the keyboard's focus.
+var pointed: Size? = none
+
+// A finger can't hover, so its first tap on a cow only shows what would happen.
+pub var tapped: Size? = none
+
 data Step { from: Herd, to: Herd }
 
 // A move is made at once, and then acted out. This is the step that's being shown.
@@ -22,27 +28,48 @@ pub live mountain = @current.chart.mountain
 pub live is_walking = @walking is not none
 pub live is_won = @current.herd.is_home() and not @is_walking
 pub live can_move = not @is_walking and not @is_won
-pub live shown = @walking?.to else @current.herd
+pub live considered = move_to(@tapped else @pointed)
+pub live forecast: List<Herd> = if @considered is some(move) { stages_of(move) } else { [] }
+pub live shown = @walking?.to else @forecast.first() else @current.herd
+
+// The bell whose reach is drawn.
+pub live sounded = @held else if @pointed is some(cow) { @current.herd.bell_on(cow) } else { none }
 
 pub fn is_stepping(cow: Size) -> Bool {
   @walking is some(step) and step.from.spots.get(cow) != step.to.spots.get(cow)
 }
 
+pub fn point_at(cow: Size?) {
+  @pointed = if @can_move { cow } else { none }
+}
+
 // Picks up this cow's bell, puts it back, or gives her the one that's held.
-pub fn choose(cow: Size) {
+pub fn choose(cow: Size, is_touch: Bool) {
   if not @can_move { return }
 
   if @current.herd.bell_on(cow) is some(bell) {
-    @held = if @held == bell { none } else { bell }
-  } else if @held is some(bell) {
-    make_move(Collar { bell, cow })
+    if @held == bell { put_back() } else { (@held, @tapped) = (bell, none) }
+  } else if move_to(cow) is some(move) {
+    if is_touch and @tapped != cow { @tapped = cow } else { make_move(move) }
   }
 }
 
+pub fn put_back() { (@held, @pointed, @tapped) = (none, none, none) }
+
+fn move_to(target: Size?) -> Collar? {
+  cow = try target
+  if @current.herd.bell_on(cow) is not none { return none }
+  Collar { bell: try @held, cow }
+}
+
+fn stages_of(move: Collar) -> List<Herd> {
+  stretch(@current.herd, @mountain, move) catch _ { panic("the page offered an illegal move") }
+}
+
 fn make_move(move: Collar) {
-  stages = stretch(@current.herd, @mountain, move)
+  stages = stages_of(move)
+  put_back()
   @current.play(move)
-  @held = none
   act_out(stages)
 }
 

@@ -19,7 +19,11 @@ view CowButton(cow: Size) {
     aria-label="{name_of(cow)}, number {cow + 1}, of {farm.label}"
     aria-describedby="doing-{cow + 1}"
     aria-pressed={if worn is not none { play.held == worn }}
-    on.click={play.choose(cow)}
+    on.click={play.choose(cow, event.touch)}
+    on.pointerenter={if not event.touch { play.point_at(cow) }}
+    on.pointerleave={play.point_at(none)}
+    on.focus={play.point_at(cow)}
+    on.blur={play.point_at(none)}
   >
     <span class="ear-tag">"{cow + 1}"</span>
     <b>{name_of(cow)}</b>

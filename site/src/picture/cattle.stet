@@ -40,7 +40,9 @@ view HerdCow(cow: Size, herd: Herd, mountain: Mountain) {
     class.faces-left={faces_left(herd, mountain, cow)}
     style.translate="{at.x.round()}px {at.y.round()}px"
     role="presentation"
-    on.click={play.choose(cow)}
+    on.click={play.choose(cow, event.touch)}
+    on.pointerenter={if not event.touch { play.point_at(cow) }}
+    on.pointerleave={play.point_at(none)}
   >
     <g class="outdoors">
       <rect class="target" x="-39" y="-46" width="78" height="68"/>

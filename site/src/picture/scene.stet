@@ -4,6 +4,7 @@ import ../rules/mountain { Farm }
 import ../rules/walk { peals_of }
 import ./barn { Barn }
 import ./cattle { Cattle }
+import ./forecast { Arrivals, Routes }
 import ./hearing { Earshot, SoundMap }
 import ./layout { height, width }
 import ./terrain { Terrain }
@@ -21,11 +22,13 @@ pub view Scene() {
       role="img"
       aria-label="The herd on the mountain"
     >
-      if @peals.first_where(it => it.bell == play.held) is some(peal) {
+      if @peals.first_where(it => it.bell == play.sounded) is some(peal) {
         <Earshot peal={peal} mountain={play.mountain}/>
       }
       <SoundMap peals={@peals} mountain={play.mountain}/>
+      <Routes stages={play.forecast} mountain={play.mountain}/>
       <Cattle herd={play.shown} mountain={play.mountain}/>
+      <Arrivals stages={play.forecast} mountain={play.mountain}/>
     </svg>
   </div>
 }
