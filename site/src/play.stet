@@ -83,3 +83,14 @@ action act_out(stages: List<Herd>) {
 
   @walking = none
 }
+
+pub fn undo() { switch_to(@current.undone()) }
+
+pub fn restart() { switch_to(Game(@current.level)) }
+
+fn switch_to(take other: Game) {
+  act_out.stop()
+  @walking = none
+  put_back()
+  @current = other
+}

@@ -58,3 +58,36 @@ test "three transfers bring the first herd home" {
   expect score(tab) == ["3", "3", "5 of 5"]
   expect prompt(tab) == "Everyone is home."
 }
+
+test "Undo takes back one move, and Restart takes back all" {
+  tab = open_tab("/")
+  expect tab.is_disabled("Undo") and tab.is_disabled("Restart")
+  at_start = tab.screen()
+  transfer(tab, 1, 2)
+  after_one = tab.screen()
+  transfer(tab, 2, 3)
+  if each(false, true) { tab.click("Undo") } else { tab.press("z") }
+  wait(1s)
+  expect tab.screen() == after_one
+  transfer(tab, 2, 3)
+  tab.click("Restart")
+  wait(1s)
+  expect tab.screen() == at_start
+}
+
+test "undoing in the middle of a walk stops it" {
+  tab = open_tab("/")
+  for number in [1, 2] { click_cow(tab, number) }
+  wait(500ms)
+  tab.click("Undo")
+  wait(500ms)
+  expect tab.texts(css("#doing-1")) == ["wears the middle bell"]
+  expect prompt(tab) == "Pick a cow who wears a bell."
+}
+
+test "Escape puts the bell back" {
+  tab = open_tab("/")
+  click_cow(tab, 1)
+  tab.press("escape")
+  expect prompt(tab) == "Pick a cow who wears a bell."
+}

@@ -1,0 +1,19 @@
+// What the buttons and the keyboard's shortcuts do.
+import widgets/shortcuts { Command }
+import ./play
+
+pub type Action = undo | restart | put_back
+
+pub const all: List<Command<Action>> = [
+  Command { id: :put_back, label: "Put the bell back", keys: "escape" },
+  Command { id: :undo, label: "Undo", keys: "z" },
+  Command { id: :restart, label: "Restart", keys: "r" },
+]
+
+pub fn run(command: Action) {
+  match command {
+    :undo => play.undo()
+    :restart => play.restart()
+    :put_back => play.put_back()
+  }
+}

@@ -1,0 +1,2 @@
+.tools { display: flex; gap: 0.5rem; }
+button { flex: 1; padding-inline: 0.4rem; }

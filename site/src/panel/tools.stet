@@ -1,0 +1,13 @@
+import icons { Icon }
+import ../play
+
+pub view Tools() {
+  is_at_start = play.current.moves.is_empty()
+
+  <div class="tools">
+    <button disabled={is_at_start} on.click={play.undo()}><Icon name={icons.undo_2}/>"Undo"</button>
+    <button disabled={is_at_start} on.click={play.restart()}>
+      <Icon name={icons.rotate_ccw}/>"Restart"
+    </button>
+  </div>
+}
