@@ -1,14 +1,21 @@
 // The game that's being played, and the move that's being chosen.
+import storage
 import ./rules/bells { Bell }
 import ./rules/game { Game }
 import ./rules/herd { Collar, Herd }
 import ./rules/levels { levels }
+import ./rules/progress { Progress }
 import ./rules/walk { stretch }
 
 // This matches `--step` in style.css.
 const step_time = 400ms
 
-pub var current = Game(levels[0])
+live store = storage.slot("who-wears-the-bell", Progress {})
+pub live saved = @store.value
+
+// Each tab plays its own game, so this is read from storage only when a level is opened.
+pub var current =
+  @saved.resume(levels.first_where(it => it.id == @saved.last_played) else levels[0])
 
 // The bell that the player has picked up. It stays on its cow until it's given to another.
 pub var held: Bell? = none
@@ -70,6 +77,7 @@ fn make_move(move: Collar) {
   stages = stages_of(move)
   put_back()
   @current.play(move)
+  save(@current)
   act_out(stages)
 }
 
@@ -93,4 +101,7 @@ fn switch_to(take other: Game) {
   @walking = none
   put_back()
   @current = other
+  save(@current)
 }
+
+fn save(played: Game) { @store.change(it => it.record(played)) }

@@ -91,3 +91,33 @@ test "Escape puts the bell back" {
   tab.press("escape")
   expect prompt(tab) == "Pick a cow who wears a bell."
 }
+
+test "a game survives a reload, even in the middle of a walk, and can still be undone" {
+  tab = open_tab("/")
+  transfer(tab, 1, 2)
+  for number in [2, 3] { click_cow(tab, number) }
+  tab.reload()
+  expect score(tab) == ["2", "3", "2 of 5"]
+  tab.click("Undo")
+  tab.reload()
+  expect score(tab) == ["1", "3", "0 of 5"]
+}
+
+test "a save that makes no sense gives a fresh game" {
+  tab = open_tab("/")
+  damaged = each(
+    "not JSON",
+    `{"last_played":"nowhere"}`,
+    `{"last_played":"fork","moves":{"fork":[{"bell":"little","cow":77}]}}`,
+  )
+  tab.store(:local, "who-wears-the-bell", damaged)
+  tab.reload()
+  expect score(tab) == ["0", "3", "0 of 5"]
+}
+
+test "the game goes on when nothing can be saved" {
+  tab = open_tab("/")
+  tab.set_storage_full(true)
+  for (from, to) in [(1, 2), (2, 3)] { transfer(tab, from, to) }
+  expect score(tab) == ["2", "3", "2 of 5"]
+}
