@@ -22,6 +22,15 @@
 .bell-middle { --bell: #0fb0a0; }
 .bell-little { --bell: #ff77b0; }
 
+dialog.paper {
+  max-width: calc(100vw - 1rem);
+  background: var(--paper);
+  color: var(--ink);
+}
+
+dialog.paper header { display: flex; align-items: center; gap: 1rem; }
+dialog.paper h2 { margin: 0 auto 0 0; font: 700 1.5rem var(--font-heading); }
+
 @media (prefers-reduced-motion: reduce) {
   * { animation: none !important; transition: none !important; }
 }

@@ -28,6 +28,19 @@ h1 { margin: 0 auto 0 0; font-size: 1.55rem; }
   overflow-y: auto;
 }
 
+.heading { display: flex; align-items: center; justify-content: space-between; gap: 0.5rem; }
+hgroup { display: block; }
+h2 { margin: 0; font: 700 1.35rem/1.25 var(--font-heading); }
+
+hgroup p {
+  margin: 0;
+  color: #a4482a;
+  font-size: 0.7rem;
+  font-weight: 700;
+  letter-spacing: 0.08em;
+  text-transform: uppercase;
+}
+
 .story { margin: 0; color: var(--faded-ink); font-size: 0.925rem; }
 
 /* On an upright screen the mountain goes on top, and stays in sight while the list scrolls. */

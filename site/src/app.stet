@@ -1,14 +1,18 @@
+import icons { Icon }
 import widgets/shortcuts
 import ./commands
+import ./panel/pastures { Pastures }
 import ./panel/prompt { Prompt }
 import ./panel/roster { Roster }
 import ./panel/score { Score }
 import ./panel/tools { Tools }
 import ./picture/scene { Scene }
 import ./play
+import ./rules/levels { levels }
 
 view Page() {
   var keys = shortcuts.Listener()
+  var is_choosing = false
 
   <main
     class="light"
@@ -17,11 +21,20 @@ view Page() {
     <header><h1>"Who Wears the Bell"</h1></header>
     <section class="stage" aria-label="The mountainside"><Scene/><Prompt/></section>
     <section class="panel" aria-label="This pasture">
-      <h2>{play.current.level.title}</h2>
+      <div class="heading">
+        <hgroup>
+          <p>"Pasture {play.level_number} of {levels.size}"</p>
+          <h2>{play.current.level.title}</h2>
+        </hgroup>
+        <button class="small" on.click={@is_choosing = true}>
+          <Icon name={icons.map}/>"Pastures"
+        </button>
+      </div>
       <p class="story">{play.current.level.story}</p>
       <Score/>
       <Tools/>
       <Roster/>
     </section>
+    if @is_choosing { <Pastures on.close={@is_choosing = false}/> }
   </main>
 }

@@ -14,3 +14,12 @@ pub fn prompt(tab: BrowserTab) -> Text { tab.texts(css(".prompt")).join("") }
 
 // The transfers, the fewest possible, and how many cows are home.
 pub fn score(tab: BrowserTab) -> List<Text> { tab.texts(css(".score dd")) }
+
+pub fn open_pasture(tab: BrowserTab, number: Int) {
+  tab.click("Pastures")
+  tab.click(css("#pasture-{number}"))
+}
+
+pub fn win_first_pasture(tab: BrowserTab) {
+  for (from, to) in [(1, 2), (2, 3), (5, 1)] { transfer(tab, from, to) }
+}

@@ -3,6 +3,7 @@ import storage
 import ./rules/bells { Bell }
 import ./rules/game { Game }
 import ./rules/herd { Collar, Herd }
+import ./rules/level { Level }
 import ./rules/levels { levels }
 import ./rules/progress { Progress }
 import ./rules/walk { stretch }
@@ -31,6 +32,7 @@ data Step { from: Herd, to: Herd }
 // A move is made at once, and then acted out. This is the step that's being shown.
 var walking: Step? = none
 
+pub live level_number = 1 + (levels.find(@current.level) else panic("an unknown level"))
 pub live mountain = @current.chart.mountain
 pub live is_walking = @walking is not none
 pub live is_won = @current.herd.is_home() and not @is_walking
@@ -95,6 +97,11 @@ action act_out(stages: List<Herd>) {
 pub fn undo() { switch_to(@current.undone()) }
 
 pub fn restart() { switch_to(Game(@current.level)) }
+
+pub fn open(level: Level) {
+  resumed = @saved.resume(level)
+  switch_to(if resumed.herd.is_home() { Game(level) } else { resumed })
+}
 
 fn switch_to(take other: Game) {
   act_out.stop()

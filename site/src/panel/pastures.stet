@@ -1,0 +1,63 @@
+// The dialog for choosing a level. None is locked, so a hard one never stands in the way.
+import widgets/dialog { Dialog }
+import ../picture/layout { at_point }
+import ../picture/terrain { Terrain }
+import ../play
+import ../rules/chart { Chart }
+import ../rules/level { Level }
+import ../rules/levels { levels }
+import ../rules/progress { most_flowers }
+import ./edelweiss { Edelweiss }
+
+pub view Pastures(on.close) {
+  earned = levels.sum(level => play.saved.flowers(level))
+
+  <Dialog class="paper pastures" aria-label="Pastures" on.close={on.close()}>
+    <header>
+      <h2>"Pastures"</h2>
+      <p class="total">"{earned} of {levels.size * most_flowers} edelweiss"</p>
+      <button on.click={on.close()}>"Close"</button>
+    </header>
+    <ol>
+      for at, level in levels key level.id {
+        <li><Choice number={at + 1} level={level} on.chosen={on.close()}/></li>
+      }
+    </ol>
+  </Dialog>
+}
+
+view Choice(number: Int, level: Level, on.chosen) {
+  fn choose() {
+    play.open(level)
+    on.chosen()
+  }
+
+  <button
+    id="pasture-{number}"
+    class="plain"
+    aria-current={if level.id == play.current.level.id { "true" }}
+    on.click={choose()}
+  >
+    <Thumbnail chart={level.chart()}/>
+    <b>"{number}. {level.title}"</b>
+    <span class="result">
+      <Edelweiss count={play.saved.flowers(level)}/>
+      if play.saved.best.get(level.id) is some(best) { <small>"Your best: {best}"</small> }
+    </span>
+  </button>
+}
+
+view Thumbnail(chart: Chart) {
+  <svg viewBox="20 130 920 640" aria-hidden="true">
+    <Terrain chart={chart}/>
+    for i, place in chart.mountain.places key i {
+      <g transform="translate({at_point(place.point).pair()})">
+        if place.ground is :barn(farm) {
+          <path class="piece farm-{farm.name}" d="M-42,32 v-40 l42,-28 42,28 v40Z"/>
+        } else if chart.herd.spots.find(:out(i)) is some(cow) {
+          <circle class="piece farm-{chart.herd.farms[cow].name}" r="28"/>
+        }
+      </g>
+    }
+  </svg>
+}
