@@ -1,6 +1,7 @@
 import icons { Icon }
 import widgets/shortcuts
 import ./commands
+import ./panel/homecoming { Homecoming }
 import ./panel/pastures { Pastures }
 import ./panel/prompt { Prompt }
 import ./panel/roster { Roster }
@@ -19,7 +20,11 @@ view Page() {
     on.keydown={if @keys.press(event, commands.all) is some(command) { commands.run(command) }}
   >
     <header><h1>"Who Wears the Bell"</h1></header>
-    <section class="stage" aria-label="The mountainside"><Scene/><Prompt/></section>
+    <section class="stage" aria-label="The mountainside">
+      <Scene/>
+      <Prompt/>
+      if play.is_won { <Homecoming on.choose={@is_choosing = true}/> }
+    </section>
     <section class="panel" aria-label="This pasture">
       <div class="heading">
         <hgroup>
