@@ -22,6 +22,9 @@
 .bell-middle { --bell: #0fb0a0; }
 .bell-little { --bell: #ff77b0; }
 
+button:not(.plain, .primary, .ghost) { background: var(--paper-dark); color: var(--ink); }
+button:not(.plain, .primary, .ghost, :disabled):hover { background: var(--rule); }
+
 dialog.paper {
   max-width: calc(100vw - 1rem);
   background: var(--paper);

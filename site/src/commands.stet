@@ -2,16 +2,18 @@
 import widgets/shortcuts { Command }
 import ./play
 
-pub type Action = undo | restart | put_back
+pub type Action = hint | undo | restart | put_back
 
 pub const all: List<Command<Action>> = [
   Command { id: :put_back, label: "Put the bell back", keys: "escape" },
+  Command { id: :hint, label: "Hint", keys: "h" },
   Command { id: :undo, label: "Undo", keys: "z" },
   Command { id: :restart, label: "Restart", keys: "r" },
 ]
 
 pub fn run(command: Action) {
   match command {
+    :hint => play.ask_for_hint()
     :undo => play.undo()
     :restart => play.restart()
     :put_back => play.put_back()

@@ -1,5 +1,6 @@
 // The game that's being played, and the move that's being chosen.
 import storage
+import ./rules/advice { plan_for }
 import ./rules/bells { Bell }
 import ./rules/game { Game }
 import ./rules/herd { Collar, Herd }
@@ -27,6 +28,13 @@ var pointed: Size? = none
 // A finger can't hover, so its first tap on a cow only shows what would happen.
 pub var tapped: Size? = none
 
+pub type Hint = suggested(move: Collar, transfers_left: Int) | no_way_found
+
+pub var hint: Hint? = none
+
+// The whole game that the last hint was taken from.
+var plan: List<Collar> = []
+
 data Step { from: Herd, to: Herd }
 
 // A move is made at once, and then acted out. This is the step that's being shown.
@@ -37,7 +45,8 @@ pub live mountain = @current.chart.mountain
 pub live is_walking = @walking is not none
 pub live is_won = @current.herd.is_home() and not @is_walking
 pub live can_move = not @is_walking and not @is_won
-pub live considered = move_to(@tapped else @pointed)
+pub live suggested_cow: Size? = if @hint is some(:suggested(move, _)) { move.cow } else { none }
+pub live considered = move_to(@tapped else @pointed else @suggested_cow)
 pub live forecast: List<Herd> = if @considered is some(move) { stages_of(move) } else { [] }
 pub live shown = @walking?.to else @forecast.first() else @current.herd
 
@@ -57,13 +66,27 @@ pub fn choose(cow: Size, is_touch: Bool) {
   if not @can_move { return }
 
   if @current.herd.bell_on(cow) is some(bell) {
-    if @held == bell { put_back() } else { (@held, @tapped) = (bell, none) }
+    if @held == bell { put_back() } else { (@held, @tapped, @hint) = (bell, none, none) }
   } else if move_to(cow) is some(move) {
-    if is_touch and @tapped != cow { @tapped = cow } else { make_move(move) }
+    if is_touch and (@tapped else @suggested_cow) != cow { @tapped = cow } else { make_move(move) }
   }
 }
 
-pub fn put_back() { (@held, @pointed, @tapped) = (none, none, none) }
+pub fn put_back() { (@held, @pointed, @tapped, @hint) = (none, none, none, none) }
+
+pub fn ask_for_hint() {
+  if not @can_move { return }
+
+  put_back()
+  @plan = plan_for(@current, @plan) else []
+  made = @current.moves.size
+  if @plan.get(made) is some(move) {
+    @held = move.bell
+    @hint = :suggested(move, @plan.size - made)
+  } else {
+    @hint = :no_way_found
+  }
+}
 
 fn move_to(target: Size?) -> Collar? {
   cow = try target
@@ -107,6 +130,7 @@ fn switch_to(take other: Game) {
   act_out.stop()
   @walking = none
   put_back()
+  @plan = []
   @current = other
   save(@current)
 }

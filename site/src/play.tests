@@ -1,5 +1,5 @@
 import test_tabs { css, open_tab, wait }
-import ./helpers { click_cow, prompt, score, transfer }
+import ./helpers { click_cow, open_pasture, prompt, score, transfer }
 
 with test_tabs
 
@@ -120,4 +120,29 @@ test "the game goes on when nothing can be saved" {
   tab.set_storage_full(true)
   for (from, to) in [(1, 2), (2, 3)] { transfer(tab, from, to) }
   expect score(tab) == ["2", "3", "2 of 5"]
+}
+
+test "a hint picks up the bell and points to the cow, but leaves the move to the player" {
+  tab = open_tab("/")
+  tab.click("Hint")
+  expect prompt(tab) == "Give the middle bell to Berta (2). All can be home in 3 more transfers."
+  expect tab.count(css("#cow-2 .suggestion")) == 1 and score(tab)[0] == "0"
+  click_cow(tab, 4)
+  expect tab.count(css(".suggestion")) == 0
+  expect tab.texts(css("#doing-4")) == ["wears the middle bell"]
+}
+
+test "after a poor start, hints lead home in as many transfers as they promise" {
+  tab = open_tab("/")
+  open_pasture(tab, 3)
+  transfer(tab, 2, 6)
+  tab.click("Hint")
+  promised = prompt(tab).words().list().filter_map(word => word.to_int())[0]
+  for _ in 0..promised {
+    tab.click("Hint")
+    tab.click(css(".cow:has(.suggestion)"))
+    wait(3s)
+  }
+
+  expect score(tab) == ["{1 + promised}", "4", "6 of 6"]
 }

@@ -48,7 +48,7 @@ view Choice(number: Int, level: Level, on.chosen) {
 }
 
 view Thumbnail(chart: Chart) {
-  <svg viewBox="20 130 920 640" aria-hidden="true">
+  <svg viewBox="20 130 920 670" aria-hidden="true">
     <Terrain chart={chart}/>
     for i, place in chart.mountain.places key i {
       <g transform="translate({at_point(place.point).pair()})">

@@ -8,6 +8,11 @@ live message = if play.is_won {
   "{name_and_number(move.cow)} takes the {move.bell.name} bell, and the herd walks on."
 } else if play.tapped is some(cow) {
   "The tags show where each cow would stop. Tap {name_and_number(cow)} again to set off."
+} else if play.hint is some(:suggested(move, left)) and play.considered == move {
+  "Give the {move.bell.name} bell to {name_and_number(move.cow)}. "
+    + "All can be home in {left.with_noun("more transfer", "more transfers")}."
+} else if play.hint == :no_way_found {
+  "No way home was found from here. Try undoing a move."
 } else if play.considered is some(move) {
   "If {name_and_number(move.cow)} takes the {move.bell.name} bell, each cow stops at her tag."
 } else if play.held is some(bell) {

@@ -9,5 +9,8 @@ pub view Tools() {
     <button disabled={is_at_start} on.click={play.restart()}>
       <Icon name={icons.rotate_ccw}/>"Restart"
     </button>
+    <button disabled={not play.can_move} on.click={play.ask_for_hint()}>
+      <Icon name={icons.lightbulb}/>"Hint"
+    </button>
   </div>
 }

@@ -17,6 +17,14 @@
 .thought > path { fill: white; stroke: var(--faded-ink); }
 .thought text { fill: var(--faded-ink); font-size: 16px; font-weight: 700; text-anchor: middle; }
 
+.suggestion {
+  fill: white;
+  stroke: var(--ink);
+  stroke-width: 2;
+  pointer-events: none;
+  animation: beckon 500ms ease-in-out infinite alternate;
+}
+
 .worn { pointer-events: none; transition: translate var(--step) linear; }
 .swing { scale: 1.15; }
 .halo {
@@ -42,4 +50,8 @@
 @keyframes ring-out {
   from { opacity: 0.9; scale: 0.5; }
   60%, to { opacity: 0; scale: 1.6; }
+}
+
+@keyframes beckon {
+  to { translate: 0 -6px; }
 }

@@ -54,6 +54,9 @@ view HerdCow(cow: Size, herd: Herd, mountain: Mountain) {
       />
     </g>
     <Thought intent={intent}/>
+    if play.suggested_cow == cow {
+      <path class="suggestion" d="M0,-38 l-13,-14 h7 v-14 h12 v14 h7Z"/>
+    }
     <g class="indoors">
       <rect class="target" x="-17" y="-24" width="34" height="88"/>
       <Head/>

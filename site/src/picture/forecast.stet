@@ -11,7 +11,11 @@ pub view Routes(stages: [Herd], mountain: Mountain) {
   start = stages.first() else return
 
   for collar in start.collars key collar.bell {
-    stops = stages.map(stage => at_place(mountain, place_of(stage, mountain, collar.cow)).pair())
+    stops = stages.map(stage => {
+      // The line ends at a barn's roof, to keep off its name.
+      lift = if stage.spots[collar.cow] == :home { -36.0 } else { 0.0 }
+      at_place(mountain, place_of(stage, mountain, collar.cow)).plus(0.0, lift).pair()
+    })
     <polyline class="route bell-{collar.bell.name}" points={stops.join(" ")}/>
   }
 }

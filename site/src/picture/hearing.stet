@@ -24,18 +24,25 @@ pub view SoundMap(peals: [Peal], mountain: Mountain) {
 // rounded to the nearest pace, so the rings lie on the half paces.
 pub view Earshot(peal: Peal, mountain: Mountain) {
   source = at_place(mountain, peal.place)
+  shadows = mountain.ridges.map(ridge => shadow(ridge, source))
 
+  <clipPath id="earshot"><Ring source={source} paces={peal.bell.reach}/></clipPath>
   <mask id="ridge-shadows">
     <rect x="-500" y="-500" width="2000" height="2000" fill="white"/>
-    for i, ridge in mountain.ridges key i {
-      <path d={shadow(ridge, source)} fill="black" stroke="black" stroke-width="10"/>
-    }
+    <g fill="black" stroke="black"><Outlines outlines={shadows}/></g>
   </mask>
+  <g class="shadows" clip-path="url(#earshot)"><Outlines outlines={shadows}/></g>
   <g class="earshot bell-{peal.bell.name}" mask="url(#ridge-shadows)">
-    for paces in 1..=peal.bell.reach {
-      <circle cx={source.x.round()} cy={source.y.round()} r={(F64(paces) + 0.5) * pace}/>
-    }
+    for paces in 1..=peal.bell.reach { <Ring source={source} paces={paces}/> }
   </g>
+}
+
+view Ring(source: Xy, paces: Int) {
+  <circle cx={source.x.round()} cy={source.y.round()} r={(F64(paces) + 0.5) * pace}/>
+}
+
+view Outlines(outlines: [Text]) {
+  for i, outline in outlines key i { <path d={outline} stroke-width="10"/> }
 }
 
 fn shadow(ridge: Ridge, source: Xy) -> Text {

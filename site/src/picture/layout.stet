@@ -2,8 +2,9 @@
 import ../rules/geometry { Point }
 import ../rules/mountain { Mountain }
 
-pub const width = 960.0
-pub const height = 820.0
+// This much is always in sight. The scenery goes on beyond it.
+pub const frame = "90 0 780 820"
+pub const middle = Xy { x: 480.0, y: 470.0 }
 pub const pace = 80.0
 
 pub data Xy { x: F64, y: F64 }

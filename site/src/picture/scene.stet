@@ -6,7 +6,8 @@ import ./barn { Barn }
 import ./cattle { Cattle }
 import ./forecast { Arrivals, Routes }
 import ./hearing { Earshot, SoundMap }
-import ./layout { height, width }
+import ./layout { frame }
+import ./signpost { Signpost }
 import ./terrain { Terrain }
 
 live chart = play.current.chart
@@ -15,18 +16,16 @@ live peals = peals_of(play.shown, play.mountain)
 // What moves has a layer of its own, so that the scenery isn't painted again for each frame.
 pub view Scene() {
   <div class="scene" key={play.current.level.id}>
-    <svg viewBox="0 0 {width} {height}" aria-hidden="true"><Scenery/></svg>
-    <svg
-      class="moving"
-      viewBox="0 0 {width} {height}"
-      role="img"
-      aria-label="The herd on the mountain"
-    >
+    <svg viewBox={frame} aria-hidden="true"><Scenery/></svg>
+    <svg class="moving" viewBox={frame} role="img" aria-label="The herd on the mountain">
       if @peals.first_where(it => it.bell == play.sounded) is some(peal) {
         <Earshot peal={peal} mountain={play.mountain}/>
       }
       <SoundMap peals={@peals} mountain={play.mountain}/>
       <Routes stages={play.forecast} mountain={play.mountain}/>
+      for bridge in play.mountain.bridges {
+        <Signpost bridge={bridge} herd={play.shown} chart={@chart}/>
+      }
       <Cattle herd={play.shown} mountain={play.mountain}/>
       <Arrivals stages={play.forecast} mountain={play.mountain}/>
     </svg>

@@ -64,6 +64,16 @@ fn wishes_of(herd: Herd, mountain: Mountain) -> List<Spot> {
   List.filled_by(herd.spots.size, cow => wish_of(herd, mountain, cow))
 }
 
+// The cows who want to step onto this place next, in the order that it will admit them.
+pub fn queue_for(herd: Herd, mountain: Mountain, place: Size) -> List<Size> {
+  var queue = List<Size>()
+  for cow, wish in wishes_of(herd, mountain) {
+    if wish == :out(place) and herd.spots[cow] != wish { queue.push(cow) }
+  }
+
+  queue
+}
+
 // Every cow listens, and then they all take one step.
 pub fn step(edit herd: Herd, mountain: Mountain) {
   claim herd.collars == old herd.collars and herd.farms == old herd.farms

@@ -1,0 +1,2 @@
+text { fill: var(--ink); font: 700 13px var(--font-heading); text-anchor: middle; }
+.nobody { fill: var(--faded-ink); font: italic 12px var(--font-heading); }

@@ -1,0 +1,17 @@
+import test_tabs { css, open_tab, wait }
+import ../helpers { click_cow, open_pasture, transfer }
+
+test "the signpost lists who is waiting, and the first of them crosses first" with test_tabs {
+  tab = open_tab("/")
+  open_pasture(tab, 4)
+
+  // Cows 5 and 6 start beside the bridge, but only 5's shortest way to the bell is over it.
+  expect tab.texts(css(".signpost text")) == ["Lowest first", "5"]
+  transfer(tab, 1, 2)
+  expect tab.texts(css(".signpost .tag")) == ["6", "7"]
+
+  for number in [7, 4] { click_cow(tab, number) }
+  wait(500ms)
+  expect tab.attribute(css("#cow-6"), "style") == "translate: 480px 473px;"
+  expect tab.texts(css(".signpost .tag")) == ["1", "7"]
+}
