@@ -17,6 +17,10 @@ header {
 
 h1 { margin: 0 auto 0 0; font-size: 1.55rem; }
 
+header button { color: inherit; }
+header button:hover { background: #ffffff22; }
+header button:focus-visible { outline-color: var(--paper); }
+
 .stage { grid-area: stage; position: relative; }
 
 .panel {

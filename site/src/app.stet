@@ -1,5 +1,6 @@
 import icons { Icon }
 import widgets/shortcuts
+import widgets/tooltips { Tooltips }
 import ./commands
 import ./panel/homecoming { Homecoming }
 import ./panel/pastures { Pastures }
@@ -10,6 +11,7 @@ import ./panel/tools { Tools }
 import ./picture/scene { Scene }
 import ./play
 import ./rules/levels { levels }
+import ./sound
 
 view Page() {
   var keys = shortcuts.Listener()
@@ -19,7 +21,10 @@ view Page() {
     class="light"
     on.keydown={if @keys.press(event, commands.all) is some(command) { commands.run(command) }}
   >
-    <header><h1>"Who Wears the Bell"</h1></header>
+    <header>
+      <h1>"Who Wears the Bell"</h1>
+      <SoundButton/>
+    </header>
     <section class="stage" aria-label="The mountainside">
       <Scene/>
       <Prompt/>
@@ -41,5 +46,14 @@ view Page() {
       <Roster/>
     </section>
     if @is_choosing { <Pastures on.close={@is_choosing = false}/> }
+    <Tooltips/>
   </main>
+}
+
+view SoundButton() {
+  label = if sound.is_on { "Turn sound off" } else { "Turn sound on" }
+
+  <button class="ghost icon" aria-label={label} data-tip={label} on.click={sound.toggle()}>
+    <Icon name={if sound.is_on { icons.volume_2 } else { icons.volume_x }}/>
+  </button>
 }

@@ -15,3 +15,12 @@ test "cows, bells and stalls are drawn where the chart has them" {
   expect tab.texts(css(".barn.farm-rowan .stall")) == ["1", "2", "3"]
   expect tab.texts(css(".barn.farm-gentian .stall")) == ["4", "5"]
 }
+
+test "the sound stays off once it's turned off" {
+  tab = open_tab("/")
+  tab.click("Turn sound off")
+  tab.reload()
+  expect tab.is_visible("Turn sound on")
+  tab.press("m")
+  expect tab.is_visible("Turn sound off")
+}

@@ -8,6 +8,7 @@ import ./rules/level { Level }
 import ./rules/levels { levels }
 import ./rules/progress { Progress }
 import ./rules/walk { stretch }
+import ./sound
 
 // This matches `--step` in style.css.
 const step_time = 400ms
@@ -66,10 +67,15 @@ pub fn choose(cow: Size, is_touch: Bool) {
   if not @can_move { return }
 
   if @current.herd.bell_on(cow) is some(bell) {
-    if @held == bell { put_back() } else { (@held, @tapped, @hint) = (bell, none, none) }
+    if @held == bell { put_back() } else { pick_up(bell) }
   } else if move_to(cow) is some(move) {
     if is_touch and (@tapped else @suggested_cow) != cow { @tapped = cow } else { make_move(move) }
   }
+}
+
+fn pick_up(bell: Bell) {
+  (@held, @tapped, @hint) = (bell, none, none)
+  sound.ring(bell)
 }
 
 pub fn put_back() { (@held, @pointed, @tapped, @hint) = (none, none, none, none) }
@@ -81,7 +87,7 @@ pub fn ask_for_hint() {
   @plan = plan_for(@current, @plan) else []
   made = @current.moves.size
   if @plan.get(made) is some(move) {
-    @held = move.bell
+    pick_up(move.bell)
     @hint = :suggested(move, @plan.size - made)
   } else {
     @hint = :no_way_found
@@ -111,10 +117,12 @@ action act_out(stages: List<Herd>) {
 
   for at, stage in stages {
     @walking = Step { from: stages[max(at - 1, 0)], to: stage }
+    sound.jangle(stage.collars.map(collar => collar.bell))
     await sleep(step_time)
   }
 
   @walking = none
+  if @is_won { sound.celebrate() }
 }
 
 pub fn undo() { switch_to(@current.undone()) }
