@@ -2,6 +2,7 @@ import icons { Icon }
 import widgets/shortcuts
 import widgets/tooltips { Tooltips }
 import ./commands
+import ./panel/help { Help }
 import ./panel/homecoming { Homecoming }
 import ./panel/pastures { Pastures }
 import ./panel/prompt { Prompt }
@@ -24,30 +25,47 @@ view Page() {
     <header>
       <h1>"Who Wears the Bell"</h1>
       <SoundButton/>
+      <HelpButton/>
     </header>
     <section class="stage" aria-label="The mountainside">
       <Scene/>
       <Prompt/>
       if play.is_won { <Homecoming on.choose={@is_choosing = true}/> }
     </section>
-    <section class="panel" aria-label="This pasture">
-      <div class="heading">
-        <hgroup>
-          <p>"Pasture {play.level_number} of {levels.size}"</p>
-          <h2>{play.current.level.title}</h2>
-        </hgroup>
-        <button class="small" on.click={@is_choosing = true}>
-          <Icon name={icons.map}/>"Pastures"
-        </button>
-      </div>
-      <p class="story">{play.current.level.story}</p>
-      <Score/>
-      <Tools/>
-      <Roster/>
-    </section>
+    <Panel on.choose={@is_choosing = true}/>
     if @is_choosing { <Pastures on.close={@is_choosing = false}/> }
     <Tooltips/>
   </main>
+}
+
+view Panel(on.choose) {
+  <section class="panel" aria-label="This pasture">
+    <div class="heading">
+      <hgroup>
+        <p>"Pasture {play.level_number} of {levels.size}"</p>
+        <h2>{play.current.level.title}</h2>
+      </hgroup>
+      <button class="small" on.click={on.choose()}><Icon name={icons.map}/>"Pastures"</button>
+    </div>
+    <p class="story">{play.current.level.story}</p>
+    <Score/>
+    <Tools/>
+    <Roster/>
+  </section>
+}
+
+view HelpButton() {
+  var is_open = false
+
+  <button
+    class="ghost icon"
+    aria-label="How to play"
+    data-tip="How to play"
+    on.click={@is_open = true}
+  >
+    <Icon name={icons.circle_question_mark}/>
+  </button>
+  if @is_open { <Help on.close={@is_open = false}/> }
 }
 
 view SoundButton() {

@@ -24,3 +24,14 @@ test "the sound stays off once it's turned off" {
   tab.press("m")
   expect tab.is_visible("Turn sound off")
 }
+
+test "the help gives each bell's reach, and keeps the game's keys while it's open" {
+  tab = open_tab("/")
+  tab.click("How to play")
+  expect tab.texts(css(".reaches li")) == ["Great, 5 paces", "Middle, 4 paces", "Little, 3 paces"]
+  tab.press("h")
+  tab.press("escape")
+  expect tab.count(css("dialog")) == 0 and tab.count(css(".suggestion")) == 0
+  tab.press("h")
+  expect tab.count(css(".suggestion")) == 1
+}

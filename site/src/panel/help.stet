@@ -1,0 +1,70 @@
+import widgets/dialog { Dialog }
+import widgets/shortcuts
+import ../commands
+import ../rules/bells { Bell }
+import ../rules/walk { steps_per_move }
+import ./roster { BellIcon }
+
+pub view Help(on.close) {
+  <Dialog class="paper help" aria-label="How to play" on.close={on.close()}>
+    <header><h2>"How to play"</h2><button on.click={on.close()}>"Close"</button></header>
+    <p>
+      "Autumn has come, and the farms' cattle are mixed together on the high pasture. "
+      "Bring every cow to the barn that matches her blanket, in as few transfers as you can."
+    </p>
+    <div class="topics"><Moves/><Following/><Loudness/><RightOfWay/></div>
+    <section>
+      <h3>"Keys"</h3>
+      <p>"Tab through the list of cows, and press Enter to pick one."</p>
+      <shortcuts.Sheet commands={commands.all}/>
+    </section>
+  </Dialog>
+}
+
+view Moves() {
+  <section>
+    <h3>"A move"</h3>
+    <p>
+      "Pick a cow with a bell, and then any cow without one, even one who's home. The bell changes "
+      "necks, and the whole herd walks {steps_per_move} steps. Point at a cow, or tap her once, to "
+      "see first where everyone would stop."
+    </p>
+  </section>
+}
+
+view Following() {
+  <section>
+    <h3>"Who follows whom"</h3>
+    <p>
+      "A belled cow heads for her own barn. Before each step, every other cow listens, and walks "
+      "toward the loudest bell. If she hears none, she stays put. A cow at home stays there, "
+      "and her bell goes on ringing."
+    </p>
+  </section>
+}
+
+view Loudness() {
+  <section>
+    <h3>"The loudest bell"</h3>
+    <p>
+      "Sound travels straight, fades with each pace, and stops at a ridge. The bigger bell wins a "
+      "tie. Each place has the color of the bell that's loudest there."
+    </p>
+    <ul class="reaches">
+      for bell in Bell.all {
+        <li><BellIcon bell={bell}/>"{bell.label}, {bell.reach} paces"</li>
+      }
+    </ul>
+  </section>
+}
+
+view RightOfWay() {
+  <section>
+    <h3>"Right of way"</h3>
+    <p>
+      "No two cows share a place. When several want the same place or bridge, the lowest number "
+      "gets it. Cows who meet head on squeeze past, except on a bridge. A cow won't enter another "
+      "farm's barn, but she can block its door."
+    </p>
+  </section>
+}
