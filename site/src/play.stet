@@ -26,8 +26,12 @@ pub var held: Bell? = none
 // The cow under the mouse, or the one with the keyboard's focus.
 var pointed: Size? = none
 
-// A finger can't hover, so its first tap on a cow only shows what would happen.
+// The cow who was last picked without a move being made. A finger can't hover, so its first tap on
+// a cow only shows what would happen.
 pub var tapped: Size? = none
+
+// Not every browser says that a click came from a finger, so this is noted when the press begins.
+var is_touch = false
 
 pub type Hint = suggested(move: Collar, transfers_left: Int) | no_way_found
 
@@ -58,18 +62,22 @@ pub fn is_stepping(cow: Size) -> Bool {
   @walking is some(step) and step.from.spots.get(cow) != step.to.spots.get(cow)
 }
 
+pub fn note_press(by_finger: Bool) { @is_touch = by_finger }
+
 pub fn point_at(cow: Size?) {
   @pointed = if @can_move { cow } else { none }
 }
 
 // Picks up this cow's bell, puts it back, or gives her the one that's held.
-pub fn choose(cow: Size, is_touch: Bool) {
+pub fn choose(cow: Size) {
   if not @can_move { return }
 
   if @current.herd.bell_on(cow) is some(bell) {
     if @held == bell { put_back() } else { pick_up(bell) }
   } else if move_to(cow) is some(move) {
-    if is_touch and (@tapped else @suggested_cow) != cow { @tapped = cow } else { make_move(move) }
+    if @is_touch and (@tapped else @suggested_cow) != cow { @tapped = cow } else { make_move(move) }
+  } else {
+    @tapped = cow
   }
 }
 

@@ -39,6 +39,7 @@ test "a bell can be put back, or changed for another, at no cost" {
   expect prompt(tab) == "Who wears the great bell next? Pick a cow without one."
   click_cow(tab, 5)
   click_cow(tab, 2)
+  expect prompt(tab) == "Berta (2) has no bell to give. Pick a cow who wears one."
   expect score(tab)[0] == "0"
 }
 
@@ -125,7 +126,7 @@ test "the game goes on when nothing can be saved" {
 test "a hint picks up the bell and points to the cow, but leaves the move to the player" {
   tab = open_tab("/")
   tab.click("Hint")
-  expect prompt(tab) == "Give the middle bell to Berta (2). All can be home in 3 more transfers."
+  expect prompt(tab) == "Pick Berta (2) for the middle bell. All can be home in 3 more transfers."
   expect tab.count(css("#cow-2 .suggestion")) == 1 and score(tab)[0] == "0"
   click_cow(tab, 4)
   expect tab.count(css(".suggestion")) == 0

@@ -6,10 +6,12 @@ live message = if play.is_won {
   "Everyone is home."
 } else if play.is_walking and play.current.moves.last() is some(move) {
   "{name_and_number(move.cow)} takes the {move.bell.name} bell, and the herd walks on."
+} else if play.tapped is some(cow) and play.held is none {
+  "{name_and_number(cow)} has no bell to give. Pick a cow who wears one."
 } else if play.tapped is some(cow) {
   "The tags show where each cow would stop. Tap {name_and_number(cow)} again to set off."
 } else if play.hint is some(:suggested(move, left)) and play.considered == move {
-  "Give the {move.bell.name} bell to {name_and_number(move.cow)}. "
+  "Pick {name_and_number(move.cow)} for the {move.bell.name} bell. "
     + "All can be home in {left.with_noun("more transfer", "more transfers")}."
 } else if play.hint == :no_way_found {
   "No way home was found from here. Try undoing a move."

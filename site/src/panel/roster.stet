@@ -19,7 +19,8 @@ view CowButton(cow: Size) {
     aria-label="{name_of(cow)}, number {cow + 1}, of {farm.label}"
     aria-describedby="doing-{cow + 1}"
     aria-pressed={if worn is not none { play.held == worn }}
-    on.click={play.choose(cow, event.touch)}
+    on.pointerdown={play.note_press(event.touch)}
+    on.click={play.choose(cow)}
     on.pointerenter={if not event.touch { play.point_at(cow) }}
     on.pointerleave={play.point_at(none)}
     on.focus={play.point_at(cow)}

@@ -40,7 +40,8 @@ view HerdCow(cow: Size, herd: Herd, mountain: Mountain) {
     class.faces-left={faces_left(herd, mountain, cow)}
     style.translate="{at.x.round()}px {at.y.round()}px"
     role="presentation"
-    on.click={play.choose(cow, event.touch)}
+    on.pointerdown={play.note_press(event.touch)}
+    on.click={play.choose(cow)}
     on.pointerenter={if not event.touch { play.point_at(cow) }}
     on.pointerleave={play.point_at(none)}
   >
