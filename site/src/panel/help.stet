@@ -62,7 +62,7 @@ view RightOfWay() {
   <section>
     <h3>"Right of way"</h3>
     <p>
-      "No two cows share a place. When several want the same place or bridge, the lowest number "
+      "No two cows share a place. When several want the same free place or bridge, the lowest number "
       "gets it. Cows who meet head on squeeze past, except on a bridge. A cow won't enter another "
       "farm's barn, but she can block its door."
     </p>

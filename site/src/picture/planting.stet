@@ -42,7 +42,7 @@ fn feature_positions(chart: Chart) -> List<Xy> {
   for place in chart.mountain.places {
     at = at_point(place.point)
     positions.push(at)
-    if place.ground is :barn(_) { positions += [at.plus(-40.0, 10.0), at.plus(40.0, 10.0)] }
+    if place.ground is :barn(_) { positions += [at.plus(-40.0, 35.0), at.plus(40.0, 35.0)] }
   }
 
   positions

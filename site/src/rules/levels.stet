@@ -1,4 +1,4 @@
-// The twelve pastures, from the easiest to the hardest. rules/chart.stet explains the drawings.
+// The twelve pastures, in the order they're played. rules/chart.stet explains the drawings.
 import ./level { Level }
 
 pub const levels: List<Level> = [
@@ -275,7 +275,7 @@ pub const levels: List<Level> = [
   Level {
     id: "descent",
     title: "The Great Descent",
-    story: "Twelve cows, three bells and two bridges, with snow in the air. The whole valley has come out to watch.",
+    story: "Twelve cows, three bells and two bridges, and snow on the way. Keep them moving, or the crossing will jam for good.",
     wearers: [(:great, 8), (:middle, 9), (:little, 12)],
     shortest: [(:little, 1), (:middle, 6), (:great, 9), (:great, 12), (:middle, 10), (:great, 11)],
     drawing: `
