@@ -1,4 +1,5 @@
 import test_tabs { css, open_tab }
+import ./helpers { open_pasture }
 
 with test_tabs
 
@@ -34,4 +35,18 @@ test "the help gives each bell's reach, and keeps the game's keys while it's ope
   expect tab.count(css("dialog")) == 0 and tab.count(css(".suggestion")) == 0
   tab.press("h")
   expect tab.count(css(".suggestion")) == 1
+}
+
+test "the widest pasture fits a phone" {
+  tab = open_tab("/")
+  tab.resize(360, 700)
+  open_pasture(tab, 12)
+  expect not tab.overflows_horizontally(css("html"))
+  expect tab.bounding_boxes(css(".cow, .barn"))
+    .all(box => box.x >= 0.0 and box.x + box.width <= 360.0)
+}
+
+test "clicking at random never breaks the page" {
+  set_time_limit(120s)
+  open_tab("/").run_random_steps(150)
 }

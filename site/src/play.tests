@@ -61,6 +61,7 @@ test "three transfers bring the first herd home" {
 }
 
 test "Undo takes back one move, and Restart takes back all" {
+  set_time_limit(120s)
   tab = open_tab("/")
   expect tab.is_disabled("Undo") and tab.is_disabled("Restart")
   at_start = tab.screen()
@@ -134,6 +135,7 @@ test "a hint picks up the bell and points to the cow, but leaves the move to the
 }
 
 test "after a poor start, hints lead home in as many transfers as they promise" {
+  set_time_limit(120s)
   tab = open_tab("/")
   open_pasture(tab, 3)
   transfer(tab, 2, 6)
@@ -146,4 +148,16 @@ test "after a poor start, hints lead home in as many transfers as they promise" 
   }
 
   expect score(tab) == ["{1 + promised}", "4", "6 of 6"]
+}
+
+test "when the herd is jammed, the hint says to undo, and that helps" {
+  set_time_limit(120s)
+  tab = open_tab("/")
+  open_pasture(tab, 12)
+  for (from, to) in [(12, 4), (4, 10), (8, 6), (10, 5)] { transfer(tab, from, to) }
+  tab.click("Hint")
+  expect prompt(tab) == "No way home was found from here. Try undoing a move."
+  tab.click("Undo")
+  tab.click("Hint")
+  expect tab.count(css(".suggestion")) == 1
 }

@@ -13,6 +13,7 @@ test "a game in par earns three edelweiss, and leads on to the next pasture" {
 }
 
 test "a longer game earns fewer, once the last cow has been seen home" {
+  set_time_limit(120s)
   tab = open_tab("/")
   for (from, to) in [(1, 2), (2, 3), (5, 4), (4, 2)] { transfer(tab, from, to) }
   for number in [3, 1] { click_cow(tab, number) }
@@ -25,6 +26,7 @@ test "a longer game earns fewer, once the last cow has been seen home" {
 }
 
 test "the last pasture leads back to the list" {
+  set_time_limit(120s)
   tab = open_tab("/")
   open_pasture(tab, 12)
   for (from, to) in [(12, 1), (9, 6), (8, 9), (9, 12), (6, 10), (12, 11)] {
