@@ -17,10 +17,13 @@ pub fn place_of(herd: Herd, mountain: Mountain, cow: Size) -> Size {
 }
 
 pub fn peals_of(herd: Herd, mountain: Mountain) -> List<Peal> {
-  herd.collars.map(collar => Peal {
-    bell: collar.bell,
-    place: place_of(herd, mountain, collar.cow),
-  })
+  claim result.size == herd.collars.size
+  claim every at, worn in herd.collars {
+    result[at].bell == worn.bell
+      and if herd.spots[worn.cow] is :out(place) { result[at].place == place }
+  }
+
+  herd.collars.map(worn => Peal { bell: worn.bell, place: place_of(herd, mountain, worn.cow) })
 }
 
 pub fn intent_of(herd: Herd, mountain: Mountain, cow: Size) -> Intent {
@@ -85,6 +88,11 @@ pub fn step(edit herd: Herd, mountain: Mountain) {
     mountain.bridges,
   )
   claim nobody_passes_on_bridges(old herd.spots, herd.spots, mountain.bridges)
+
+  // No bell can lure a cow back out of her barn.
+  claim every cow, spot in old herd.spots {
+    if spot == :home { herd.spots[cow] == :home }
+  }
 
   wishes = wishes_of(herd, mountain)
   herd.walk_toward(wishes, mountain.bridges)
