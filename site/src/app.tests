@@ -50,3 +50,12 @@ test "clicking at random never breaks the page" {
   set_time_limit(120s)
   open_tab("/").run_random_steps(150)
 }
+
+test "the prompt keeps clear of the cows on a phone that's held sideways" {
+  tab = open_tab("/")
+  tab.resize(740, 360)
+  open_pasture(tab, 12)
+  tab.press("h")
+  prompt = tab.bounding_box(css(".prompt"))
+  expect tab.bounding_boxes(css(".cow")).all(cow => not cow.overlaps(prompt))
+}

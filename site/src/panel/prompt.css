@@ -11,6 +11,11 @@
   text-align: center;
 }
 
+/* A low window has little sky, and the words mustn't cover the top row of cows. */
+@media (max-height: 560px) {
+  .prompt { inset: 0.25rem 0.25rem auto; padding: 0.2rem 0.7rem; font-size: 0.85rem; }
+}
+
 /* Its height is fixed here, so that nothing moves under a finger when the words change. */
 @media (orientation: portrait) {
   .prompt {

@@ -3,7 +3,7 @@ import ../rules/geometry { Point }
 import ../rules/mountain { Mountain }
 
 // This much is always in sight. The scenery goes on beyond it.
-pub const frame = "90 0 780 820"
+pub const frame = "90 0 780 845"
 pub const middle = Xy { x: 480.0, y: 470.0 }
 pub const pace = 80.0
 

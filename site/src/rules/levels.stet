@@ -53,7 +53,7 @@ pub const levels: List<Level> = [
   Level {
     id: "ridge",
     title: "Behind the Ridge",
-    story: "Three farms, and only two bells. No sound crosses the ridge, so a cow on the far side goes her own way.",
+    story: "Three farms, and only two bells. No sound crosses the ridge, so it can keep two processions apart.",
     wearers: [(:great, 2), (:middle, 1)],
     shortest: [(:middle, 5), (:middle, 1), (:middle, 4), (:great, 5)],
     drawing: `
