@@ -1,5 +1,5 @@
 import test_tabs { css, open_tab }
-import ./helpers { open_pasture }
+import ./helpers { open_pasture, win_first_pasture }
 
 with test_tabs
 
@@ -15,6 +15,21 @@ test "cows, bells and stalls are drawn where the chart has them" {
   expect tab.attribute(css("#worn-middle"), "style") == "translate: 623px 251px;"
   expect tab.texts(css(".barn.farm-rowan .stall")) == ["1", "2", "3"]
   expect tab.texts(css(".barn.farm-gentian .stall")) == ["4", "5"]
+}
+
+test "each cow wears her number and her farm's color, on the mountain and in the list" {
+  tab = open_tab("/")
+  expect tab.texts(css(".cow.farm-rowan .number")) == ["1", "2", "3"]
+  expect tab.texts(css(".cow.farm-gentian .number")) == ["4", "5"]
+  expect tab.texts(css(".roster .farm-gentian .ear-tag")) == ["4", "5"]
+}
+
+test "cows fill their barn's stalls from left to right, by number" {
+  tab = open_tab("/")
+  win_first_pasture(tab)
+  for cow, x in [246, 280, 314, 663, 697] {
+    expect tab.attribute(css("#cow-{cow + 1}.home"), "style") == "translate: {x}px 705px;"
+  }
 }
 
 test "the sound stays off once it's turned off" {

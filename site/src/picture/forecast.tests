@@ -23,6 +23,7 @@ test "cows end up where the forecast said" {
   tab.focus("Berta, number 2, of Rowan")
   expect tab.attribute(css("#arrival-5"), "transform") == "translate(600,542)"
   expect tab.attribute(css("#arrival-3"), "transform") == "translate(520,542)"
+  expect tab.texts(css("#arrival-5 .farm-gentian, #arrival-3 .farm-rowan")) == ["3", "5"]
   tab.press("enter")
   wait(3s)
   expect tab.attribute(css("#cow-5"), "style") == "translate: 600px 542px;"
