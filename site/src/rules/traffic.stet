@@ -56,6 +56,7 @@ pub fn advance(from: [Spot], wishes: [Spot], bridges: [Size]) -> List<Spot> {
 
   var spots: List<Spot> = from
   loop {
+    // The rules hold after each single cow's move, and so they hold at the end.
     invariant spots.size == from.size and are_apart(spots)
     invariant every cow in 0..from.size { spots[cow] == wishes[cow] or spots[cow] == from[cow] }
     invariant keeps_bridge_order(from, wishes, spots, bridges)
