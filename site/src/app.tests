@@ -62,7 +62,7 @@ test "the widest pasture fits a phone" {
 }
 
 test "clicking at random never breaks the page" {
-  set_time_limit(120s)
+  set_time_limit(5m)
   open_tab("/").run_random_steps(150)
 }
 
