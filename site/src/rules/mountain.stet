@@ -26,6 +26,14 @@ pub type Mountain {
   ways_to: List<List<Way>>,
   sound_paths: List<List<Size?>>,
 }
+  // The bridges and the barns are just where the ground has them.
+  claim every place: Size {
+    @bridges.has(place) == (place < @places.size and @places[place].ground == :bridge)
+  }
+  claim @barns.size == Farm.all.size
+  claim every farm: Farm {
+    @barns[Int(farm)] == @places.find_where(place => place.ground == :barn(farm))
+  }
   claim @sound_paths.size == @places.size
   claim every row in @sound_paths { row.size == @places.size }
   claim every from in 0..@places.size {
@@ -36,6 +44,8 @@ pub type Mountain {
 
 // Fails if some place can't be reached from another.
 pub fn Mountain.new(places: [Place], ridges: [Ridge]) -> Mountain {
+  claim if succeeds { result.places == places and result.ridges == ridges }
+
   all = List<Size>.filled_by(places.size, place => place)
   Mountain {
     places,
@@ -75,9 +85,15 @@ fn count_steps(places: [Place], goal: Size) -> List<Size> {
   List.filled_by(places.size, place => steps.get(place) else fail CutOff {})
 }
 
-pub fn Mountain.has_barn(self, farm: Farm) -> Bool { @barns[Int(farm)] is not none }
+pub fn Mountain.has_barn(self, farm: Farm) -> Bool {
+  claim result == @places.any(place => place.ground == :barn(farm))
+
+  @barns[Int(farm)] is not none
+}
 
 pub fn Mountain.barn(self, farm: Farm) -> Size {
+  claim result < @places.size and @places[result].ground == :barn(farm)
+
   @barns[Int(farm)] else panic("this farm has no barn here")
 }
 

@@ -10,17 +10,26 @@ pub type Intent = resting | leading(Bell) | following(Peal) | grazing
 
 // A cow at home is at her barn, so her bell is heard from there.
 pub fn place_of(herd: Herd, mountain: Mountain, cow: Size) -> Size {
+  require cow < herd.spots.size
+  claim stands_at(herd, mountain, cow, result)
+
   match herd.spots[cow] {
     :out(place) => place
     :home => mountain.barn(herd.farms[cow])
   }
 }
 
+spec fn stands_at(herd: Herd, mountain: Mountain, cow: Size, place: Size) -> Bool {
+  require cow < herd.spots.size
+
+  if herd.spots[cow] != :home { return herd.spots[cow] == :out(place) }
+  place < mountain.places.size and mountain.places[place].ground == :barn(herd.farms[cow])
+}
+
 pub fn peals_of(herd: Herd, mountain: Mountain) -> List<Peal> {
   claim result.size == herd.collars.size
   claim every at, worn in herd.collars {
-    result[at].bell == worn.bell
-      and if herd.spots[worn.cow] is :out(place) { result[at].place == place }
+    result[at].bell == worn.bell and stands_at(herd, mountain, worn.cow, result[at].place)
   }
 
   herd.collars.map(worn => Peal { bell: worn.bell, place: place_of(herd, mountain, worn.cow) })
