@@ -4,7 +4,11 @@
 // A cow at home has a stall of her own, so she's in nobody's way.
 pub type Spot = out(place: Size) | home
 
-pub fn is_taken(spots: [Spot], spot: Spot) -> Bool { spot != :home and spots.has(spot) }
+pub fn is_taken(spots: [Spot], spot: Spot) -> Bool {
+  claim result == any other in spots { other is :out(_) and other == spot }
+
+  spot != :home and spots.has(spot)
+}
 
 pub spec fn are_apart(spots: [Spot]) -> Bool {
   every a in 0..spots.size {
@@ -12,7 +16,11 @@ pub spec fn are_apart(spots: [Spot]) -> Bool {
   }
 }
 
-pub fn is_bridge(bridges: [Size], spot: Spot) -> Bool { spot is :out(place) and bridges.has(place) }
+pub fn is_bridge(bridges: [Size], spot: Spot) -> Bool {
+  claim result == any bridge in bridges { spot == :out(bridge) }
+
+  spot is :out(place) and bridges.has(place)
+}
 
 // A cow doesn't get onto a bridge that a cow with a lower number also wants.
 pub spec fn keeps_bridge_order(from: [Spot], wishes: [Spot], to: [Spot], bridges: [Size]) -> Bool {
@@ -23,6 +31,44 @@ pub spec fn keeps_bridge_order(from: [Spot], wishes: [Spot], to: [Spot], bridges
       if wishes[early] == wishes[late] and is_bridge(bridges, wishes[late]) {
         to[late] == from[late]
       }
+    }
+  }
+}
+
+// Two cows who each want the other's place, where neither place is a bridge.
+pub spec fn meet_in_the_open(
+  from: [Spot],
+  wishes: [Spot],
+  bridges: [Size],
+  a: Int,
+  b: Int,
+) -> Bool {
+  require from.size == wishes.size and 0 <= a < from.size and 0 <= b < from.size
+
+  is_narrow = is_bridge(bridges, from[a]) or is_bridge(bridges, from[b])
+  wishes[a] == from[b] and wishes[b] == from[a] and not is_narrow
+}
+
+// A cow doesn't get any place that a lower number also wants, unless she squeezes past the cow who
+// stood there, since then the place was never free.
+pub spec fn lowest_goes_first(from: [Spot], wishes: [Spot], to: [Spot], bridges: [Size]) -> Bool {
+  require from.size == wishes.size == to.size
+
+  every late in 0..from.size {
+    every early in 0..late {
+      if wishes[early] == wishes[late] and wishes[late] != :home and to[late] != from[late] {
+        any other in 0..from.size { meet_in_the_open(from, wishes, bridges, late, other) }
+      }
+    }
+  }
+}
+
+pub spec fn pass_in_the_open(from: [Spot], wishes: [Spot], to: [Spot], bridges: [Size]) -> Bool {
+  require from.size == wishes.size == to.size
+
+  every a in 0..from.size {
+    every b in 0..from.size {
+      if meet_in_the_open(from, wishes, bridges, a, b) { to[a] == from[b] }
     }
   }
 }
@@ -47,6 +93,8 @@ pub fn advance(from: [Spot], wishes: [Spot], bridges: [Size]) -> List<Spot> {
 
   claim result.size == from.size and are_apart(result)
   claim keeps_bridge_order(from, wishes, result, bridges)
+  claim lowest_goes_first(from, wishes, result, bridges)
+  claim pass_in_the_open(from, wishes, result, bridges)
   claim nobody_passes_on_bridges(from, result, bridges)
 
   // A cow gets her wish, or else she waits because another cow stands there.
@@ -60,7 +108,15 @@ pub fn advance(from: [Spot], wishes: [Spot], bridges: [Size]) -> List<Spot> {
     invariant spots.size == from.size and are_apart(spots)
     invariant every cow in 0..from.size { spots[cow] == wishes[cow] or spots[cow] == from[cow] }
     invariant keeps_bridge_order(from, wishes, spots, bridges)
+    invariant lowest_goes_first(from, wishes, spots, bridges)
     invariant nobody_passes_on_bridges(from, spots, bridges)
+    invariant every a in 0..from.size {
+      every b in 0..from.size {
+        if meet_in_the_open(from, wishes, bridges, a, b) {
+          (spots[a] == from[a]) == (spots[b] == from[b])
+        }
+      }
+    }
 
     if first_with_room(spots, wishes) is some(cow) {
       spots[cow] = wishes[cow]

@@ -13,6 +13,19 @@ test "the lowest number gets the bridge, even if it's only just been left" {
   expect advance(out([1, 5, 2]), out([5, 6, 5]), [5]) == out([5, 6, 2])
 }
 
+test "the lowest number gets any other free place too" {
+  expect advance(out([2, 1]), out([5, 5]), []) == out([5, 1])
+  expect advance(out([1, 5, 2]), out([5, 6, 5]), []) == out([5, 6, 2])
+}
+
+test "two cows who squeeze past each other leave no room for a lower number" {
+  expect advance(out([1, 2, 3]), out([2, 3, 2]), []) == out([1, 3, 2])
+}
+
+test "cows in a ring, who each want the next one's place, all wait" {
+  expect advance(out([1, 2, 3]), out([2, 3, 1]), []) == out([1, 2, 3])
+}
+
 test "cows pass each other on a trail, but not on a bridge" {
   expect advance(out([1, 2]), out([2, 1]), []) == out([2, 1])
   expect advance(out([1, 2]), out([2, 1]), [each(1, 2)]) == out([1, 2])

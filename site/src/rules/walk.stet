@@ -2,7 +2,9 @@
 import ./bells { Bell, Peal, loudest }
 import ./herd { Collar, Herd }
 import ./mountain { Mountain }
-import ./traffic { Spot, is_taken, keeps_bridge_order, nobody_passes_on_bridges }
+import ./traffic {
+  Spot, is_taken, keeps_bridge_order, lowest_goes_first, nobody_passes_on_bridges, pass_in_the_open,
+}
 
 pub const steps_per_move = 4
 
@@ -90,12 +92,11 @@ pub fn queue_for(herd: Herd, mountain: Mountain, place: Size) -> List<Size> {
 pub fn step(edit herd: Herd, mountain: Mountain) {
   claim herd.collars == old herd.collars and herd.farms == old herd.farms
   claim every cow in 0..herd.spots.size { walks_rightly(old herd, herd, mountain, cow) }
-  claim keeps_bridge_order(
-    old herd.spots,
-    wishes_of(old herd, mountain),
-    herd.spots,
-    mountain.bridges,
-  )
+
+  spec wanted = wishes_of(old herd, mountain)
+  claim keeps_bridge_order(old herd.spots, wanted, herd.spots, mountain.bridges)
+  claim lowest_goes_first(old herd.spots, wanted, herd.spots, mountain.bridges)
+  claim pass_in_the_open(old herd.spots, wanted, herd.spots, mountain.bridges)
   claim nobody_passes_on_bridges(old herd.spots, herd.spots, mountain.bridges)
 
   // No bell can lure a cow back out of her barn.
