@@ -1,5 +1,6 @@
 // The mountainside: its places, the trails between them, and how far sound has to travel.
 import ./geometry { Point, Ridge, paces_between }
+import ./ways { Way, are_shortest, are_two_way, find_ways }
 
 pub table Farm | label: Str {
   rowan        | "Rowan"
@@ -12,10 +13,7 @@ pub type Ground = pasture | bridge | barn(Farm)
 // A place is known by its position in the mountain's list. `neighbors` are one step along a trail.
 pub data Place { point: Point, ground: Ground, neighbors: List<Size> = [] }
 
-// How many steps it is to somewhere, and which place comes next on the way.
-data Way { steps: Size, next: Size }
-
-pub type CutOff {}
+pub type OneWayTrail {}
 
 // The tables are worked out once, since a search for the best moves reads them millions of times.
 pub type Mountain {
@@ -34,6 +32,8 @@ pub type Mountain {
   claim every farm: Farm {
     @barns[Int(farm)] == @places.find_where(place => place.ground == :barn(farm))
   }
+  claim @ways_to.size == @places.size
+  claim every goal, toward in @ways_to { are_shortest(toward, @places, goal) }
   claim @sound_paths.size == @places.size
   claim every row in @sound_paths { row.size == @places.size }
   claim every from in 0..@places.size {
@@ -42,10 +42,11 @@ pub type Mountain {
     }
   }
 
-// Fails if some place can't be reached from another.
+// Fails if a trail runs only one way, or some place can't be reached from another.
 pub fn Mountain.new(places: [Place], ridges: [Ridge]) -> Mountain {
   claim if succeeds { result.places == places and result.ridges == ridges }
 
+  if not are_two_way(places) { fail OneWayTrail {} }
   all = List<Size>.filled_by(places.size, place => place)
   Mountain {
     places,
@@ -62,29 +63,6 @@ fn sound_path(from: Point, to: Point, ridges: [Ridge]) -> Size? {
   paces_between(from, to)
 }
 
-// Where two ways are equally short, the one that starts higher up wins, and then the one on the
-// left.
-fn find_ways(places: [Place], goal: Size) -> List<Way> {
-  steps = count_steps(places, goal)
-  List.filled_by(places.size, place => {
-    nearer = places[place].neighbors.filter(neighbor => steps[neighbor] < steps[place])
-    next = nearer.min_by(neighbor => (places[neighbor].point.y, places[neighbor].point.x))
-    Way { steps: steps[place], next: next else goal }
-  })
-}
-
-fn count_steps(places: [Place], goal: Size) -> List<Size> {
-  var steps = Map<Size, Size>(), queue = Deque<(Size, Size)>()
-  queue.push_back((goal, 0))
-  while queue.pop_front() is some((place, count)) {
-    if steps.has(place) { continue }
-    steps[place] = count
-    for neighbor in places[place].neighbors { queue.push_back((neighbor, count + 1)) }
-  }
-
-  List.filled_by(places.size, place => steps.get(place) else fail CutOff {})
-}
-
 pub fn Mountain.has_barn(self, farm: Farm) -> Bool {
   claim result == @places.any(place => place.ground == :barn(farm))
 
@@ -97,9 +75,43 @@ pub fn Mountain.barn(self, farm: Farm) -> Size {
   @barns[Int(farm)] else panic("this farm has no barn here")
 }
 
-pub fn Mountain.steps_between(self, from: Size, to: Size) -> Size { @ways_to[to][from].steps }
+pub fn Mountain.steps_between(self, from: Size, to: Size) -> Size {
+  require from < @places.size and to < @places.size
+  claim (result == 0) == (from == to)
 
-pub fn Mountain.next_toward(self, from: Size, to: Size) -> Size { @ways_to[to][from].next }
+  @ways_to[to][from].steps
+}
+
+pub fn Mountain.next_toward(self, from: Size, to: Size) -> Size {
+  require from < @places.size and to < @places.size
+  claim result < @places.size
+  claim if from == to {
+    result == to
+  } else {
+    @places[from].neighbors.has(result)
+      and @steps_between(result, to) == @steps_between(from, to) - 1
+  }
+
+  // Of two equally short ways, it's the one that starts higher up, and then the one on the left.
+  claim every other in @places[from].neighbors {
+    if other < @places.size and @steps_between(other, to) < @steps_between(from, to) {
+      (taken, rival) = (@places[result].point, @places[other].point)
+      taken.y < rival.y or (taken.y == rival.y and taken.x <= rival.x)
+    }
+  }
+
+  @ways_to[to][from].next
+}
+
+// No walk along the trails gets from its first place to its last in fewer steps than a cow's way
+// does.
+pub proof fn no_walk_is_shorter(mountain: Mountain, walk: [Size]) {
+  require walk.size > 0 and every place in walk { place < mountain.places.size }
+  require every at in 1..walk.size { mountain.places[walk[at - 1]].neighbors.has(walk[at]) }
+  claim mountain.steps_between(walk[0], walk[walk.size - 1]) <= walk.size - 1
+
+  if walk.size > 1 { no_walk_is_shorter(mountain, walk[1..]) }
+}
 
 // How many paces a sound travels between two places, or none if a ridge stops it.
 pub fn Mountain.sound_paces(self, from: Size, to: Size) -> Size? {
