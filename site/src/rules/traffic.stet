@@ -22,8 +22,26 @@ pub fn is_bridge(bridges: [Size], spot: Spot) -> Bool {
   spot is :out(place) and bridges.has(place)
 }
 
+pub spec fn keeps_right_of_way(from: [Spot], wishes: [Spot], to: [Spot], bridges: [Size]) -> Bool {
+  from.size == wishes.size == to.size
+    and moves_or_waits(from, wishes, to)
+    and keeps_bridge_order(from, wishes, to, bridges)
+    and lowest_goes_first(from, wishes, to, bridges)
+    and pass_in_the_open(from, wishes, to, bridges)
+    and nobody_passes_on_bridges(from, to, bridges)
+}
+
+// A cow gets her wish, or else she waits because another cow stands there.
+spec fn moves_or_waits(from: [Spot], wishes: [Spot], to: [Spot]) -> Bool {
+  require from.size == wishes.size == to.size
+
+  every cow in 0..from.size {
+    to[cow] == wishes[cow] or (to[cow] == from[cow] and is_taken(to, wishes[cow]))
+  }
+}
+
 // A cow doesn't get onto a bridge that a cow with a lower number also wants.
-pub spec fn keeps_bridge_order(from: [Spot], wishes: [Spot], to: [Spot], bridges: [Size]) -> Bool {
+spec fn keeps_bridge_order(from: [Spot], wishes: [Spot], to: [Spot], bridges: [Size]) -> Bool {
   require from.size == wishes.size == to.size
 
   every late in 0..from.size {
@@ -36,13 +54,7 @@ pub spec fn keeps_bridge_order(from: [Spot], wishes: [Spot], to: [Spot], bridges
 }
 
 // Two cows who each want the other's place, where neither place is a bridge.
-pub spec fn meet_in_the_open(
-  from: [Spot],
-  wishes: [Spot],
-  bridges: [Size],
-  a: Int,
-  b: Int,
-) -> Bool {
+spec fn meet_in_the_open(from: [Spot], wishes: [Spot], bridges: [Size], a: Int, b: Int) -> Bool {
   require from.size == wishes.size and 0 <= a < from.size and 0 <= b < from.size
 
   is_narrow = is_bridge(bridges, from[a]) or is_bridge(bridges, from[b])
@@ -51,7 +63,7 @@ pub spec fn meet_in_the_open(
 
 // A cow doesn't get any place that a lower number also wants, unless she squeezes past the cow who
 // stood there, since then the place was never free.
-pub spec fn lowest_goes_first(from: [Spot], wishes: [Spot], to: [Spot], bridges: [Size]) -> Bool {
+spec fn lowest_goes_first(from: [Spot], wishes: [Spot], to: [Spot], bridges: [Size]) -> Bool {
   require from.size == wishes.size == to.size
 
   every late in 0..from.size {
@@ -63,7 +75,7 @@ pub spec fn lowest_goes_first(from: [Spot], wishes: [Spot], to: [Spot], bridges:
   }
 }
 
-pub spec fn pass_in_the_open(from: [Spot], wishes: [Spot], to: [Spot], bridges: [Size]) -> Bool {
+spec fn pass_in_the_open(from: [Spot], wishes: [Spot], to: [Spot], bridges: [Size]) -> Bool {
   require from.size == wishes.size == to.size
 
   every a in 0..from.size {
@@ -73,7 +85,7 @@ pub spec fn pass_in_the_open(from: [Spot], wishes: [Spot], to: [Spot], bridges: 
   }
 }
 
-pub spec fn nobody_passes_on_bridges(from: [Spot], to: [Spot], bridges: [Size]) -> Bool {
+spec fn nobody_passes_on_bridges(from: [Spot], to: [Spot], bridges: [Size]) -> Bool {
   require from.size == to.size
 
   every a in 0..from.size {
@@ -92,15 +104,11 @@ pub fn advance(from: [Spot], wishes: [Spot], bridges: [Size]) -> List<Spot> {
   }
 
   claim result.size == from.size and are_apart(result)
+  claim moves_or_waits(from, wishes, result)
   claim keeps_bridge_order(from, wishes, result, bridges)
   claim lowest_goes_first(from, wishes, result, bridges)
   claim pass_in_the_open(from, wishes, result, bridges)
   claim nobody_passes_on_bridges(from, result, bridges)
-
-  // A cow gets her wish, or else she waits because another cow stands there.
-  claim every cow in 0..from.size {
-    result[cow] == wishes[cow] or (result[cow] == from[cow] and is_taken(result, wishes[cow]))
-  }
 
   var spots: List<Spot> = from
   loop {
@@ -144,4 +152,52 @@ fn pair_to_pass(spots: [Spot], wishes: [Spot], bridges: [Size]) -> (Size, Size)?
   }
 
   none
+}
+
+// The queue has just the cows who want to step onto this spot, lowest number first.
+pub spec fn is_queue(queue: [Size], spot: Spot, from: [Spot], wishes: [Spot]) -> Bool {
+  require from.size == wishes.size
+
+  (every cow in queue { cow < from.size })
+    and (every cow in 0..from.size {
+      queue.has(cow) == (wishes[cow] == spot and from[cow] != spot)
+    })
+    and every late in 0..queue.size {
+      every early in 0..late { queue[early] < queue[late] }
+    }
+}
+
+// Unless a cow stays on the bridge, the first in its queue has it next, and nobody else does.
+pub spec fn admits_first(queue: [Size], bridge: Spot, from: [Spot], to: [Spot]) -> Bool {
+  require from.size == to.size
+
+  is_held = any cow in 0..from.size { from[cow] == bridge and to[cow] == bridge }
+  is_held or every cow in 0..from.size { (to[cow] == bridge) == (queue.first() == cow) }
+}
+
+pub proof fn first_in_queue_crosses(
+  queue: [Size],
+  bridge: Size,
+  from: [Spot],
+  wishes: [Spot],
+  to: [Spot],
+  bridges: [Size],
+) {
+  require keeps_right_of_way(from, wishes, to, bridges)
+  require bridges.has(bridge) and is_queue(queue, :out(bridge), from, wishes)
+
+  claim admits_first(queue, :out(bridge), from, to)
+
+  if queue.first() is some(first) {
+    prove queue.has(first) and wishes[first] == :out(bridge)
+    prove every cow in 0..from.size {
+      if queue.has(cow) { first <= cow }
+    }
+
+    prove every cow in 0..from.size {
+      if to[cow] == :out(bridge) and from[cow] != :out(bridge) { cow == first }
+    }
+
+    prove to.has(:out(bridge))
+  }
 }

@@ -2,9 +2,7 @@
 import ./bells { Bell, Peal, loudest }
 import ./herd { Collar, Herd }
 import ./mountain { Mountain }
-import ./traffic {
-  Spot, is_taken, keeps_bridge_order, lowest_goes_first, nobody_passes_on_bridges, pass_in_the_open,
-}
+import ./traffic { Spot, admits_first, first_in_queue_crosses, is_queue, keeps_right_of_way }
 
 pub const steps_per_move = 4
 
@@ -66,6 +64,9 @@ pub fn goal_of(herd: Herd, mountain: Mountain, cow: Size) -> Size? {
 
 // Where a cow would step if nobody were in her way. She won't go into another farm's barn.
 fn wish_of(herd: Herd, mountain: Mountain, cow: Size) -> Spot {
+  require cow < herd.spots.size
+  claim result == wish_by_the_rules(herd, mountain, cow)
+
   goal = goal_of(herd, mountain, cow) else return herd.spots[cow]
   next = mountain.next_toward(place_of(herd, mountain, cow), goal)
   match mountain.places[next].ground {
@@ -74,12 +75,34 @@ fn wish_of(herd: Herd, mountain: Mountain, cow: Size) -> Spot {
   }
 }
 
+spec fn wish_by_the_rules(herd: Herd, mountain: Mountain, cow: Size) -> Spot {
+  require cow < herd.spots.size
+
+  goal = match intent_of(herd, mountain, cow) {
+    :leading(_) => mountain.barn(herd.farms[cow])
+    :following(peal) => peal.place
+    else => return herd.spots[cow]
+  }
+
+  next = mountain.next_toward(place_of(herd, mountain, cow), goal)
+  ground = mountain.places[next].ground
+  if ground == :barn(herd.farms[cow]) { return :home }
+  if ground is :barn(_) { return herd.spots[cow] }
+
+  :out(next)
+}
+
 fn wishes_of(herd: Herd, mountain: Mountain) -> List<Spot> {
+  claim result.size == herd.spots.size
+  claim every cow, wish in result { wish == wish_by_the_rules(herd, mountain, cow) }
+
   List.filled_by(herd.spots.size, cow => wish_of(herd, mountain, cow))
 }
 
 // The cows who want to step onto this place next, in the order that it will admit them.
 pub fn queue_for(herd: Herd, mountain: Mountain, place: Size) -> List<Size> {
+  claim is_queue(result, :out(place), herd.spots, wishes_of(herd, mountain))
+
   var queue = List<Size>()
   for cow, wish in wishes_of(herd, mountain) {
     if wish == :out(place) and herd.spots[cow] != wish { queue.push(cow) }
@@ -90,14 +113,7 @@ pub fn queue_for(herd: Herd, mountain: Mountain, place: Size) -> List<Size> {
 
 // Every cow listens, and then they all take one step.
 pub fn step(edit herd: Herd, mountain: Mountain) {
-  claim herd.collars == old herd.collars and herd.farms == old herd.farms
-  claim every cow in 0..herd.spots.size { walks_rightly(old herd, herd, mountain, cow) }
-
-  spec wanted = wishes_of(old herd, mountain)
-  claim keeps_bridge_order(old herd.spots, wanted, herd.spots, mountain.bridges)
-  claim lowest_goes_first(old herd.spots, wanted, herd.spots, mountain.bridges)
-  claim pass_in_the_open(old herd.spots, wanted, herd.spots, mountain.bridges)
-  claim nobody_passes_on_bridges(old herd.spots, herd.spots, mountain.bridges)
+  claim is_step(old herd, herd, mountain)
 
   // No bell can lure a cow back out of her barn.
   claim every cow, spot in old herd.spots {
@@ -108,22 +124,26 @@ pub fn step(edit herd: Herd, mountain: Mountain) {
   herd.walk_toward(wishes, mountain.bridges)
 }
 
-spec fn walks_rightly(before: Herd, after: Herd, mountain: Mountain, cow: Size) -> Bool {
-  require cow < before.spots.size and cow < after.spots.size
+// All the rules of one step.
+pub spec fn is_step(before: Herd, after: Herd, mountain: Mountain) -> Bool {
+  after.collars == before.collars
+    and after.farms == before.farms
+    and wishes_of(before, mountain) returns _
+    and keeps_right_of_way(before.spots, wishes_of(before, mountain), after.spots, mountain.bridges)
+}
 
-  (from, to) = (before.spots[cow], after.spots[cow])
-  goal = match intent_of(before, mountain, cow) {
-    :leading(_) => mountain.barn(before.farms[cow])
-    :following(peal) => peal.place
-    else => return to == from
+pub proof fn signposts_are_obeyed(before: Herd, after: Herd, mountain: Mountain, place: Size) {
+  require is_step(before, after, mountain)
+  require place < mountain.places.size and mountain.places[place].ground == :bridge
+
+  claim if queue_for(before, mountain, place) returns queue {
+    admits_first(queue, :out(place), before.spots, after.spots)
   }
 
-  next = mountain.next_toward(place_of(before, mountain, cow), goal)
-  ground = mountain.places[next].ground
-  if ground == :barn(before.farms[cow]) { return to == :home }
-  if ground is :barn(_) { return to == from }
-
-  to == :out(next) or (to == from and is_taken(after.spots, :out(next)))
+  if queue_for(before, mountain, place) returns queue {
+    wishes = wishes_of(before, mountain)
+    first_in_queue_crosses(queue, place, before.spots, wishes, after.spots, mountain.bridges)
+  }
 }
 
 // One move of the game. Returns the herd just after the transfer, and then after each step.

@@ -58,3 +58,20 @@ test "a bridge takes the lower number first, even before the leader" {
   step(edit herd, Chart(drawing, []).mountain)
   expect herd.spots == [:out(2), :out(0)]
 }
+
+test "a bridge's queue leaves out the cow who's on it, and is the order in which they cross" {
+  drawing = `
+    r3  r1
+     \ /
+      =---o---o---o---o---R
+     /
+    r2
+    `
+  chart = Chart(drawing, [(:great, 1)])
+  var herd = copy chart.herd
+  for first in 0..3 {
+    expect queue_for(herd, chart.mountain, 2) == [0, 1, 2][first..]
+    step(edit herd, chart.mountain)
+    expect herd.spots.find(:out(2)) == first
+  }
+}
