@@ -2,7 +2,7 @@
 import ./chart { Chart }
 import ./herd { Collar, Herd }
 import ./level { Level }
-import ./walk { after_move }
+import ./walk { after_move, stretch }
 
 pub type Game {
   pub readonly level: Level,
@@ -28,7 +28,12 @@ pub fn Game.new(level: Level, moves: [Collar] = []) -> Game {
 }
 
 pub fn Game.play(edit self, move: Collar) {
+  claim succeeds == ((old @herd).allows(move) and not (old @herd).is_home())
   claim if fails { identical(self, old self) } else { @moves == old @moves + [move] }
+  claim @level == old @level and @chart == old @chart
+
+  // The page previews a move by its stretch, and the herd ends up where that does.
+  claim if succeeds { stretch(old @herd, @chart.mountain, move).last() == @herd }
 
   if @herd.is_home() { fail AlreadyHome {} }
   @herd = after_move(@herd, @chart.mountain, move)

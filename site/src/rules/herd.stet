@@ -51,13 +51,21 @@ pub fn Herd.bell_on(self, cow: Size) -> Bell? {
 
 pub fn Herd.count_home(self) -> Size { @spots.count(spot => spot == :home) }
 
-pub fn Herd.is_home(self) -> Bool { @spots.all(spot => spot == :home) }
+pub fn Herd.is_home(self) -> Bool {
+  claim result == not any spot in @spots { spot is :out(_) }
+
+  @spots.all(spot => spot == :home)
+}
+
+pub spec fn Herd.allows(self, move: Collar) -> Bool {
+  is_worn = @collars.any(collar => collar.bell == move.bell)
+  is_unbelled = @collars.all(collar => collar.cow != move.cow)
+  move.cow < @spots.size and is_worn and is_unbelled
+}
 
 // Takes a bell off its wearer, and hangs it on another cow.
 pub fn Herd.transfer(edit self, move: Collar) {
-  spec is_worn = (old @collars).any(collar => collar.bell == move.bell)
-  spec is_unbelled = (old @collars).all(collar => collar.cow != move.cow)
-  claim succeeds == (move.cow < @spots.size and is_worn and is_unbelled)
+  claim succeeds == (old self).allows(move)
   claim @farms == old @farms and @spots == old @spots
 
   // The same bells are worn as before, and only the chosen one has moved.

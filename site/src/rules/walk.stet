@@ -148,11 +148,17 @@ pub proof fn signposts_are_obeyed(before: Herd, after: Herd, mountain: Mountain,
 
 // One move of the game. Returns the herd just after the transfer, and then after each step.
 pub fn stretch(herd: Herd, mountain: Mountain, move: Collar) -> List<Herd> {
+  claim succeeds == herd.allows(move)
+  claim if succeeds { is_stretch(result, herd, mountain, move) }
+
   var walking = copy herd
   walking.transfer(move)
 
   var stages: List<Herd> = [walking]
-  for _ in 0..steps_per_move {
+  for taken in 0..steps_per_move {
+    invariant stages.size == taken + 1 and stages[taken] == walking
+    invariant every at in 1..stages.size { is_step(stages[at - 1], stages[at], mountain) }
+
     step(edit walking, mountain)
     stages.push(walking)
   }
@@ -160,7 +166,20 @@ pub fn stretch(herd: Herd, mountain: Mountain, move: Collar) -> List<Herd> {
   stages
 }
 
+// One bell changes necks while everyone stands still, and then the herd takes four steps.
+pub spec fn is_stretch(stages: [Herd], before: Herd, mountain: Mountain, move: Collar) -> Bool {
+  if stages.size != 1 + 4 { return false }
+
+  handed_over = before.collars.map(collar => if collar.bell == move.bell { move } else { collar })
+  stages[0].collars == handed_over
+    and stages[0].spots == before.spots
+    and stages[0].farms == before.farms
+    and every at in 1..stages.size { is_step(stages[at - 1], stages[at], mountain) }
+}
+
 pub fn after_move(herd: Herd, mountain: Mountain, move: Collar) -> Herd {
+  claim succeeds == herd.allows(move)
+  claim if succeeds { stretch(herd, mountain, move).last() == result }
   claim if succeeds { result.collars.size == herd.collars.size }
   claim if succeeds {
     every at, collar in herd.collars {
