@@ -17,8 +17,7 @@ live store = storage.slot("who-wears-the-bell", Progress {})
 pub live saved = @store.value
 
 // Each tab plays its own game, so this is read from storage only when a level is opened.
-pub var current =
-  @saved.resume(levels.first_where(it => it.id == @saved.last_played) else levels[0])
+pub var current = @saved.resume_last(levels)
 
 // The bell that the player has picked up. It stays on its cow until it's given to another.
 pub var held: Bell? = none

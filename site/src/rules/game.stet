@@ -2,6 +2,7 @@
 import ./chart { Chart }
 import ./herd { Collar, Herd }
 import ./level { Level }
+import ./replay { can_stop_early, replayed }
 import ./walk { after_move, stretch }
 
 pub type Game {
@@ -10,6 +11,9 @@ pub type Game {
   pub readonly moves: List<Collar>,
   pub readonly herd: Herd,
 }
+  // The herd is what the moves have made of the level's, so the moves are all that need be saved.
+  claim @chart == @level.chart()
+  claim replayed(@chart.herd, @chart.mountain, @moves) == @herd
   // However the game goes, the herd wears just the bells that it started with.
   claim @herd.collars.size == @chart.herd.collars.size
   claim every at, collar in @herd.collars { collar.bell == @chart.herd.collars[at].bell }
@@ -18,9 +22,22 @@ pub data AlreadyHome {}
 
 // `moves` may come from an old save, so they're replayed only as far as they're allowed.
 pub fn Game.new(level: Level, moves: [Collar] = []) -> Game {
+  claim result.level == level
+  claim result.moves.size <= moves.size and result.moves == moves[..result.moves.size]
+  claim if moves.get(result.moves.size) is some(dropped) {
+    result.herd.is_home() or not result.herd.allows(dropped)
+  }
+
+  claim if replayed(result.chart.herd, result.chart.mountain, moves) is not none {
+    result.moves == moves
+  }
+
   chart = level.chart()
   var game = Game { level, chart, moves: [], herd: chart.herd }
-  for move in moves {
+  for at, move in moves {
+    invariant game.level == level and game.moves == moves[..at]
+
+    proof can_stop_early(game.chart.herd, game.chart.mountain, moves, at + 1)
     game.play(move) catch _ { break }
   }
 
@@ -40,4 +57,15 @@ pub fn Game.play(edit self, move: Collar) {
   @moves.push(move)
 }
 
-pub fn Game.undone(self) -> Game { Game(@level, moves: @moves[..max(@moves.size - 1, 0)]) }
+pub fn Game.undone(self) -> Game {
+  claim result.level == @level
+  claim if @moves.last() is some(move) { result.moves + [move] == @moves } else { result == self }
+
+  Game(@level, moves: @moves[..max(@moves.size - 1, 0)])
+}
+
+// Undo gives back the whole game as it was before the move, with every cow and bell.
+pub proof fn undo_restores(before: Game, move: Collar, after: Game) {
+  require after.level == before.level and after.moves == before.moves + [move]
+  claim if after.undone() returns undone { undone == before }
+}

@@ -18,6 +18,20 @@ pub fn Progress.record(edit self, game: Game) {
   claim every id, before in old @best { @best.get(id) is some(now) and now <= before }
   claim if not game.herd.is_home() { identical(@best, old @best) }
 
+  // A finished game's score is its number of transfers, and is kept unless there was a better one.
+  claim if game.herd.is_home() {
+    @best.get(game.level.id) == match (old @best).get(game.level.id) {
+      some(before) if before < game.moves.size => before
+      else => game.moves.size
+    }
+  }
+
+  claim @is_playing(game)
+  claim every id: Text {
+    id == game.level.id
+      or (@best.get(id) == (old @best).get(id) and @moves.get(id) == (old @moves).get(id))
+  }
+
   played = game.level.id
   @last_played = played
   @moves[played] = game.moves
@@ -27,7 +41,31 @@ pub fn Progress.record(edit self, game: Game) {
 }
 
 pub fn Progress.resume(self, level: Level) -> Game {
+  claim result.level == level
+  claim if not @moves.has(level.id) { result.moves.is_empty() }
+
   Game(level, moves: @moves.get(level.id) else [])
+}
+
+// The game that the page opens with.
+pub fn Progress.resume_last(self, levels: [Level]) -> Game {
+  @resume(levels.first_where(level => level.id == @last_played) else levels[0])
+}
+
+spec fn Progress.is_playing(self, game: Game) -> Bool {
+  @last_played == game.level.id and @moves.get(game.level.id) == game.moves
+}
+
+// Going back to a pasture gives back its whole game, whatever has been played on the others.
+pub proof fn resuming_restores(progress: Progress, game: Game) {
+  require progress.moves.get(game.level.id) == game.moves
+  claim if progress.resume(game.level) returns resumed { resumed == game }
+}
+
+pub proof fn reloading_restores(progress: Progress, game: Game, levels: [Level]) {
+  require progress.is_playing(game) and levels.has(game.level)
+  require every level in levels { level == game.level or level.id != game.level.id }
+  claim if progress.resume_last(levels) returns resumed { resumed == game }
 }
 
 pub fn Progress.flowers(self, level: Level) -> Int {

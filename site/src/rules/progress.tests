@@ -1,4 +1,5 @@
 import ./levels { levels }
+import ./search { legal_moves }
 
 expect [4, 5, 6, 7, 40].map(transfers => flowers_for(transfers, 4)) == [3, 2, 2, 1, 1]
 
@@ -12,4 +13,20 @@ test "only a finished game earns flowers, and a better one earns more" {
   expect progress.flowers(level) == 1
   progress.record(Game(level, moves: level.route()))
   expect progress.best.get(level.id) == 3 and progress.flowers(level) == 3
+}
+
+type Choices = List<u8> where it.size <= 12
+
+// The proofs stop short of the text that's saved.
+test "a game and its scores come back from the saved text" (number: u8, choices: Choices) {
+  var progress = Progress {}, game = Game(levels[Int(number) % levels.size])
+  progress.record(Game(levels[0], moves: levels[0].route()))
+  for choice in choices {
+    moves = legal_moves(game.herd)
+    if not game.herd.is_home() { game.play(moves[Int(choice) % moves.size]) }
+  }
+
+  progress.record(game)
+  read_back = json.decode<Progress>(json.encode(progress))
+  expect read_back == progress and read_back.resume_last(levels) == game
 }
