@@ -17,6 +17,11 @@ pub fn are_neighbors(a: Point, b: Point) -> Bool { paces_between(a, b) == 1 }
 
 // The distance as the crow flies, to the nearest pace.
 pub fn paces_between(a: Point, b: Point) -> Size {
+  // The true distance is within half a pace of the result. Both sides are doubled and squared.
+  spec exact = (a.x - b.x) * (a.x - b.x) + 3 * (a.y - b.y) * (a.y - b.y)
+  claim exact <= (2 * result + 1) * (2 * result + 1)
+  claim result == 0 or (2 * result - 1) * (2 * result - 1) < exact
+
   (across, down) = (a.x - b.x, a.y - b.y)
   half_paces_squared = across * across + 3 * down * down
 
@@ -27,10 +32,51 @@ pub fn paces_between(a: Point, b: Point) -> Size {
 
 // Whether the straight line from `a` to `b` meets the ridge. Grazing its end counts.
 pub fn Ridge.is_between(self, a: Point, b: Point) -> Bool {
+  claim if passes_through(a, b, @from) or passes_through(a, b, @to) { result }
+  claim if passes_through(@from, @to, a) or passes_through(@from, @to, b) { result }
+
+  proof straddles(a, b, @from, @to)
+  proof straddles(a, b, @to, @from)
+  proof straddles(@from, @to, a, b)
+  proof straddles(@from, @to, b, a)
+
   (from_side, to_side) = (side(a, b, @from), side(a, b, @to))
-  if from_side == 0 and to_side == 0 { return is_within(a, b, @from) or is_within(a, b, @to) }
+  if from_side == 0 and to_side == 0 {
+    ends_on_ridge = is_within(@from, @to, a) or is_within(@from, @to, b)
+    return ends_on_ridge or is_within(a, b, @from) or is_within(a, b, @to)
+  }
 
   from_side * to_side <= 0 and side(@from, @to, a) * side(@from, @to, b) <= 0
+}
+
+spec fn passes_through(a: Point, b: Point, point: Point) -> Bool {
+  is_in_line = (point.x - a.x) * (b.y - a.y) == (point.y - a.y) * (b.x - a.x)
+  is_in_line
+    and (a.x <= point.x <= b.x or b.x <= point.x <= a.x)
+    and (a.y <= point.y <= b.y or b.y <= point.y <= a.y)
+}
+
+// If a point is between `a` and `b`, no line through it has them both on one side.
+proof fn straddles(a: Point, b: Point, point: Point, other: Point) {
+  claim if passes_through(a, b, point) {
+    side(a, b, point) == 0
+      and side(point, other, a) * side(point, other, b) <= 0
+      and side(other, point, a) * side(other, point, b) <= 0
+  }
+
+  if passes_through(a, b, point) {
+    (a_side, b_side) = (side(point, other, a), side(point, other, b))
+    prove side(other, point, a) == -a_side and side(other, point, b) == -b_side
+    prove a_side * (b.x - point.x) == b_side * (a.x - point.x)
+    prove a_side * (b.y - point.y) == b_side * (a.y - point.y)
+    have_opposite_signs(a_side, b_side, a.x - point.x, b.x - point.x)
+    have_opposite_signs(a_side, b_side, a.y - point.y, b.y - point.y)
+  }
+}
+
+proof fn have_opposite_signs(a: Int, b: Int, like_a: Int, like_b: Int) {
+  require a * like_b == b * like_a and (like_a <= 0 <= like_b or like_b <= 0 <= like_a)
+  claim like_a == 0 or a * b <= 0
 }
 
 // This is positive on one side of the line through `a` and `b`, negative on the other, and 0 on it.
@@ -39,5 +85,6 @@ fn side(a: Point, b: Point, point: Point) -> Int {
 }
 
 fn is_within(a: Point, b: Point, point: Point) -> Bool {
+  if side(a, b, point) != 0 { return false }
   min(a.x, b.x) <= point.x <= max(a.x, b.x) and min(a.y, b.y) <= point.y <= max(a.y, b.y)
 }
