@@ -1,6 +1,7 @@
 // Works out hints.
 import ./game { Game }
 import ./herd { Collar }
+import ./replay { brings_home, can_go_on }
 import ./search { find_route }
 
 // These keep a search short enough for someone to wait for.
@@ -10,10 +11,22 @@ const search_width = 40
 // A whole game that starts with the moves made so far, and ends with everyone home. It keeps to the
 // `earlier` plan if the player has, so that following hint after hint can't go round in circles.
 pub fn plan_for(game: Game, earlier: [Collar]) -> List<Collar>? {
+  spec start = game.chart.herd
+  spec mountain = game.chart.mountain
+  claim if result is some(plan) {
+    plan.size >= game.moves.size and plan[..game.moves.size] == game.moves
+  }
+
+  claim if result is some(plan) {
+    plan == game.level.route() or plan == earlier or brings_home(start, mountain, plan)
+  }
+
   if continues(game.level.route(), game) { return game.level.route() }
   if continues(earlier, game) { return earlier }
 
-  game.moves + try find_route(game.herd, game.chart.mountain, most_moves, search_width)
+  rest = try find_route(game.herd, game.chart.mountain, most_moves, search_width)
+  proof can_go_on(start, mountain, game.moves, game.herd, rest)
+  game.moves + rest
 }
 
 fn continues(plan: [Collar], game: Game) -> Bool {

@@ -46,6 +46,8 @@ fn Herd.add_bell(edit self, collar: Collar) {
 }
 
 pub fn Herd.bell_on(self, cow: Size) -> Bell? {
+  claim every bell: Bell { (result == bell) == @collars.has(Collar { bell, cow }) }
+
   @collars.first_where(collar => collar.cow == cow)?.bell
 }
 

@@ -9,7 +9,7 @@ pub spec fn replayed(start: Herd, mountain: Mountain, moves: [Collar]) -> Herd? 
   moved(try replayed(start, mountain, moves[..moves.size - 1]), mountain, move)
 }
 
-fn moved(herd: Herd, mountain: Mountain, move: Collar) -> Herd? {
+pub fn moved(herd: Herd, mountain: Mountain, move: Collar) -> Herd? {
   if herd.is_home() { return none }
   after_move(herd, mountain, move) catch _ { return none }
 }
@@ -22,5 +22,24 @@ pub proof fn can_stop_early(start: Herd, mountain: Mountain, moves: [Collar], co
 
   if count < moves.size {
     can_stop_early(start, mountain, moves[..moves.size - 1], count)
+  }
+}
+
+pub spec fn brings_home(start: Herd, mountain: Mountain, moves: [Collar]) -> Bool {
+  replayed(start, mountain, moves) is some(end) and end.is_home()
+}
+
+pub proof fn can_go_on(
+  start: Herd,
+  mountain: Mountain,
+  first: [Collar],
+  midway: Herd,
+  rest: [Collar],
+) {
+  require replayed(start, mountain, first) == midway
+  claim replayed(start, mountain, first + rest) == replayed(midway, mountain, rest)
+
+  if rest.size > 0 {
+    can_go_on(start, mountain, first, midway, rest[..rest.size - 1])
   }
 }

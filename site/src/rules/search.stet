@@ -1,6 +1,7 @@
 // Looks for a short way to bring everyone home.
 import ./herd { Collar, Herd }
 import ./mountain { Mountain }
+import ./replay { brings_home, moved, replayed }
 import ./walk { after_move, place_of, steps_per_move }
 
 data Attempt { herd: Herd, moves: List<Collar>, straggle: Int }
@@ -8,9 +9,13 @@ data Attempt { herd: Herd, moves: List<Collar>, straggle: Int }
 // Tries every move from each position, but goes on from only the `width` most promising ones. With
 // a width that's never reached it's exhaustive, and finds a shortest route if there is one.
 pub fn find_route(herd: Herd, mountain: Mountain, most_moves: Size, width: Size) -> List<Collar>? {
+  claim if result is some(found) { brings_home(herd, mountain, found) }
+
   var attempts: List<Attempt> = [Attempt { herd, moves: [], straggle: 0 }]
   var seen = Set<Herd>()
   for moves_left in reverse 0..most_moves {
+    invariant every attempt in attempts { replayed(herd, mountain, attempt.moves) == attempt.herd }
+
     if attempts.any(attempt => attempt.herd.is_home()) { break }
 
     attempts = attempts.flat_map(attempt => attempt.extend(mountain, moves_left, edit seen))
@@ -28,8 +33,12 @@ fn Attempt.extend(
   moves_left: Size,
   edit seen: Set<Herd>,
 ) -> List<Attempt> {
+  claim every next in result { next.follows(self, mountain) }
+
   var longer = List<Attempt>()
   for move in legal_moves(@herd) {
+    invariant every next in longer { next.follows(self, mountain) }
+
     herd = after_move(@herd, mountain, move) catch _ { panic("a legal move was refused") }
     distances = steps_from_home(herd, mountain)
     if distances.any(steps => steps > moves_left * steps_per_move) or seen.has(herd) { continue }
@@ -45,7 +54,15 @@ fn Attempt.extend(
   longer
 }
 
+spec fn Attempt.follows(self, earlier: Attempt, mountain: Mountain) -> Bool {
+  move = @moves.last() else return false
+  @moves[..@moves.size - 1] == earlier.moves
+    and (earlier.herd.is_home() or moved(earlier.herd, mountain, move) == @herd)
+}
+
 pub fn legal_moves(herd: Herd) -> List<Collar> {
+  claim every move: Collar { result.has(move) == herd.allows(move) }
+
   var moves = List<Collar>()
   for collar in herd.collars {
     for cow in 0..herd.spots.size {
