@@ -25,6 +25,16 @@ test "peaks make ridges, and water runs under bridges" {
   expect chart.water.map(point => point.x) == [1, 3, 5]
 }
 
+test "every two neighboring peaks are joined, and no others" {
+  drawing = `
+    ^   ^   ^   o
+
+      ^
+    `
+  ridges = Chart(drawing, []).mountain.ridges
+  expect ridges.map(ridge => (ridge.from.x, ridge.to.x)) == [(0, 2), (0, 1), (2, 4), (2, 1)]
+}
+
 test "a slip in the drawing is reported" {
   expect Chart("o---x", []) fails Mistake.unknown_mark("x")
   expect Chart("o   ^", []) fails Mistake.lone_peak(_)
