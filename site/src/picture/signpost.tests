@@ -1,5 +1,6 @@
 import test_tabs { css, open_tab, wait }
 import ../helpers { click_cow, open_pasture, transfer }
+import ../rules/levels { levels }
 
 test "the signpost lists who is waiting, and the first of them crosses first" with test_tabs {
   tab = open_tab("/")
@@ -14,4 +15,13 @@ test "the signpost lists who is waiting, and the first of them crosses first" wi
   wait(500ms)
   expect tab.attribute(css("#cow-6"), "style") == "translate: 480px 473px;"
   expect tab.texts(css(".signpost .tag")) == ["1", "7"]
+}
+
+test "every bridge has a signpost" with test_tabs {
+  set_time_limit(120s)
+  tab = open_tab("/")
+  for at, level in levels {
+    open_pasture(tab, at + 1)
+    expect tab.count(css(".signpost")) == level.drawing.bytes.count(mark => mark == '=')
+  }
 }
