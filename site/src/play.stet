@@ -67,6 +67,12 @@ pub fn point_at(cow: Size?) {
   @pointed = if @can_move { cow } else { none }
 }
 
+// A click makes its move at once, so the mouse takes over the preview from an earlier tap.
+pub fn hover(cow: Size) {
+  if @held is not none { @tapped = none }
+  point_at(cow)
+}
+
 // Picks up this cow's bell, puts it back, or gives her the one that's held.
 pub fn choose(cow: Size) {
   if not @can_move { return }

@@ -21,7 +21,7 @@ view CowButton(cow: Size) {
     aria-pressed={if worn is not none { play.held == worn }}
     on.pointerdown={play.note_press(event.touch)}
     on.click={play.choose(cow)}
-    on.pointerenter={if not event.touch { play.point_at(cow) }}
+    on.pointerenter={if not event.touch { play.hover(cow) }}
     on.pointerleave={play.point_at(none)}
     on.focus={play.point_at(cow)}
     on.blur={play.point_at(none)}

@@ -42,7 +42,7 @@ view HerdCow(cow: Size, herd: Herd, mountain: Mountain) {
     role="presentation"
     on.pointerdown={play.note_press(event.touch)}
     on.click={play.choose(cow)}
-    on.pointerenter={if not event.touch { play.point_at(cow) }}
+    on.pointerenter={if not event.touch { play.hover(cow) }}
     on.pointerleave={play.point_at(none)}
   >
     <g class="outdoors">

@@ -42,3 +42,12 @@ test "a finger taps once to see a move, and again to make it" {
   tab.tap("Cilli, number 3, of Rowan")
   expect score(tab)[0] == "1"
 }
+
+test "after a finger's tap, the mouse previews the move that a click would make" {
+  tab = open_blank_tab()
+  tab.add_touch_screen()
+  tab.visit("/")
+  for number in [1, 3] { tab.tap(css("#cow-{number}")) }
+  tab.hover(css(each("#cow-2", ".roster li:nth-child(2) button")))
+  expect prompt(tab) == "If Berta (2) takes the middle bell, each cow stops at her tag."
+}
