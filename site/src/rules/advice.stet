@@ -17,6 +17,7 @@ pub fn plan_for(game: Game, earlier: [Collar]) -> List<Collar>? {
     plan.size >= game.moves.size and plan[..game.moves.size] == game.moves
   }
 
+  // The level's own route is only tested, and an earlier plan is taken on trust.
   claim if result is some(plan) {
     plan == game.level.route() or plan == earlier or brings_home(start, mountain, plan)
   }

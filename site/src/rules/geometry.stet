@@ -66,14 +66,12 @@ proof fn straddles(a: Point, b: Point, point: Point, other: Point) {
 
   if passes_through(a, b, point) {
     (a_side, b_side) = (side(point, other, a), side(point, other, b))
-    prove side(other, point, a) == -a_side and side(other, point, b) == -b_side
-    prove a_side * (b.x - point.x) == b_side * (a.x - point.x)
-    prove a_side * (b.y - point.y) == b_side * (a.y - point.y)
     have_opposite_signs(a_side, b_side, a.x - point.x, b.x - point.x)
     have_opposite_signs(a_side, b_side, a.y - point.y, b.y - point.y)
   }
 }
 
+// `a` and `b` are in the same ratio as two numbers that lie on either side of 0.
 proof fn have_opposite_signs(a: Int, b: Int, like_a: Int, like_b: Int) {
   require a * like_b == b * like_a and (like_a <= 0 <= like_b or like_b <= 0 <= like_a)
   claim like_a == 0 or a * b <= 0

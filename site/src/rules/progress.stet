@@ -62,6 +62,7 @@ pub proof fn resuming_restores(progress: Progress, game: Game) {
   claim if progress.resume(game.level) returns resumed { resumed == game }
 }
 
+// The page opens with the game that was last recorded, as long as no other level has its id.
 pub proof fn reloading_restores(progress: Progress, game: Game, levels: [Level]) {
   require progress.is_playing(game) and levels.has(game.level)
   require every level in levels { level == game.level or level.id != game.level.id }

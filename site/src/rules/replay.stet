@@ -14,6 +14,7 @@ pub fn moved(herd: Herd, mountain: Mountain, move: Collar) -> Herd? {
   after_move(herd, mountain, move) catch _ { return none }
 }
 
+// If a list of moves can be played, so can its first few.
 pub proof fn can_stop_early(start: Herd, mountain: Mountain, moves: [Collar], count: Int) {
   require 0 <= count <= moves.size
   claim if replayed(start, mountain, moves) is not none {
@@ -29,6 +30,7 @@ pub spec fn brings_home(start: Herd, mountain: Mountain, moves: [Collar]) -> Boo
   replayed(start, mountain, moves) is some(end) and end.is_home()
 }
 
+// Playing two lists of moves in turn is the same as playing them as one.
 pub proof fn can_go_on(
   start: Herd,
   mountain: Mountain,

@@ -37,8 +37,6 @@ fn Attempt.extend(
 
   var longer = List<Attempt>()
   for move in legal_moves(@herd) {
-    invariant every next in longer { next.follows(self, mountain) }
-
     herd = after_move(@herd, mountain, move) catch _ { panic("a legal move was refused") }
     distances = steps_from_home(herd, mountain)
     if distances.any(steps => steps > moves_left * steps_per_move) or seen.has(herd) { continue }

@@ -115,9 +115,13 @@ pub fn advance(from: [Spot], wishes: [Spot], bridges: [Size]) -> List<Spot> {
     // The rules hold after each single cow's move, and so they hold at the end.
     invariant spots.size == from.size and are_apart(spots)
     invariant every cow in 0..from.size { spots[cow] == wishes[cow] or spots[cow] == from[cow] }
+
+    // A free place is offered to the lowest number first, and no swap touches a bridge.
     invariant keeps_bridge_order(from, wishes, spots, bridges)
     invariant lowest_goes_first(from, wishes, spots, bridges)
     invariant nobody_passes_on_bridges(from, spots, bridges)
+
+    // Two cows who meet head on move together, so nobody can slip in between them.
     invariant every a in 0..from.size {
       every b in 0..from.size {
         if meet_in_the_open(from, wishes, bridges, a, b) {
@@ -175,6 +179,8 @@ pub spec fn admits_first(queue: [Size], bridge: Spot, from: [Spot], to: [Spot]) 
   is_held or every cow in 0..from.size { (to[cow] == bridge) == (queue.first() == cow) }
 }
 
+// Whoever steps onto the bridge is in its queue, and only the first there has no lower number
+// ahead.
 pub proof fn first_in_queue_crosses(
   queue: [Size],
   bridge: Size,

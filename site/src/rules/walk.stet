@@ -75,6 +75,7 @@ fn wish_of(herd: Herd, mountain: Mountain, cow: Size) -> Spot {
   }
 }
 
+// This is kept apart from `goal_of` and `wish_of`, so that one slip can't change both.
 spec fn wish_by_the_rules(herd: Herd, mountain: Mountain, cow: Size) -> Spot {
   require cow < herd.spots.size
 
@@ -132,6 +133,7 @@ pub spec fn is_step(before: Herd, after: Herd, mountain: Mountain) -> Bool {
     and keeps_right_of_way(before.spots, wishes_of(before, mountain), after.spots, mountain.bridges)
 }
 
+// In any step, a bridge admits the cow at the head of its signpost's queue, and nobody else.
 pub proof fn signposts_are_obeyed(before: Herd, after: Herd, mountain: Mountain, place: Size) {
   require is_step(before, after, mountain)
   require place < mountain.places.size and mountain.places[place].ground == :bridge
@@ -157,6 +159,8 @@ pub fn stretch(herd: Herd, mountain: Mountain, move: Collar) -> List<Herd> {
   var stages: List<Herd> = [walking]
   for taken in 0..steps_per_move {
     invariant stages.size == taken + 1 and stages[taken] == walking
+
+    // Each stage so far is one step on from the one before it.
     invariant every at in 1..stages.size { is_step(stages[at - 1], stages[at], mountain) }
 
     step(edit walking, mountain)

@@ -82,6 +82,7 @@ fn count_steps(places: [Place], goal: Size) -> List<Size> {
   var steps = Map<Size, Size>(), queue = Deque<(Size, Size)>()
   queue.push_back((goal, 0))
   while queue.pop_front() is some((place, count)) {
+    // Places leave the queue nearest first, so the first count that a place gets is its lowest.
     invariant steps.get(goal) == 0 or (steps.is_empty() and queue.items() == [(goal, 0)])
     invariant every at, counted in steps { is_reached(at, counted, steps, places, goal) }
     invariant every entry in queue.items() { is_reached(entry.0, entry.1, steps, places, goal) }
