@@ -25,3 +25,12 @@ test "every bridge has a signpost" with test_tabs {
     expect tab.count(css(".signpost")) == level.drawing.bytes.count(mark => mark == '=')
   }
 }
+
+test "a signpost's queue reads from left to right" with test_tabs {
+  tab = open_tab("/")
+  open_pasture(tab, 4)
+  transfer(tab, 1, 2)
+  first = tab.bounding_box(css(".signpost .tag", text: "6"))
+  second = tab.bounding_box(css(".signpost .tag", text: "7"))
+  expect first.x + first.width <= second.x
+}
