@@ -51,3 +51,15 @@ test "after a finger's tap, the mouse previews the move that a click would make"
   tab.hover(css(each("#cow-2", ".roster li:nth-child(2) button")))
   expect prompt(tab) == "If Berta (2) takes the middle bell, each cow stops at her tag."
 }
+
+test "Enter doesn't make one cow's move while the mouse is showing another's" {
+  tab = open_tab("/")
+  click_cow(tab, 1)
+  tab.focus("Berta, number 2, of Rowan")
+  tab.hover(css("#cow-3"))
+  expect tab.texts(css("#doing-3")) == ["wears the middle bell"]
+  tab.press("enter")
+  expect score(tab)[0] == "0" and tab.texts(css("#doing-2")) == ["wears the middle bell"]
+  tab.press("enter")
+  expect prompt(tab) == "Berta (2) takes the middle bell, and the herd walks on."
+}
