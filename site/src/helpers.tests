@@ -3,6 +3,9 @@ import test_tabs { BrowserTab, css, wait }
 
 pub fn click_cow(tab: BrowserTab, number: Int) { tab.click(css("#cow-{number}")) }
 
+// A cow's button in the list.
+pub fn row(number: Int) -> Text { css(".roster li:nth-child({number}) button") }
+
 // Moves a bell from one cow to another, and waits for the herd to walk.
 pub fn transfer(tab: BrowserTab, from: Int, to: Int) {
   click_cow(tab, from)

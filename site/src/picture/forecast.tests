@@ -1,5 +1,6 @@
-import test_tabs { css, open_blank_tab, open_tab, wait }
-import ../helpers { click_cow, prompt, score }
+import random
+import test_tabs { BrowserTab, css, open_blank_tab, open_tab, wait }
+import ../helpers { click_cow, prompt, row, score }
 
 with test_tabs
 
@@ -62,4 +63,62 @@ test "Enter doesn't make one cow's move while the mouse is showing another's" {
   expect score(tab)[0] == "0" and tab.texts(css("#doing-2")) == ["wears the middle bell"]
   tab.press("enter")
   expect prompt(tab) == "Berta (2) takes the middle bell, and the herd walks on."
+}
+
+type Gesture = hover | look_away | focus | hint | click | enter | tap
+
+test "whatever mix of mouse, keys and finger picks a cow, her move is shown before it's made" {
+  set_time_limit(5m)
+  var rng = random.new(each(1, 2, 3))
+  tab = open_blank_tab()
+  tab.add_touch_screen()
+  tab.visit("/")
+  click_cow(tab, 1)
+
+  for _ in 0..60 {
+    number = 2 + rng.below(3)
+    target = if rng.below(2) == 0 { css("#cow-{number}") } else { row(number) }
+    match Gesture.all[rng.below(Gesture.all.size)] {
+      :hover => {
+        tab.hover(css("h1"))
+        tab.hover(target)
+        expect previewed(tab) == number
+      }
+      :look_away => tab.hover(css("h1"))
+      :focus => {
+        tab.press_in(row(number - 1), "tab")
+        expect previewed(tab) == number
+      }
+      :hint => {
+        tab.press("h")
+        expect previewed(tab) == 2
+      }
+      :click => {
+        tab.hover(target)
+        expect_pick(tab, number, () => tab.click(target))
+      }
+      :enter => for focused in 2..=4 {
+        if tab.is_focused(row(focused)) { expect_pick(tab, focused, () => tab.press("enter")) }
+      }
+      :tap => expect_pick(tab, number, () => tab.tap(target))
+    }
+  }
+}
+
+// The number of the cow whom the preview shows with the middle bell.
+fn previewed(tab: BrowserTab) -> Int? {
+  if tab.count(css(".arrival")) == 0 { return none }
+  1 + (try tab.texts(css(".doing")).find("wears the middle bell"))
+}
+
+// Picking a cow makes her move if it's on show, and otherwise shows it. A move is then taken back.
+fn expect_pick(tab: BrowserTab, number: Int, pick: fn()) {
+  was_shown = previewed(tab) == number
+  pick()
+  expect score(tab)[0] == if was_shown { "1" } else { "0" }
+  expect tab.texts(css("#doing-{number}")) == ["wears the middle bell"]
+  if was_shown {
+    tab.press("z")
+    click_cow(tab, 1)
+  }
 }
