@@ -22,15 +22,17 @@ pub var current = @saved.resume_last(levels)
 // The bell that the player has picked up. It stays on its cow until it's given to another.
 pub var held: Bell? = none
 
-// The cow under the mouse, or the one with the keyboard's focus.
-var pointed: Size? = none
+// The cow under the mouse, and the one with the focus.
+var hovered: Size? = none
+var focused: Size? = none
 
 // The cow who was last picked without a move being made. A finger can't hover, so its first tap on
 // a cow only shows what would happen.
 pub var tapped: Size? = none
 
-// Not every browser says that a click came from a finger, so this is noted when the press begins.
-var is_touch = false
+// A press can move the focus, and so change the preview too late for anyone to see. This is the
+// move that was on show when the last press began.
+var seen: Collar? = none
 
 pub type Hint = suggested(move: Collar, transfers_left: Int) | no_way_found
 
@@ -50,6 +52,7 @@ pub live is_walking = @walking is not none
 pub live is_won = @current.herd.is_home() and not @is_walking
 pub live can_move = not @is_walking and not @is_won
 pub live suggested_cow: Size? = if @hint is some(:suggested(move, _)) { move.cow } else { none }
+live pointed = @hovered else @focused
 pub live considered = move_to(@tapped else @pointed else @suggested_cow)
 pub live forecast: List<Herd> = if @considered is some(move) { stages_of(move) } else { [] }
 pub live shown = @walking?.to else @forecast.first() else @current.herd
@@ -61,26 +64,35 @@ pub fn is_stepping(cow: Size) -> Bool {
   @walking is some(step) and step.from.spots.get(cow) != step.to.spots.get(cow)
 }
 
-pub fn note_press(by_finger: Bool) { @is_touch = by_finger }
+pub fn note_press() { @seen = @considered }
 
-pub fn point_at(cow: Size?) {
-  @pointed = if @can_move { cow } else { none }
+pub fn hover(cow: Size?) {
+  if not @can_move { return }
+  if cow is some(next) { turn_to(next) }
+  @hovered = cow
 }
 
-// A click makes its move at once, so the mouse takes over the preview from an earlier tap.
-pub fn hover(cow: Size) {
-  if @held is not none { @tapped = none }
-  point_at(cow)
+pub fn focus(cow: Size?) {
+  if not @can_move { return }
+  if cow is some(next) { turn_to(next) }
+  @focused = cow
 }
 
-// Picks up this cow's bell, puts it back, or gives her the one that's held.
+// Whatever last pointed at a cow takes over the preview.
+fn turn_to(cow: Size) {
+  @hovered = none
+  if @held is not none and @tapped != cow { @tapped = none }
+}
+
+// Picks up this cow's bell, puts it back, or gives her the one that's held. A move that isn't the
+// one on show is shown first.
 pub fn choose(cow: Size) {
   if not @can_move { return }
 
   if @current.herd.bell_on(cow) is some(bell) {
     if @held == bell { put_back() } else { pick_up(bell) }
   } else if move_to(cow) is some(move) {
-    if @is_touch and (@tapped else @suggested_cow) != cow { @tapped = cow } else { make_move(move) }
+    if @seen == move { make_move(move) } else { @tapped = cow }
   } else {
     @tapped = cow
   }
@@ -91,7 +103,10 @@ fn pick_up(bell: Bell) {
   sound.ring(bell)
 }
 
-pub fn put_back() { (@held, @pointed, @tapped, @hint) = (none, none, none, none) }
+pub fn put_back() {
+  (@held, @hint) = (none, none)
+  (@hovered, @focused, @tapped) = (none, none, none)
+}
 
 pub fn ask_for_hint() {
   if not @can_move { return }

@@ -9,7 +9,7 @@ live message = if play.is_won {
 } else if play.tapped is some(cow) and play.held is none {
   "{name_and_number(cow)} has no bell to give. Pick a cow who wears one."
 } else if play.tapped is some(cow) {
-  "The tags show where each cow would stop. Tap {name_and_number(cow)} again to set off."
+  "The tags show where each cow would stop. Pick {name_and_number(cow)} again to set off."
 } else if play.hint is some(:suggested(move, left)) and play.considered == move {
   "Pick {name_and_number(move.cow)} for the {move.bell.name} bell. "
     + "All can be home in {left.with_noun("more transfer", "more transfers")}."

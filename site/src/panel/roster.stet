@@ -19,12 +19,16 @@ view CowButton(cow: Size) {
     aria-label="{name_of(cow)}, number {cow + 1}, of {farm.label}"
     aria-describedby="doing-{cow + 1}"
     aria-pressed={if worn is not none { play.held == worn }}
-    on.pointerdown={play.note_press(event.touch)}
-    on.click={play.choose(cow)}
+    on.pointerdown={play.note_press()}
+    on.click={
+      // A key or a screen reader clicks without pressing a pointer first.
+      if event.click_count == 0 { play.note_press() }
+      play.choose(cow)
+    }
     on.pointerenter={if not event.touch { play.hover(cow) }}
-    on.pointerleave={play.point_at(none)}
-    on.focus={play.point_at(cow)}
-    on.blur={play.point_at(none)}
+    on.pointerleave={if not event.touch { play.hover(none) }}
+    on.focus={play.focus(cow)}
+    on.blur={play.focus(none)}
   >
     <span class="ear-tag">"{cow + 1}"</span>
     <b>{name_of(cow)}</b>

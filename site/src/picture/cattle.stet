@@ -40,10 +40,10 @@ view HerdCow(cow: Size, herd: Herd, mountain: Mountain) {
     class.faces-left={faces_left(herd, mountain, cow)}
     style.translate="{at.x.round()}px {at.y.round()}px"
     role="presentation"
-    on.pointerdown={play.note_press(event.touch)}
+    on.pointerdown={play.note_press()}
     on.click={play.choose(cow)}
     on.pointerenter={if not event.touch { play.hover(cow) }}
-    on.pointerleave={play.point_at(none)}
+    on.pointerleave={if not event.touch { play.hover(none) }}
   >
     <g class="outdoors">
       <rect class="target" x="-39" y="-46" width="78" height="68"/>

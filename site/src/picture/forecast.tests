@@ -37,7 +37,7 @@ test "a finger taps once to see a move, and again to make it" {
   tab.add_touch_screen()
   tab.visit("/")
   for number in [1, 3, 2] { tab.tap(css("#cow-{number}")) }
-  expect prompt(tab) == "The tags show where each cow would stop. Tap Berta (2) again to set off."
+  expect prompt(tab) == "The tags show where each cow would stop. Pick Berta (2) again to set off."
   tab.tap("Cilli, number 3, of Rowan")
   expect score(tab)[0] == "0"
   tab.tap("Cilli, number 3, of Rowan")
