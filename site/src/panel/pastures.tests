@@ -39,3 +39,11 @@ test "a finished pasture opens at its start" {
   open_pasture(tab, 1)
   expect score(tab) == ["0", "3", "0 of 5"]
 }
+
+test "Undo in a tab that was left open takes back one move, and not the other tab's whole game" {
+  (tab, other) = (open_tab("/"), open_tab("/"))
+  for (from, to) in [(1, 2), (2, 3)] { transfer(tab, from, to) }
+  other.press("z")
+  tab.reload()
+  expect score(tab) == ["1", "3", "0 of 5"]
+}
