@@ -1,3 +1,4 @@
+import random
 import test_tabs { css, open_tab, wait }
 import ../helpers { click_cow, open_pasture, prompt, score, transfer, win_first_pasture }
 
@@ -46,4 +47,49 @@ test "Undo in a tab that was left open takes back one move, and not the other ta
   other.press("z")
   tab.reload()
   expect score(tab) == ["1", "3", "0 of 5"]
+}
+
+test "however two tabs take turns, each pasture has one game, and no move of it is lost" {
+  set_time_limit(5m)
+  var rng = random.new(each(1, 2))
+  tabs = [open_tab("/"), open_tab("/")]
+  tabs[0].click("Turn sound off")
+
+  // The pasture in each tab, the one that was saved last, and the moves made on each, all from 0.
+  var showing = [0, 0], last = 0, made = [0, 0]
+  for _ in 0..30 {
+    turn = rng.below(2)
+    (tab, pasture) = (tabs[turn], showing[turn])
+    match rng.below(8) {
+      0 => {
+        tab.reload()
+        showing[turn] = last
+      }
+      1 => {
+        showing[turn] = rng.below(2)
+        open_pasture(tab, showing[turn] + 1)
+      }
+      2 => {
+        tab.press("r")
+        made[pasture] = 0
+      }
+      // A third move could end the game.
+      3..=6 if made[pasture] < 2 => {
+        tab.press("h")
+        tab.click(css(".cow:has(.suggestion)"))
+        made[pasture] += 1
+      }
+      else => {
+        tab.press("z")
+        made[pasture] = max(made[pasture] - 1, 0)
+      }
+    }
+
+    last = showing[turn]
+    wait(3s)
+    for at in 0..2 {
+      expect score(tabs[at])[0] == "{made[showing[at]]}"
+      expect tabs[at].is_visible("Pasture {showing[at] + 1} of 12")
+    }
+  }
 }
