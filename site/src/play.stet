@@ -13,10 +13,10 @@ import ./sound
 // This matches `--step` in style.css.
 const step_time = 400ms
 
-live store = storage.slot("who-wears-the-bell", Progress {})
+live store = storage.slot("who-wears-the-bell", Progress {}, on.outside_change: catch_up())
 pub live saved = @store.value
 
-// Each tab plays its own game, so this is read from storage only when a level is opened.
+// Tabs can be on different pastures, but those on the same one share its game.
 pub var current = @saved.resume_last(levels)
 
 // The bell that the player has picked up. It stays on its cow until it's given to another.
@@ -162,13 +162,23 @@ pub fn open(level: Level) {
   switch_to(if resumed.herd.is_home() { Game(level) } else { resumed })
 }
 
+// A tab that fell behind would save its old game over the moves that were made in another.
+fn catch_up() {
+  moves = @saved.moves.get(@current.level.id) else return
+  if moves != @current.moves { show(@saved.resume(@current.level)) }
+}
+
 fn switch_to(take other: Game) {
+  show(other)
+  save(@current)
+}
+
+fn show(take other: Game) {
   act_out.stop()
   @walking = none
   put_back()
   @plan = []
   @current = other
-  save(@current)
 }
 
 fn save(played: Game) { @store.change(it => it.record(played)) }

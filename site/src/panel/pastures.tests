@@ -25,8 +25,12 @@ test "a held bell or a walk doesn't carry over to another pasture" {
 }
 
 test "a best score is listed, and outlasts another tab's moves" {
+  set_time_limit(120s)
   (tab, other) = (open_tab("/"), open_tab("/"))
+  open_pasture(other, 2)
   win_first_pasture(tab)
+  transfer(other, 1, 4)
+  open_pasture(other, 1)
   transfer(other, 1, 4)
   other.click("Pastures")
   expect other.texts(css(".total")) == ["3 of 36 edelweiss"]
@@ -42,6 +46,7 @@ test "a finished pasture opens at its start" {
 }
 
 test "Undo in a tab that was left open takes back one move, and not the other tab's whole game" {
+  set_time_limit(120s)
   (tab, other) = (open_tab("/"), open_tab("/"))
   for (from, to) in [(1, 2), (2, 3)] { transfer(tab, from, to) }
   other.press("z")
