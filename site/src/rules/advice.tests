@@ -1,6 +1,7 @@
+import random
 import ./levels { levels }
 import ./search { legal_moves }
-import ./bells
+import ./bells { Bell }
 
 test "after any first move, there's a plan that brings everyone home" {
   set_time_limit(120s)
@@ -18,7 +19,27 @@ test "a plan is dropped once the player leaves it" {
 }
 
 test "there's a hint when the bridges are crowded, but can be cleared" {
-  moves = [(bells.Bell.little, 4), (:middle, 1), (:great, 9), (:great, 8)]
+  moves = [(Bell.little, 4), (:middle, 1), (:great, 9), (:great, 8)]
   game = Game(levels[11], moves: moves.map(((bell, cow)) => Collar { bell, cow }))
   expect plan_for(game, []) is not none
+}
+
+// A limited search can't always pass this, so the games are the same on every run.
+test "with every bridge taken, a hint gives up only where a far wider search does" {
+  set_time_limit(5m)
+  level = levels[each(3, 5, 9, 11)]
+  var rng = random.new(1), asked = 0
+  while asked < 40 {
+    var game = Game(level)
+    for _ in 0..5 {
+      moves = legal_moves(game.herd)
+      game.play(moves[rng.below(moves.size)])
+    }
+
+    mountain = game.chart.mountain
+    if not mountain.bridges.all(bridge => game.herd.spots.has(:out(bridge))) { continue }
+
+    asked += 1
+    expect plan_for(game, []) is not none or find_route(game.herd, mountain, 20, 300) is none
+  }
 }
