@@ -1,7 +1,7 @@
 import random
+import ./bells { Bell }
 import ./levels { levels }
 import ./search { legal_moves }
-import ./bells { Bell }
 
 test "after any first move, there's a plan that brings everyone home" {
   set_time_limit(120s)

@@ -2,6 +2,7 @@
 import ./herd { Collar, Herd }
 import ./mountain { Mountain }
 import ./replay { brings_home, moved, replayed }
+import ./traffic { Spot }
 import ./walk { after_move, place_of, steps_per_move }
 
 data Attempt { herd: Herd, moves: List<Collar>, straggle: Int }
@@ -19,11 +20,33 @@ pub fn find_route(herd: Herd, mountain: Mountain, most_moves: Size, width: Size)
     if attempts.any(attempt => attempt.herd.is_home()) { break }
 
     attempts = attempts.flat_map(attempt => attempt.extend(mountain, moves_left, edit seen))
-    attempts.sort_by(attempt => attempt.straggle)
+    attempts = by_promise(attempts)
     attempts.truncate(width)
   }
 
   attempts.first_where(attempt => attempt.herd.is_home())?.moves
+}
+
+// The herds that are nearest home come first, but one that differs from an earlier one only in who
+// wears the bells goes to the back. Otherwise a single jam, in which the bells can go round and
+// nobody moves, would crowd out every way of backing off.
+fn by_promise(take attempts: List<Attempt>) -> List<Attempt> {
+  claim is_permutation(result, old attempts)
+
+  attempts.sort_by(attempt => attempt.straggle)
+  var front = List<Attempt>(), back = List<Attempt>(), placings = Set<List<Spot>>()
+  for at, attempt in attempts {
+    invariant is_permutation(front + back, attempts[..at])
+
+    if placings.has(attempt.herd.spots) {
+      back.push(attempt)
+    } else {
+      placings.add(attempt.herd.spots)
+      front.push(attempt)
+    }
+  }
+
+  front + back
 }
 
 // The new positions that are one move on, and from which every cow could still be home in time.
