@@ -1,5 +1,5 @@
 import test_tabs { css, open_tab }
-import ./helpers { open_pasture, win_first_pasture }
+import ./helpers { open_pasture, row, win_first_pasture }
 
 with test_tabs
 
@@ -73,4 +73,15 @@ test "the prompt keeps clear of the cows on a phone that's held sideways" {
   tab.press("h")
   prompt = tab.bounding_box(css(".prompt"))
   expect tab.bounding_boxes(css(".cow")).all(cow => not cow.overlaps(prompt))
+}
+
+test "in an upright window, tabbing back up the list doesn't go behind the mountain" {
+  set_time_limit(120s)
+  tab = open_tab("/")
+  tab.resize(700, 900)
+  open_pasture(tab, 12)
+  tab.focus(row(12))
+  for _ in 1..12 { tab.press("shift+tab") }
+  expect tab.is_focused(row(1))
+  expect not tab.bounding_box(row(1)).overlaps(tab.bounding_box(css(".stage")))
 }
