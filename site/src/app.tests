@@ -1,5 +1,5 @@
-import test_tabs { css, open_tab }
-import ./helpers { open_pasture, row, win_first_pasture }
+import test_tabs { BoundingBox, css, open_tab }
+import ./helpers { open_pasture, row, transfer, win_first_pasture }
 
 with test_tabs
 
@@ -84,4 +84,25 @@ test "in an upright window, tabbing back up the list doesn't go behind the mount
   for _ in 1..12 { tab.press("shift+tab") }
   expect tab.is_focused(row(1))
   expect not tab.bounding_box(row(1)).overlaps(tab.bounding_box(css(".stage")))
+}
+
+test "in a window of any shape, each button is in sight when Tab reaches it, in either direction" {
+  set_time_limit(5m)
+  (width, height) = each((360, 640), (400, 900), (700, 900), (740, 360), (1280, 600))
+  tab = open_tab("/")
+  tab.resize(width, height)
+  open_pasture(tab, 12)
+  transfer(tab, 12, 1)
+  tab.focus("Turn sound off")
+  for key in ["tab", "shift+tab"] {
+    for _ in 1..tab.count(css("button")) {
+      tab.press(key)
+      focused = tab.bounding_box(css("button:focus"))
+
+      // Scrolling goes by whole pixels, and the layout doesn't.
+      inside = BoundingBox { ..focused, y: focused.y + 1.0, height: focused.height - 2.0 }
+      expect inside.y >= 0.0 and inside.y + inside.height <= F64(height)
+      expect not inside.overlaps(tab.bounding_box(css(".stage")))
+    }
+  }
 }
