@@ -14,6 +14,15 @@
   --step: 400ms;
 }
 
+/* On an upright screen the scene and the prompt stay on top, so the focus has to stop below them. */
+@media (orientation: portrait) {
+  :root {
+    --scene-height: min(58dvh, 100vw * 845 / 780);
+    --prompt-height: 3.6rem;
+    scroll-padding-top: calc(var(--scene-height) + var(--prompt-height));
+  }
+}
+
 .farm-rowan { --farm: #c73a2e; --on-farm: white; --coat: #fffaf0; --patch: #b3602f; }
 .farm-gentian { --farm: #2a5fb8; --on-farm: white; --coat: #ffffff; --patch: #33302f; }
 .farm-larch { --farm: #f7c62f; --on-farm: var(--ink); --coat: #b9906a; --patch: #7d5a3c; }

@@ -23,7 +23,7 @@
     display: grid;
     place-content: center;
     width: auto;
-    height: 3.6rem;
+    height: var(--prompt-height);
     padding: 0 0.75rem;
     border-radius: 0;
     background: var(--paper-dark);

@@ -19,5 +19,5 @@ svg {
 .moving { will-change: transform; }
 
 @media (orientation: portrait) {
-  .scene { width: 100%; height: auto; max-height: 58dvh; aspect-ratio: 780 / 845; }
+  .scene { height: var(--scene-height); }
 }
