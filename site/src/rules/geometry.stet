@@ -34,11 +34,13 @@ pub fn paces_between(a: Point, b: Point) -> Size {
 pub fn Ridge.is_between(self, a: Point, b: Point) -> Bool {
   claim if passes_through(a, b, @from) or passes_through(a, b, @to) { result }
   claim if passes_through(@from, @to, a) or passes_through(@from, @to, b) { result }
+  claim result == lines_meet(a, b, @from, @to)
 
   proof straddles(a, b, @from, @to)
   proof straddles(a, b, @to, @from)
   proof straddles(@from, @to, a, b)
   proof straddles(@from, @to, b, a)
+  proof meet_if_both_straddle(a, b, @from, @to)
 
   (from_side, to_side) = (side(a, b, @from), side(a, b, @to))
   if from_side == 0 and to_side == 0 {
@@ -46,7 +48,27 @@ pub fn Ridge.is_between(self, a: Point, b: Point) -> Bool {
     return ends_on_ridge or is_within(a, b, @from) or is_within(a, b, @to)
   }
 
+  proof lie_either_side_of_zero(from_side, to_side)
   from_side * to_side <= 0 and side(@from, @to, a) * side(@from, @to, b) <= 0
+}
+
+// Solves for how far along each line the two cross, as a fraction of `slant`. Parallel lines meet
+// only if an end of one is on the other.
+spec fn lines_meet(a: Point, b: Point, c: Point, d: Point) -> Bool {
+  slant = (b.x - a.x) * (d.y - c.y) - (b.y - a.y) * (d.x - c.x)
+  if slant == 0 { return touch_at_an_end(a, b, c, d) }
+
+  along_first = (c.x - a.x) * (d.y - c.y) - (c.y - a.y) * (d.x - c.x)
+  along_second = (c.x - a.x) * (b.y - a.y) - (c.y - a.y) * (b.x - a.x)
+  (low, high) = (min(0, slant), max(0, slant))
+  low <= along_first <= high and low <= along_second <= high
+}
+
+spec fn touch_at_an_end(a: Point, b: Point, c: Point, d: Point) -> Bool {
+  passes_through(a, b, c)
+    or passes_through(a, b, d)
+    or passes_through(c, d, a)
+    or passes_through(c, d, b)
 }
 
 spec fn passes_through(a: Point, b: Point, point: Point) -> Bool {
@@ -71,6 +93,28 @@ proof fn straddles(a: Point, b: Point, point: Point, other: Point) {
   }
 }
 
+// Two lines that aren't parallel meet if each has its ends on either side of the other.
+proof fn meet_if_both_straddle(a: Point, b: Point, c: Point, d: Point) {
+  claim if side(a, b, c) == side(a, b, d) {
+    lines_meet(a, b, c, d) == touch_at_an_end(a, b, c, d)
+  } else {
+    lines_meet(a, b, c, d)
+      == (side(a, b, c) * side(a, b, d) <= 0 and side(c, d, a) * side(c, d, b) <= 0)
+  }
+
+  slant = (b.x - a.x) * (d.y - c.y) - (b.y - a.y) * (d.x - c.x)
+  prove side(a, b, d) == side(a, b, c) + slant
+  prove side(c, d, b) == side(c, d, a) - slant
+  prove side(c, d, a) == (c.x - a.x) * (d.y - c.y) - (c.y - a.y) * (d.x - c.x)
+  prove -side(a, b, c) == (c.x - a.x) * (b.y - a.y) - (c.y - a.y) * (b.x - a.x)
+  lie_either_side_of_zero(side(a, b, c), side(a, b, d))
+  lie_either_side_of_zero(side(c, d, a), side(c, d, b))
+}
+
+proof fn lie_either_side_of_zero(a: Int, b: Int) {
+  claim (a * b <= 0) == (a <= 0 <= b or b <= 0 <= a)
+}
+
 // `a` and `b` are in the same ratio as two numbers that lie on either side of 0.
 proof fn have_opposite_signs(a: Int, b: Int, like_a: Int, like_b: Int) {
   require a * like_b == b * like_a and (like_a <= 0 <= like_b or like_b <= 0 <= like_a)
@@ -83,6 +127,8 @@ fn side(a: Point, b: Point, point: Point) -> Int {
 }
 
 fn is_within(a: Point, b: Point, point: Point) -> Bool {
+  claim result == passes_through(a, b, point)
+
   if side(a, b, point) != 0 { return false }
   min(a.x, b.x) <= point.x <= max(a.x, b.x) and min(a.y, b.y) <= point.y <= max(a.y, b.y)
 }

@@ -109,9 +109,12 @@ pub fn advance(from: [Spot], wishes: [Spot], bridges: [Size]) -> List<Spot> {
   claim lowest_goes_first(from, wishes, result, bridges)
   claim pass_in_the_open(from, wishes, result, bridges)
   claim nobody_passes_on_bridges(from, result, bridges)
+  claim terminates
 
   var spots: List<Spot> = from
   loop {
+    decreases count_waiting(spots, wishes)
+
     // The rules hold after each single cow's move, and so they hold at the end.
     invariant spots.size == from.size and are_apart(spots)
     invariant every cow in 0..from.size { spots[cow] == wishes[cow] or spots[cow] == from[cow] }
@@ -130,6 +133,7 @@ pub fn advance(from: [Spot], wishes: [Spot], bridges: [Size]) -> List<Spot> {
       }
     }
 
+    spec before = spots
     if first_with_room(spots, wishes) is some(cow) {
       spots[cow] = wishes[cow]
     } else if pair_to_pass(spots, wishes, bridges) is some((cow, other)) {
@@ -137,7 +141,26 @@ pub fn advance(from: [Spot], wishes: [Spot], bridges: [Size]) -> List<Spot> {
     } else {
       return spots
     }
+
+    proof fewer_wait(before, spots, wishes)
   }
+}
+
+spec fn count_waiting(spots: [Spot], wishes: [Spot]) -> Int {
+  claim result >= 0
+
+  if spots.is_empty() or wishes.is_empty() { return 0 }
+  count_waiting(spots[1..], wishes[1..]) + if spots[0] == wishes[0] { 0 } else { 1 }
+}
+
+// If cows move only to where they wish to be, then any move leaves fewer of them waiting.
+proof fn fewer_wait(before: [Spot], after: [Spot], wishes: [Spot]) {
+  require before.size == after.size == wishes.size
+  require every cow, spot in after { spot == before[cow] or spot == wishes[cow] }
+  claim count_waiting(after, wishes) <= count_waiting(before, wishes)
+  claim after == before or count_waiting(after, wishes) < count_waiting(before, wishes)
+
+  if before.size > 0 { fewer_wait(before[1..], after[1..], wishes[1..]) }
 }
 
 fn first_with_room(spots: [Spot], wishes: [Spot]) -> Size? {
