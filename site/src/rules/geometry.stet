@@ -102,11 +102,6 @@ proof fn meet_if_both_straddle(a: Point, b: Point, c: Point, d: Point) {
       == (side(a, b, c) * side(a, b, d) <= 0 and side(c, d, a) * side(c, d, b) <= 0)
   }
 
-  slant = (b.x - a.x) * (d.y - c.y) - (b.y - a.y) * (d.x - c.x)
-  prove side(a, b, d) == side(a, b, c) + slant
-  prove side(c, d, b) == side(c, d, a) - slant
-  prove side(c, d, a) == (c.x - a.x) * (d.y - c.y) - (c.y - a.y) * (d.x - c.x)
-  prove -side(a, b, c) == (c.x - a.x) * (b.y - a.y) - (c.y - a.y) * (b.x - a.x)
   lie_either_side_of_zero(side(a, b, c), side(a, b, d))
   lie_either_side_of_zero(side(c, d, a), side(c, d, b))
 }
