@@ -1,6 +1,6 @@
 // No claim says what a view draws, so these play on the larger pastures and read the picture back.
 import test_tabs { BrowserTab, css, open_tab, wait }
-import ../helpers { open_pasture }
+import ../helpers { open_pasture, row }
 import ../rules/game { Game }
 import ../rules/herd { Collar, Herd }
 import ../rules/levels { levels }
@@ -61,9 +61,9 @@ test "a reload, and each Undo after it, puts every cow and bell back" {
 // Picks up the bell, and moves the focus to the cow who would get it.
 fn consider(tab: BrowserTab, herd: Herd, move: Collar) {
   worn = herd.collars.first_where(collar => collar.bell == move.bell) else panic("no such bell")
-  tab.focus(css(".roster li:nth-child({worn.cow + 1}) button"))
+  tab.focus(row(worn.cow + 1))
   tab.press("enter")
-  tab.focus(css(".roster li:nth-child({move.cow + 1}) button"))
+  tab.focus(row(move.cow + 1))
 }
 
 fn expect_herd(tab: BrowserTab, herd: Herd, mountain: Mountain) {
