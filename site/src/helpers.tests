@@ -18,6 +18,11 @@ pub fn prompt(tab: BrowserTab) -> Text { tab.texts(css(".prompt")).join("") }
 // The transfers, the fewest possible, and how many cows are home.
 pub fn score(tab: BrowserTab) -> List<Text> { tab.texts(css(".score dd")) }
 
+// The numbers of the cows who are drawn in their stalls.
+pub fn cows_home(tab: BrowserTab) -> List<Int> {
+  List.filled_by(12, cow => cow + 1).filter(number => tab.count(css("#cow-{number}.home")) == 1)
+}
+
 pub fn open_pasture(tab: BrowserTab, number: Int) {
   tab.click("Pastures")
   tab.click(css("#pasture-{number}"))
