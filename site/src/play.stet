@@ -155,11 +155,11 @@ action act_out(stages: List<Herd>) {
 
 pub fn undo() { switch_to(@current.undone()) }
 
-pub fn restart() { switch_to(Game(@current.level)) }
+pub fn restart() { switch_to(@current.restarted()) }
 
 pub fn open(level: Level) {
   resumed = @saved.resume(level)
-  switch_to(if resumed.herd.is_home() { Game(level) } else { resumed })
+  switch_to(if resumed.herd.is_home() { resumed.restarted() } else { resumed })
 }
 
 // A tab that fell behind would save its old game over the moves that were made in another.

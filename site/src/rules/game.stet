@@ -64,6 +64,19 @@ pub fn Game.undone(self) -> Game {
   Game(@level, moves: @moves[..max(@moves.size - 1, 0)])
 }
 
+pub fn Game.restarted(self) -> Game {
+  claim result.level == @level and result.moves.is_empty()
+  claim if @moves.is_empty() { result == self }
+
+  Game(@level)
+}
+
+// Restart loses nothing: Undo gives back the whole game.
+pub proof fn undo_reverses_restart(before: Game) {
+  require not before.moves.is_empty()
+  claim if before.restarted().undone() returns undone { undone == before }
+}
+
 // Undo gives back the whole game as it was before the move, with every cow and bell.
 pub proof fn undo_restores(before: Game, move: Collar, after: Game) {
   require after.level == before.level and after.moves == before.moves + [move]
