@@ -155,7 +155,9 @@ action act_out(stages: List<Herd>) {
 
 pub fn undo() { switch_to(@current.undone()) }
 
-pub fn restart() { switch_to(@current.restarted()) }
+pub fn restart() {
+  if not @current.moves.is_empty() { switch_to(@current.restarted()) }
+}
 
 pub fn open(level: Level) {
   resumed = @saved.resume(level)
@@ -164,8 +166,10 @@ pub fn open(level: Level) {
 
 // A tab that fell behind would save its old game over the moves that were made in another.
 fn catch_up() {
-  moves = @saved.moves.get(@current.level.id) else return
-  if moves != @current.moves { show(@saved.resume(@current.level)) }
+  if not @saved.moves.has(@current.level.id) { return }
+
+  shared = @saved.resume(@current.level)
+  if shared != @current { show(shared) }
 }
 
 fn switch_to(take other: Game) {

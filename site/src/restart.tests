@@ -1,7 +1,7 @@
 // Restart, and the Undo that takes it back.
 import random
 import test_tabs { css, open_tab, wait }
-import ./helpers { cows_home, open_pasture, score, transfer, win_first_pasture }
+import ./helpers { click_cow, cows_home, open_pasture, prompt, score, transfer, win_first_pasture }
 
 with test_tabs
 
@@ -39,6 +39,39 @@ test "a transfer ends the erased game, and Play again can be undone as Restart c
   expect tab.texts(css("#pasture-1 small")) == ["Your best: 3"]
 }
 
+test "Restart with no moves made leaves even the bell that's held, and the save" {
+  tab = open_tab("/")
+  click_cow(tab, 1)
+  tab.press("r")
+  expect prompt(tab) == "Who wears the middle bell next? Pick a cow without one."
+  expect tab.stored(:local, "who-wears-the-bell") is none
+}
+
+test "Restart can be undone when nothing can be saved" {
+  tab = open_tab("/")
+  tab.set_storage_full(true)
+  for (from, to) in [(1, 2), (2, 3)] { transfer(tab, from, to) }
+  for key in ["r", "z"] { tab.press(key) }
+  expect score(tab) == ["2", "3", "2 of 5"]
+}
+
+test "a save from before Restart could be undone opens with its games and scores" {
+  tab = open_tab("/")
+  tab.store(
+    :local,
+    "who-wears-the-bell",
+    `{"last_played":"fork","best":{"fork":4,"descent":6},"moves":{`
+      + `"fork":[{"bell":"middle","cow":1},{"bell":"middle","cow":2}],`
+      + `"descent":[{"bell":"little","cow":0}]}}`,
+  )
+  tab.reload()
+  expect score(tab) == ["2", "3", "2 of 5"]
+  open_pasture(tab, 12)
+  expect score(tab)[0] == "1"
+  tab.click("Pastures")
+  expect tab.texts(css(".result small")) == ["Your best: 4", "Your best: 6"]
+}
+
 // Hints finish the first pasture in this many moves.
 const par = 3
 
@@ -53,16 +86,19 @@ type Deed = transfer | undo | restart | visit_elsewhere | reload
 
 test "whatever two tabs do, a game that's erased can be had back until the next transfer" {
   set_time_limit(5m)
-  var rng = random.new(each(1, 2, 3))
   tabs = [open_tab("/"), open_tab("/")]
   tabs[0].click("Turn sound off")
 
-  // Transfers are the likeliest, so that some games are finished.
-  deeds = [Deed.transfer, :transfer, :transfer, :undo, :undo, :restart, :visit_elsewhere, :reload]
-  var counts = Counts {}, was_won = false
-  for _ in 0..40 {
+  // Few random games are finished, so each run begins with one, and does something else to it.
+  first = each(0..Deed.all.size)
+  var rng = random.new(first), deeds = List.filled(par, Deed.transfer) + [Deed.all[first], :undo]
+  choices = [Deed.transfer, :transfer, :undo, :undo, :restart, :visit_elsewhere, :reload]
+  for _ in 0..20 { deeds.push(choices[rng.below(choices.size)]) }
+
+  var counts = Counts {}
+  for deed in deeds {
     tab = tabs[rng.below(2)]
-    match deeds[rng.below(deeds.size)] {
+    match deed {
       :transfer if counts.made < par => {
         tab.press("h")
         tab.click(css(".cow:has(.suggestion)"))
@@ -88,7 +124,6 @@ test "whatever two tabs do, a game that's erased can be had back until the next 
     }
 
     wait(3s)
-    was_won = was_won or counts.made == par
     for watching in tabs {
       expect score(watching)[0] == "{counts.made}"
       expect watching.is_disabled("Undo") == (counts == Counts {})
@@ -96,5 +131,5 @@ test "whatever two tabs do, a game that's erased can be had back until the next 
   }
 
   tabs[0].click("Pastures")
-  expect was_won and tabs[0].texts(css("#pasture-1 small")) == ["Your best: {par}"]
+  expect tabs[0].texts(css("#pasture-1 small")) == ["Your best: {par}"]
 }

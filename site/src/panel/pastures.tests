@@ -60,8 +60,8 @@ test "however two tabs take turns, each pasture has one game, and no move of it 
   tabs = [open_tab("/"), open_tab("/")]
   tabs[0].click("Turn sound off")
 
-  // The pasture in each tab, the one that was saved last, and the moves made on each, all from 0.
-  var showing = [0, 0], last = 0, made = [0, 0]
+  // The pasture in each tab, the one that was saved last, and the moves made and erased on each.
+  var showing = [0, 0], last = 0, made = [0, 0], erased = [0, 0]
   for _ in 0..30 {
     turn = rng.below(2)
     (tab, pasture) = (tabs[turn], showing[turn])
@@ -73,24 +73,27 @@ test "however two tabs take turns, each pasture has one game, and no move of it 
       1 => {
         showing[turn] = rng.below(2)
         open_pasture(tab, showing[turn] + 1)
+        last = showing[turn]
       }
       2 => {
         tab.press("r")
-        made[pasture] = 0
+        if made[pasture] > 0 {
+          (made[pasture], erased[pasture], last) = (0, made[pasture], pasture)
+        }
       }
       // A third move could end the game.
       3..=6 if made[pasture] < 2 => {
         tab.press("h")
         tab.click(css(".cow:has(.suggestion)"))
-        made[pasture] += 1
+        (made[pasture], erased[pasture], last) = (made[pasture] + 1, 0, pasture)
       }
       else => {
         tab.press("z")
-        made[pasture] = max(made[pasture] - 1, 0)
+        made[pasture] = if made[pasture] > 0 { made[pasture] - 1 } else { erased[pasture] }
+        (erased[pasture], last) = (0, pasture)
       }
     }
 
-    last = showing[turn]
     wait(3s)
     for at in 0..2 {
       expect score(tabs[at])[0] == "{made[showing[at]]}"

@@ -2,11 +2,11 @@ import icons { Icon }
 import ../play
 
 pub view Tools() {
-  is_at_start = play.current.moves.is_empty()
-
   <div class="tools">
-    <button disabled={is_at_start} on.click={play.undo()}><Icon name={icons.undo_2}/>"Undo"</button>
-    <button disabled={is_at_start} on.click={play.restart()}>
+    <button disabled={not play.current.can_undo()} on.click={play.undo()}>
+      <Icon name={icons.undo_2}/>"Undo"
+    </button>
+    <button disabled={play.current.moves.is_empty()} on.click={play.restart()}>
       <Icon name={icons.rotate_ccw}/>"Restart"
     </button>
     <button disabled={not play.can_move} on.click={play.ask_for_hint()}>

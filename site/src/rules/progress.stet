@@ -4,11 +4,13 @@ import ./game { Game }
 import ./herd { Collar }
 import ./level { Level }
 
-// Levels are named by their ids. `best` has the fewest transfers for each that has been finished.
+// Levels are named by their ids. `best` has the fewest transfers for each that has been finished,
+// and `erased` has the moves that Undo would give back after a Restart.
 pub data Progress {
   last_played: Text = "",
   moves: Map<Text, List<Collar>> = Map(),
   best: Map<Text, Size> = Map(),
+  erased: Map<Text, List<Collar>> = Map(),
 }
 
 Progress is Json
@@ -28,13 +30,17 @@ pub fn Progress.record(edit self, game: Game) {
 
   claim @is_playing(game)
   claim every id: Text {
-    id == game.level.id
-      or (@best.get(id) == (old @best).get(id) and @moves.get(id) == (old @moves).get(id))
+    if id != game.level.id {
+      @best.get(id) == (old @best).get(id)
+        and @moves.get(id) == (old @moves).get(id)
+        and @erased.get(id) == (old @erased).get(id)
+    }
   }
 
   played = game.level.id
   @last_played = played
   @moves[played] = game.moves
+  @erased[played] = game.erased
   if game.herd.is_home() {
     @best[played] = min(game.moves.size, @best.get(played) else game.moves.size)
   }
@@ -44,7 +50,7 @@ pub fn Progress.resume(self, level: Level) -> Game {
   claim result.level == level
   claim if not @moves.has(level.id) { result.moves.is_empty() }
 
-  Game(level, moves: @moves.get(level.id) else [])
+  Game(level, moves: @moves.get(level.id) else [], erased: @erased.get(level.id) else [])
 }
 
 // The game that the page opens with.
@@ -52,13 +58,18 @@ pub fn Progress.resume_last(self, levels: [Level]) -> Game {
   @resume(levels.first_where(level => level.id == @last_played) else levels[0])
 }
 
+// A save that's older than `erased` has no entry there.
+spec fn Progress.holds(self, game: Game) -> Bool {
+  @moves.get(game.level.id) == game.moves and (@erased.get(game.level.id) else []) == game.erased
+}
+
 spec fn Progress.is_playing(self, game: Game) -> Bool {
-  @last_played == game.level.id and @moves.get(game.level.id) == game.moves
+  @last_played == game.level.id and @holds(game)
 }
 
 // Going back to a pasture gives back its whole game, whatever has been played on the others.
 pub proof fn resuming_restores(progress: Progress, game: Game) {
-  require progress.moves.get(game.level.id) == game.moves
+  require progress.holds(game)
   claim if progress.resume(game.level) returns resumed { resumed == game }
 }
 

@@ -18,7 +18,11 @@ test "only a finished game earns flowers, and a better one earns more" {
 type Choices = List<u8> where it.size <= 12
 
 // The proofs stop short of the text that's saved.
-test "a game and its scores come back from the saved text" (number: u8, choices: Choices) {
+test "a game and its scores come back from the saved text" (
+  number: u8,
+  choices: Choices,
+  is_restarted: Bool,
+) {
   var progress = Progress {}, game = Game(levels[Int(number) % levels.size])
   progress.record(Game(levels[0], moves: levels[0].route()))
   for choice in choices {
@@ -26,6 +30,7 @@ test "a game and its scores come back from the saved text" (number: u8, choices:
     if not game.herd.is_home() { game.play(moves[Int(choice) % moves.size]) }
   }
 
+  if is_restarted { game = game.restarted() }
   progress.record(game)
   read_back = json.decode<Progress>(json.encode(progress))
   expect read_back == progress and read_back.resume_last(levels) == game
