@@ -54,6 +54,20 @@ test "Undo in a tab that was left open takes back one move, and not the other ta
   expect score(tab) == ["1", "3", "0 of 5"]
 }
 
+test "a reloaded tab returns to its own pasture, and a new tab opens the one saved last" {
+  set_time_limit(120s)
+  (tab, other) = (open_tab("/"), open_tab("/"))
+  open_pasture(tab, 12)
+  transfer(other, 1, 2)
+  for reloaded in [tab, other] { reloaded.reload() }
+  expect tab.is_visible("Pasture 12 of 12") and score(tab)[0] == "0"
+  expect other.is_visible("Pasture 1 of 12") and score(other)[0] == "1"
+
+  transfer(other, 2, 3)
+  newest = open_tab("/")
+  expect newest.is_visible("Pasture 1 of 12") and score(newest)[0] == "2"
+}
+
 test "however two tabs take turns, each pasture has one game, and no move of it is lost" {
   set_time_limit(5m)
   var rng = random.new(each(1, 2))
