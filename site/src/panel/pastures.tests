@@ -68,22 +68,28 @@ test "a reloaded tab returns to its own pasture, and a new tab opens the one sav
   expect newest.is_visible("Pasture 1 of 12") and score(newest)[0] == "2"
 }
 
-test "however two tabs take turns, each pasture has one game, and no move of it is lost" {
+test "a tab that has only been looked at returns to its own pasture too" {
+  other = open_tab("/")
+  open_pasture(other, 12)
+  tab = open_tab("/")
+  open_pasture(other, 1)
+  tab.reload()
+  expect tab.is_visible("Pasture 12 of 12")
+}
+
+test "however two tabs take turns, each stays on its pasture, and no move is lost" {
   set_time_limit(5m)
   var rng = random.new(each(1, 2))
-  tabs = [open_tab("/"), open_tab("/")]
+  var tabs = [open_tab("/"), open_tab("/")]
   tabs[0].click("Turn sound off")
 
   // The pasture in each tab, the one that was saved last, and the moves made and erased on each.
   var showing = [0, 0], last = 0, made = [0, 0], erased = [0, 0]
   for _ in 0..30 {
     turn = rng.below(2)
-    (tab, pasture) = (tabs[turn], showing[turn])
-    match rng.below(8) {
-      0 => {
-        tab.reload()
-        showing[turn] = last
-      }
+    (tab, pasture) = (copy tabs[turn], showing[turn])
+    match rng.below(9) {
+      0 => tab.reload()
       1 => {
         showing[turn] = rng.below(2)
         open_pasture(tab, showing[turn] + 1)
@@ -95,8 +101,12 @@ test "however two tabs take turns, each pasture has one game, and no move of it 
           (made[pasture], erased[pasture], last) = (0, made[pasture], pasture)
         }
       }
+      3 => {
+        tab.close()
+        (tabs[turn], showing[turn]) = (open_tab("/"), last)
+      }
       // A third move could end the game.
-      3..=6 if made[pasture] < 2 => {
+      4..=7 if made[pasture] < 2 => {
         tab.press("h")
         tab.click(css(".cow:has(.suggestion)"))
         (made[pasture], erased[pasture], last) = (made[pasture] + 1, 0, pasture)
@@ -112,6 +122,12 @@ test "however two tabs take turns, each pasture has one game, and no move of it 
     for at in 0..2 {
       expect score(tabs[at])[0] == "{made[showing[at]]}"
       expect tabs[at].is_visible("Pasture {showing[at] + 1} of 12")
+    }
+
+    // The tab that didn't save last is the one that a reload could lead astray.
+    if rng.below(4) == 0 {
+      tabs[1 - turn].reload()
+      expect tabs[1 - turn].is_visible("Pasture {showing[1 - turn] + 1} of 12")
     }
   }
 }
