@@ -16,8 +16,19 @@ const step_time = 400ms
 live store = storage.slot("who-wears-the-bell", Progress {}, on.outside_change: catch_up())
 pub live saved = @store.value
 
+// The id of this tab's pasture. No game is lost if it can't be saved, so that needs no notice.
+live own_pasture =
+  storage.slot<Text?>("who-wears-the-bell.pasture", none, area: :tab, shows_notice: false)
+
 // Tabs can be on different pastures, but those on the same one share its game.
-pub var current = @saved.resume_last(levels)
+pub var current = @saved.resume_tab(levels, @own_pasture.value)
+
+// This also runs as the page opens, since a tab may be reloaded before it has saved anything.
+task remember_pasture {
+  restart on @current.level.id
+
+  @own_pasture.set(@current.level.id)
+}
 
 // The bell that the player has picked up. It stays on its cow until it's given to another.
 pub var held: Bell? = none

@@ -53,9 +53,13 @@ pub fn Progress.resume(self, level: Level) -> Game {
   Game(level, moves: @moves.get(level.id) else [], erased: @erased.get(level.id) else [])
 }
 
-// The game that the page opens with.
-pub fn Progress.resume_last(self, levels: [Level]) -> Game {
+fn Progress.resume_last(self, levels: [Level]) -> Game {
   @resume(levels.first_where(level => level.id == @last_played) else levels[0])
+}
+
+// The game that a tab opens with. `own` is the id of the level that it was on, unless it's new.
+pub fn Progress.resume_tab(self, levels: [Level], own: Text?) -> Game {
+  @resume(levels.first_where(level => level.id == own) else return @resume_last(levels))
 }
 
 // A save that's older than `erased` has no entry there.
@@ -73,11 +77,15 @@ pub proof fn resuming_restores(progress: Progress, game: Game) {
   claim if progress.resume(game.level) returns resumed { resumed == game }
 }
 
-// The page opens with the game that was last recorded, as long as no other level has its id.
+// A reloaded tab opens with its own game, whichever was recorded last, and a new tab opens with the
+// last. That's as long as no other level has the game's id.
 pub proof fn reloading_restores(progress: Progress, game: Game, levels: [Level]) {
-  require progress.is_playing(game) and levels.has(game.level)
+  require progress.holds(game) and levels.has(game.level)
   require every level in levels { level == game.level or level.id != game.level.id }
-  claim if progress.resume_last(levels) returns resumed { resumed == game }
+  claim if progress.resume_tab(levels, game.level.id) returns resumed { resumed == game }
+  claim if progress.is_playing(game) and progress.resume_tab(levels, none) returns resumed {
+    resumed == game
+  }
 }
 
 pub fn Progress.flowers(self, level: Level) -> Int {
