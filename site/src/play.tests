@@ -150,6 +150,40 @@ test "after a poor start, hints lead home in as many transfers as they promise" 
   expect score(tab) == ["{1 + promised}", "4", "6 of 6"]
 }
 
+test "a hint belongs to the game on show, though another pasture's began with the same move" {
+  set_time_limit(120s)
+  tab = open_tab("/")
+  transfer(tab, 5, 2)
+  tab.click("Hint")
+  expect prompt(tab).ends_with("for the great bell. All can be home in 3 more transfers.")
+
+  open_pasture(tab, 2)
+  transfer(tab, 1, 2)
+  tab.click("Hint")
+  expect prompt(tab) == "Pick Cilli (3) for the little bell. All can be home in 4 more transfers."
+}
+
+// A fresh search after the first of these hints finds a longer way than the rest of its plan.
+test "each hint that's followed promises one transfer fewer, and the last gets everyone home" {
+  set_time_limit(5m)
+  tab = open_tab("/")
+  open_pasture(tab, 12)
+  for (from, to) in [(9, 6), (6, 11)] { transfer(tab, from, to) }
+
+  var hints = List<Text>()
+  for left in reverse 1..=7 {
+    tab.click("Hint")
+    hints.push(prompt(tab))
+    expect prompt(tab).contains("All can be home in {left} more transfer")
+    tab.click(css(".cow:has(.suggestion)"))
+    wait(3s)
+  }
+
+  expect hints[0].starts_with("Pick Gretl (7) for the great bell.")
+  expect hints[1].starts_with("Pick Elsa (5) for the middle bell.")
+  expect score(tab) == ["9", "6", "12 of 12"]
+}
+
 test "when the herd is jammed, the hint says to undo, and that helps" {
   set_time_limit(120s)
   tab = open_tab("/")
