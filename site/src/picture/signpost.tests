@@ -17,6 +17,17 @@ test "the signpost lists who is waiting, and the first of them crosses first" wi
   expect tab.texts(css(".signpost .tag")) == ["1", "7"]
 }
 
+test "a signpost says that its queue is only for now, until a move is on show" with test_tabs {
+  tab = open_tab("/")
+  open_pasture(tab, 4)
+  expect tab.texts(css(".signpost text")) == ["Lowest first", "5", "only for now"]
+  click_cow(tab, 1)
+  tab.hover(css("#cow-3"))
+  expect tab.texts(css(".signpost text")) == ["Lowest first", "6"]
+  tab.press("escape")
+  expect tab.texts(css(".signpost text")) == ["Lowest first", "5", "only for now"]
+}
+
 test "every bridge has a signpost" with test_tabs {
   set_time_limit(120s)
   tab = open_tab("/")
