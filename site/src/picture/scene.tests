@@ -32,7 +32,7 @@ test "a move is previewed and then acted out as the rules have it, step by step"
     }
 
     game.play(move)
-    expect_herd(tab, stages[4], game.chart.mountain)
+    expect_herd(tab, stages[4], game.chart.mountain, is_undecided: not game.herd.is_home())
   }
 }
 
@@ -51,10 +51,10 @@ test "a reload, and each Undo after it, puts every cow and bell back" {
   }
 
   tab.reload()
-  expect_herd(tab, game.herd, game.chart.mountain)
+  expect_herd(tab, game.herd, game.chart.mountain, is_undecided: true)
   for herd in reverse earlier {
     tab.click("Undo")
-    expect_herd(tab, herd, game.chart.mountain)
+    expect_herd(tab, herd, game.chart.mountain, is_undecided: true)
   }
 }
 
@@ -66,7 +66,8 @@ fn consider(tab: BrowserTab, herd: Herd, move: Collar) {
   tab.focus(row(move.cow + 1))
 }
 
-fn expect_herd(tab: BrowserTab, herd: Herd, mountain: Mountain) {
+// `is_undecided` says that a transfer, which isn't on show, will come before the next step.
+fn expect_herd(tab: BrowserTab, herd: Herd, mountain: Mountain, is_undecided: Bool = false) {
   doings = tab.texts(css(".doing"))
   for cow in 0..herd.spots.size {
     expect position(tab, "#cow-{cow + 1}", "style").distance_to(at_cow(herd, mountain, cow)) < 1.0
@@ -93,6 +94,7 @@ fn expect_herd(tab: BrowserTab, herd: Herd, mountain: Mountain) {
     expect (foot.distance_to(at_place(mountain, bridge)) - 1.15 * pace).abs() < 1.0
     expect tab.texts(css("{sign} .tag"))
       == queue_for(herd, mountain, bridge).map(cow => "{cow + 1}")
+    expect tab.has_text(css(sign), "only for now") == is_undecided
   }
 }
 

@@ -1,5 +1,6 @@
+import random
 import test_tabs { css, open_tab, wait }
-import ../helpers { click_cow, open_pasture, transfer }
+import ../helpers { click_cow, open_pasture, prompt, row, transfer }
 import ../rules/levels { levels }
 
 test "the signpost lists who is waiting, and the first of them crosses first" with test_tabs {
@@ -26,6 +27,29 @@ test "a signpost says that its queue is only for now, until a move is on show" w
   expect tab.texts(css(".signpost text")) == ["Lowest first", "6"]
   tab.press("escape")
   expect tab.texts(css(".signpost text")) == ["Lowest first", "5", "only for now"]
+}
+
+test "whatever is picked or pointed at, a queue is for now just when no move is on show"
+    with test_tabs {
+  set_time_limit(5m)
+  var rng = random.new(each(1, 2))
+  tab = open_tab("/")
+  open_pasture(tab, 6)
+  for _ in 0..30 {
+    target = row(1 + rng.below(8))
+    match rng.below(8) {
+      0 => tab.press("h")
+      1 => tab.press("escape")
+      2 => tab.press("z")
+      3 => tab.focus(target)
+      4 => tab.hover(target)
+      else => tab.click(row([1, 2, 7][rng.below(3)]))
+    }
+
+    is_on_show = tab.count(css(".arrival")) > 0 or prompt(tab).ends_with("the herd walks on.")
+    expect tab.count(css(".signpost"), showing: "only for now") == if is_on_show { 0 } else { 2 }
+    wait(1s)
+  }
 }
 
 test "every bridge has a signpost" with test_tabs {
