@@ -68,6 +68,9 @@ pub live considered = move_to(@tapped else @pointed else @suggested_cow)
 pub live forecast: List<Herd> = if @considered is some(move) { stages_of(move) } else { [] }
 pub live shown = @walking?.to else @forecast.first() else @current.herd
 
+// No move is on show, so a bell will change necks before the herd that's shown takes a step.
+pub live is_undecided = @can_move and @considered is none
+
 // The bell whose reach is drawn.
 pub live sounded = @held else if @pointed is some(cow) { @current.herd.bell_on(cow) } else { none }
 

@@ -24,7 +24,7 @@ pub view Scene() {
       <SoundMap peals={@peals} mountain={play.mountain}/>
       <Routes stages={play.forecast} mountain={play.mountain}/>
       for bridge in play.mountain.bridges {
-        <Signpost bridge={bridge} herd={play.shown} chart={@chart}/>
+        <Signpost bridge={bridge} herd={play.shown} chart={@chart} is_for_now={play.is_undecided}/>
       }
       <Cattle herd={play.shown} mountain={play.mountain}/>
       <Arrivals stages={play.forecast} mountain={play.mountain}/>

@@ -8,7 +8,7 @@ import ./river { water_beside }
 
 const tag_spacing = 26.0
 
-pub view Signpost(bridge: Size, herd: Herd, chart: Chart) {
+pub view Signpost(bridge: Size, herd: Herd, chart: Chart, is_for_now: Bool) {
   // It stands in the river, where no cow can hide it, on the side away from any other bridge.
   beside = water_beside(chart.mountain.places[bridge].point, chart.water)
   outer = beside.max_by(at => at.distance_to(middle).to_int_clamped(0, 1000)) else return
@@ -33,6 +33,10 @@ pub view Signpost(bridge: Size, herd: Herd, chart: Chart) {
       <g transform="translate({(F64(turn) - F64(queue.size - 1) / 2.0) * tag_spacing} 7) scale(0.9)">
         <Tag number={cow + 1} farm={herd.farms[cow]}/>
       </g>
+    }
+    if is_for_now {
+      <rect class="notice" x="-40" y="-39" width="80" height="17" rx="3"/>
+      <text class="for-now" y="-26.5">"only for now"</text>
     }
   </g>
 }

@@ -8,7 +8,7 @@ test "the signpost lists who is waiting, and the first of them crosses first" wi
   open_pasture(tab, 4)
 
   // Cows 5 and 6 start beside the bridge, but only 5's shortest way to the bell is over it.
-  expect tab.texts(css(".signpost text")) == ["Lowest first", "5"]
+  expect tab.texts(css(".signpost text")) == ["Lowest first", "5", "only for now"]
   transfer(tab, 1, 2)
   expect tab.texts(css(".signpost .tag")) == ["6", "7"]
 
