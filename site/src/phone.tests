@@ -1,0 +1,60 @@
+// What has to be large enough on a phone that's 360 px wide.
+import test_tabs { BoundingBox, BrowserTab, css, open_tab }
+import ./helpers { open_pasture, transfer }
+
+with test_tabs
+
+// A line of 12 px writing is this high in common fonts.
+const least_line_height = 14.0
+const least_target = 24.0
+
+test "the queues on The Great Descent can be read without scrolling" {
+  set_time_limit(120s)
+  tab = open_phone(700, 12)
+  for (from, to) in [(12, 1), (9, 6), (8, 9)] { transfer(tab, from, to) }
+  expect legible(tab, ".signpost .tag text, .queue li span", 700) == ["11", "2", "10"]
+  expect legible(tab, ".queue[aria-label='Left bridge'] li span", 700) == ["11"]
+  expect legible(tab, ".queue[aria-label='Right bridge'] li span", 700) == ["2", "10"]
+}
+
+test "each cow in Larch's full barn has a target of her own" {
+  set_time_limit(120s)
+  tab = open_phone(700, 12)
+  for (from, to) in [(12, 1), (9, 6), (8, 9), (9, 12)] { transfer(tab, from, to) }
+  expect tab.texts(css(".home.farm-larch .indoors .tag")) == ["1", "5", "6", "9"]
+  expect_targets(tab.bounding_boxes(css(".home.farm-larch .indoors .target")), 4)
+}
+
+fn open_phone(height: Int, pasture: Int) -> BrowserTab {
+  tab = open_tab("/")
+  tab.resize(360, height)
+  open_pasture(tab, pasture)
+  tab
+}
+
+// The texts that are large enough to read, and wholly in the window.
+fn legible(tab: BrowserTab, selector: Str, height: Int) -> List<Text> {
+  var found = List<Text>()
+  texts = tab.texts(css(selector))
+  for at, box in tab.bounding_boxes(css(selector)) {
+    is_in_sight = is_inside(box, BoundingBox { x: 0.0, y: 0.0, width: 360.0, height: F64(height) })
+    if is_in_sight and box.height >= least_line_height { found.push(texts[at]) }
+  }
+
+  found
+}
+
+fn is_inside(box: BoundingBox, outer: BoundingBox) -> Bool {
+  outer.x <= box.x
+    and box.x + box.width <= outer.x + outer.width
+    and outer.y <= box.y
+    and box.y + box.height <= outer.y + outer.height
+}
+
+fn expect_targets(targets: [BoundingBox], count: Int) {
+  expect targets.size == count
+  for at, target in targets {
+    expect target.width >= least_target and target.height >= least_target
+    expect not targets[..at].any(other => other.overlaps(target))
+  }
+}
