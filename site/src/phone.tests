@@ -1,6 +1,11 @@
 // What has to be large enough on a phone that's 360 px wide.
-import test_tabs { BoundingBox, BrowserTab, css, open_tab }
+import json
+import test_tabs { BoundingBox, BrowserTab, css, open_tab, wait }
 import ./helpers { open_pasture, transfer }
+import ./rules/game { Game }
+import ./rules/levels { levels }
+import ./rules/progress { Progress }
+import ./rules/walk { queue_for }
 
 with test_tabs
 
@@ -25,6 +30,57 @@ test "each cow in Larch's full barn has a target of her own" {
   expect_targets(tab.bounding_boxes(css(".home.farm-larch .indoors .target")), 4)
 }
 
+// The lowest of these windows is what a small phone's browser leaves for the page.
+test "on every pasture, each cow at home has a target that holds her head and no other cow's" {
+  set_time_limit(5m)
+  tab = open_phone(each(512, 700), 1)
+  for at, level in levels {
+    open_pasture(tab, at + 1)
+    game = Game(level, moves: level.route())
+    load(tab, game)
+
+    targets = tab.bounding_boxes(css(".home .indoors .target"))
+    expect_targets(targets, game.herd.spots.size)
+    scene = tab.bounding_box(css(".scene"))
+    for cow, head in tab.bounding_boxes(css(".home .indoors .figure")) {
+      expect is_inside(head, targets[cow]) and is_inside(targets[cow], scene)
+    }
+  }
+}
+
+test "all through a game, each bridge's queue can be read, and hides no cow" {
+  set_time_limit(5m)
+  height = each(512, 700)
+  tab = open_phone(height, 1)
+  for at, level in levels {
+    mountain = level.chart().mountain
+    if mountain.bridges.is_empty() { continue }
+
+    open_pasture(tab, at + 1)
+    for made in 0..level.par() {
+      game = Game(level, moves: level.route()[..made])
+      load(tab, game)
+      for turn, bridge in mountain.bridges {
+        board = ".queue:nth-child({turn + 1})"
+        queue = queue_for(game.herd, mountain, bridge).map(cow => "{cow + 1}")
+        expect legible(tab, "{board} li span", height) == queue
+        expect legible(tab, "{board} em", height) == ["only for now"]
+      }
+
+      cows = tab.bounding_boxes(css(".cow"))
+      expect tab.bounding_boxes(css(".queue")).all(box => not cows.any(cow => cow.overlaps(box)))
+    }
+  }
+}
+
+// The page takes this as another tab's play, which is quicker than making each move.
+fn load(tab: BrowserTab, game: Game) {
+  var progress = Progress {}
+  progress.record(game)
+  tab.store(:local, "who-wears-the-bell", json.encode(progress))
+  wait(1s)
+}
+
 fn open_phone(height: Int, pasture: Int) -> BrowserTab {
   tab = open_tab("/")
   tab.resize(360, height)
@@ -34,8 +90,10 @@ fn open_phone(height: Int, pasture: Int) -> BrowserTab {
 
 // The texts that are large enough to read, and wholly in the window.
 fn legible(tab: BrowserTab, selector: Str, height: Int) -> List<Text> {
-  var found = List<Text>()
   texts = tab.texts(css(selector))
+  if texts.is_empty() { return [] }
+
+  var found = List<Text>()
   for at, box in tab.bounding_boxes(css(selector)) {
     is_in_sight = is_inside(box, BoundingBox { x: 0.0, y: 0.0, width: 360.0, height: F64(height) })
     if is_in_sight and box.height >= least_line_height { found.push(texts[at]) }
