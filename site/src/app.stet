@@ -6,6 +6,7 @@ import ./panel/help { Help }
 import ./panel/homecoming { Homecoming }
 import ./panel/pastures { Pastures }
 import ./panel/prompt { Prompt }
+import ./panel/queues { Queues }
 import ./panel/roster { Roster }
 import ./panel/score { Score }
 import ./panel/tools { Tools }
@@ -29,6 +30,7 @@ view Page() {
     </header>
     <section class="stage" aria-label="The mountainside">
       <Scene/>
+      <Queues/>
       <Prompt/>
       if play.is_won { <Homecoming on.choose={@is_choosing = true}/> }
     </section>

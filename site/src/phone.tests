@@ -1,7 +1,7 @@
 // What has to be large enough on a phone that's 360 px wide.
 import json
 import test_tabs { BoundingBox, BrowserTab, css, open_tab, wait }
-import ./helpers { open_pasture, transfer }
+import ./helpers { click_cow, open_pasture, transfer }
 import ./rules/game { Game }
 import ./rules/levels { levels }
 import ./rules/progress { Progress }
@@ -20,6 +20,14 @@ test "the queues on The Great Descent can be read without scrolling" {
   expect legible(tab, ".signpost .tag text, .queue li span", 700) == ["11", "2", "10"]
   expect legible(tab, ".queue[aria-label='Left bridge'] li span", 700) == ["11"]
   expect legible(tab, ".queue[aria-label='Right bridge'] li span", 700) == ["2", "10"]
+}
+
+test "a queue beside the map follows the preview, as its signpost does" {
+  tab = open_phone(700, 4)
+  expect tab.texts(css(".queue p, .queue li")) == ["The bridge, only for now", "5"]
+  click_cow(tab, 1)
+  tab.hover(css("#cow-3"))
+  expect tab.texts(css(".queue p, .queue li")) == ["The bridge", "6"]
 }
 
 test "each cow in Larch's full barn has a target of her own" {

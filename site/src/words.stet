@@ -24,3 +24,14 @@ pub fn doing(herd: Herd, mountain: Mountain, cow: Size) -> Text {
     :grazing => "hears no bell"
   }
 }
+
+// No pasture has more than two bridges.
+pub fn bridge_name(mountain: Mountain, bridge: Size) -> Text {
+  other = mountain.bridges.first_where(it => it != bridge) else return "The bridge"
+  (here, there) = (mountain.places[bridge].point, mountain.places[other].point)
+  if here.x == there.x {
+    if here.y < there.y { "Upper bridge" } else { "Lower bridge" }
+  } else {
+    if here.x < there.x { "Left bridge" } else { "Right bridge" }
+  }
+}
