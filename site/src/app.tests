@@ -24,11 +24,11 @@ test "each cow wears her number and her farm's color, on the mountain and in the
   expect tab.texts(css(".roster .farm-gentian .ear-tag")) == ["4", "5"]
 }
 
-test "cows fill their barn's stalls from left to right, by number" {
+test "cows fill their barn's stalls by number, from left to right and then downward" {
   tab = open_tab("/")
   win_first_pasture(tab)
-  for cow, x in [246, 280, 314, 663, 697] {
-    expect tab.attribute(css("#cow-{cow + 1}.home"), "style") == "translate: {x}px 705px;"
+  for cow, (x, y) in [(245, 716), (315, 716), (280, 786), (645, 716), (715, 716)] {
+    expect tab.attribute(css("#cow-{cow + 1}.home"), "style") == "translate: {x}px {y}px;"
   }
 }
 

@@ -3,7 +3,7 @@ import ../play
 import ../rules/herd { Collar, Herd }
 import ../rules/mountain { Mountain }
 import ../rules/walk { Intent, goal_of, intent_of }
-import ./barn { at_stall }
+import ./barn { at_stall, stall_spacing }
 import ./figures { BellFigure, Cow, Head, Tag }
 import ./layout { Xy, at_place }
 
@@ -33,6 +33,9 @@ view HerdCow(cow: Size, herd: Herd, mountain: Mountain) {
   farm = herd.farms[cow]
   intent = intent_of(herd, mountain, cow)
 
+  // In the barn, her target stops just short of her neighbors'.
+  reach = stall_spacing / 2.0 - 0.5
+
   <g
     id="cow-{cow + 1}"
     class="cow farm-{farm.name}"
@@ -59,9 +62,9 @@ view HerdCow(cow: Size, herd: Herd, mountain: Mountain) {
       <path class="suggestion" d="M0,-38 l-13,-14 h7 v-14 h12 v14 h7Z"/>
     }
     <g class="indoors">
-      <rect class="target" x="-17" y="-24" width="34" height="88"/>
-      <Head/>
-      <g transform="translate(0 23) scale(0.8)"><Tag number={cow + 1} farm={farm}/></g>
+      <rect class="target" x={-reach} y={-reach} width={2.0 * reach} height={2.0 * reach}/>
+      <g transform="translate(0 -4) scale(1.4)"><Head/></g>
+      <g transform="translate(-14 21)"><Tag number={cow + 1} farm={farm}/></g>
     </g>
   </g>
 }
@@ -84,7 +87,7 @@ view Thought(intent: Intent) {
 view WornBell(collar: Collar, herd: Herd, mountain: Mountain) {
   cow = at_cow(herd, mountain, collar.cow)
   at = if herd.spots[collar.cow] == :home {
-    cow.plus(0.0, 35.0)
+    cow.plus(15.0, 8.0)
   } else {
     cow.plus(if faces_left(herd, mountain, collar.cow) { -23.0 } else { 23.0 }, -14.0)
   }

@@ -42,7 +42,9 @@ fn feature_positions(chart: Chart) -> List<Xy> {
   for place in chart.mountain.places {
     at = at_point(place.point)
     positions.push(at)
-    if place.ground is :barn(_) { positions += [at.plus(-40.0, 35.0), at.plus(40.0, 35.0)] }
+    if place.ground is :barn(_) {
+      for drop in [35.0, 105.0] { positions += [at.plus(-40.0, drop), at.plus(40.0, drop)] }
+    }
   }
 
   positions
