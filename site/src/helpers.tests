@@ -1,5 +1,6 @@
 // What the page tests share.
 import test_tabs { BrowserTab, css, wait }
+import ./rules/herd { Collar, Herd }
 
 pub fn click_cow(tab: BrowserTab, number: Int) { tab.click(css("#cow-{number}")) }
 
@@ -11,6 +12,14 @@ pub fn transfer(tab: BrowserTab, from: Int, to: Int) {
   click_cow(tab, from)
   click_cow(tab, to)
   wait(3s)
+}
+
+// Picks up the bell, and moves the focus to the cow who would get it.
+pub fn consider(tab: BrowserTab, herd: Herd, move: Collar) {
+  worn = herd.collars.first_where(collar => collar.bell == move.bell) else panic("no such bell")
+  tab.focus(row(worn.cow + 1))
+  tab.press("enter")
+  tab.focus(row(move.cow + 1))
 }
 
 pub fn prompt(tab: BrowserTab) -> Text { tab.texts(css(".prompt")).join("") }

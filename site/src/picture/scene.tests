@@ -1,8 +1,8 @@
 // No claim says what a view draws, so these play on the larger pastures and read the picture back.
 import test_tabs { BrowserTab, css, open_tab, wait }
-import ../helpers { open_pasture, row }
+import ../helpers { consider, open_pasture }
 import ../rules/game { Game }
-import ../rules/herd { Collar, Herd }
+import ../rules/herd { Herd }
 import ../rules/levels { levels }
 import ../rules/mountain { Mountain }
 import ../rules/walk { intent_of, queue_for, stretch }
@@ -56,14 +56,6 @@ test "a reload, and each Undo after it, puts every cow and bell back" {
     tab.click("Undo")
     expect_herd(tab, herd, game.chart.mountain, is_undecided: true)
   }
-}
-
-// Picks up the bell, and moves the focus to the cow who would get it.
-fn consider(tab: BrowserTab, herd: Herd, move: Collar) {
-  worn = herd.collars.first_where(collar => collar.bell == move.bell) else panic("no such bell")
-  tab.focus(row(worn.cow + 1))
-  tab.press("enter")
-  tab.focus(row(move.cow + 1))
 }
 
 // `is_undecided` says that a transfer, which isn't on show, will come before the next step.

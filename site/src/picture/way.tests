@@ -1,9 +1,16 @@
 // Reads back the way that a preview draws for each cow.
-import test_tabs { BrowserTab, css, open_tab }
-import ../helpers { click_cow, open_pasture }
+import random
+import test_tabs { BrowserTab, css, open_tab, wait }
+import ../helpers { click_cow, consider, open_pasture }
+import ../rules/bells { Bell }
+import ../rules/game { Game }
+import ../rules/herd { Herd }
 import ../rules/levels { levels }
 import ../rules/mountain { Mountain }
+import ../rules/search { legal_moves }
 import ../rules/traffic { Spot }
+import ../rules/walk { place_of, stretch }
+import ./cattle { at_cow }
 import ./layout { Xy, at_place, xy }
 
 with test_tabs
@@ -24,6 +31,57 @@ test "a crowded preview draws each walking cow's way, and marks those who stay" 
   expect places_along(drawn_way(tab, 12), chart.mountain).last() == chart.mountain.bridges[0]
 }
 
+// scene.tests checks that the page then acts out these same stages.
+test "in random games, each way runs from its cow to her tag, by the places that she then walks" {
+  set_time_limit(5m)
+  number = each(1..=levels.size)
+  var rng = random.new(number), game = Game(levels[number - 1])
+  tab = open_tab("/")
+  tab.click("Turn sound off")
+  open_pasture(tab, number)
+  while game.moves.size < 6 and not game.herd.is_home() {
+    moves = legal_moves(game.herd)
+    move = moves[rng.below(moves.size)]
+    consider(tab, game.herd, move)
+    expect_ways(tab, stretch(game.herd, game.chart.mountain, move), game.chart.mountain)
+
+    tab.press("enter")
+    expect tab.count(css(".way")) == 0
+    wait(3s)
+    game.play(move)
+  }
+}
+
+fn expect_ways(tab: BrowserTab, stages: [Herd], mountain: Mountain) {
+  var crossings = List<Xy>()
+  for cow, spot in stages[0].spots {
+    number = cow + 1
+    walked = without_repeats(stages.map(stage => place_of(stage, mountain, cow)))
+    is_walking = walked.size > 1
+    expect tab.count(css("#way-{number}")) == if is_walking { 1 } else { 0 }
+    expect tab.is_visible(css("#arrival-{number}.staying")) == (not is_walking and spot != :home)
+    if not is_walking { continue }
+
+    line = drawn_way(tab, number)
+    expect places_along(line, mountain) == walked
+    expect line[0].distance_to(at_cow(stages[0], mountain, cow)) < 12.0
+    expect tab.attribute(css("#arrival-{number}"), "transform")
+      == "translate({line[line.size - 1].pair()})"
+    for bell in Bell.all {
+      expect tab.is_visible(css("#way-{number}.route.bell-{bell.name}"))
+        == (stages[0].bell_on(cow) == bell)
+    }
+
+    // Between two places, no way lies on top of another.
+    for at in 1..line.size {
+      if nearest_place(line[at - 1], mountain) == nearest_place(line[at], mountain) { continue }
+      crossing = line[at - 1].toward(line[at], 0.5)
+      expect crossings.all(other => other.distance_to(crossing) >= 5.0)
+      crossings.push(crossing)
+    }
+  }
+}
+
 fn drawn_way(tab: BrowserTab, number: Int) -> List<Xy> {
   points = tab.attribute(css("#way-{number} .line"), "points") else panic("it has no points")
   points.words().list().map(pair => {
@@ -34,13 +92,16 @@ fn drawn_way(tab: BrowserTab, number: Int) -> List<Xy> {
 
 // The places that a line comes nearest to, in turn.
 fn places_along(line: [Xy], mountain: Mountain) -> List<Size> {
-  var places = List<Size>()
-  for point in line {
-    place = nearest_place(point, mountain)
-    if places.last() != place { places.push(place) }
+  without_repeats(line.map(point => nearest_place(point, mountain)))
+}
+
+fn without_repeats(places: [Size]) -> List<Size> {
+  var kept = List<Size>()
+  for place in places {
+    if kept.last() != place { kept.push(place) }
   }
 
-  places
+  kept
 }
 
 fn nearest_place(point: Xy, mountain: Mountain) -> Size {
