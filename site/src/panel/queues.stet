@@ -14,7 +14,9 @@ view Queue(bridge: Size) {
   queue = queue_for(play.shown, play.mountain, bridge)
 
   <div class="queue" role="group" aria-label={name}>
-    <p><b>{name}</b>if play.is_undecided { ", " <em>"only for now"</em> }</p>
+    <p>
+      <b>{name}</b>if play.is_undecided { ", " <em>"only for now"</em> }
+    </p>
     <div class="line">
       if queue.is_empty() {
         <i>"no one waiting"</i>

@@ -3,8 +3,8 @@ import ../rules/herd { Herd }
 import ../rules/mountain { Farm, Mountain }
 import ./layout { Xy, at_place }
 
-// Stalls are this far apart each way, which is over 24 px on a phone. More than two abreast wouldn't
-// fit between the barns, so the rest go on a lower floor.
+// Stalls are this far apart each way, which is over 24 px on a phone. More than two abreast
+// wouldn't fit between the barns, so the rest go on a lower floor.
 pub const stall_spacing = 70.0
 const abreast = 2
 

@@ -22,7 +22,7 @@ pub fn at_cow(herd: Herd, mountain: Mountain, cow: Size) -> Xy {
 }
 
 // A cow faces the way that she wants to go.
-fn faces_left(herd: Herd, mountain: Mountain, cow: Size) -> Bool {
+pub fn faces_left(herd: Herd, mountain: Mountain, cow: Size) -> Bool {
   :out(place) = herd.spots[cow] else return false
   next = mountain.next_toward(place, goal_of(herd, mountain, cow) else return cow % 2 == 0)
   mountain.places[next].point.x < mountain.places[place].point.x

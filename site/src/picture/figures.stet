@@ -18,9 +18,16 @@ pub view Cow(number: Int, farm: Farm, is_walking: Bool, is_grazing: Bool) {
         d="M-25,-22 q9,0 7,8 t-4,11 q-6,-6 -3,-19Z M9,-1 q0,-12 11,-10 q0,9 -11,10Z"
       />
     }
+    <Blanket number={number}/>
+    <g class="head"><Head/></g>
+  </g>
+}
+
+// It's placed as on a cow who stands on the origin.
+pub view Blanket(number: Int) {
+  <g class="figure">
     <path class="blanket" d="M-16,-31 h24 v19 q0,5 -5,5 h-14 q-5,0 -5,-5Z"/>
     <text class="number" x="-4" y="-13">"{number}"</text>
-    <g class="head"><Head/></g>
   </g>
 }
 

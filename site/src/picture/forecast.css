@@ -1,16 +1,20 @@
-.route {
-  fill: none;
-  stroke: var(--bell);
-  stroke-width: 5;
-  stroke-dasharray: 5 10;
-  animation: march 600ms linear infinite;
-}
+.forecast { pointer-events: none; }
 
-/* Routes often share a trail, so each keeps to its own side of it. */
-.route.bell-middle { translate: 0 -6px; }
-.route.bell-little { translate: 0 6px; }
+.way { --color: var(--farm); fill: var(--color); stroke: var(--ink); stroke-width: 1; }
+polyline { fill: none; }
+.edge { stroke-width: 4.5; }
+.line { stroke: var(--color); stroke-width: 3; }
 
-.arrival { pointer-events: none; filter: drop-shadow(0 1px 2px #3b2a1e99); }
+.route { --color: var(--bell); stroke: white; stroke-width: 1.5; }
+.route .edge { stroke-width: 8.5; }
+.route .line { stroke-width: 6; stroke-dasharray: 6 9; animation: march 600ms linear infinite; }
+
+.departure { scale: var(--facing, 1) 1; }
+.faces-left { --facing: -1; }
+
+.arrival { filter: drop-shadow(0 1px 2px #3b2a1e99); }
+.staying rect { fill: var(--paper); stroke: var(--faded-ink); }
+.staying text { fill: var(--ink); font-size: 13px; font-weight: 700; text-anchor: middle; }
 
 @keyframes march {
   to { stroke-dashoffset: -15; }

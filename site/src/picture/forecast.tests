@@ -8,8 +8,10 @@ test "pointing at a cow shows the move without making it" {
   tab = open_tab("/")
   click_cow(tab, 1)
   tab.hover(css("#cow-2"))
-  expect tab.attribute(css(".route.bell-middle"), "points")
-    == "360,265 440,265 520,265 600,265 640,335"
+
+  // Alma takes the last trail too, so there the route is half a lane to the right.
+  expect tab.attribute(css(".route.bell-middle .line"), "points")
+    == "360,260 384,265 408,265 464,265 488,265 544,265 568,265 608,288 620,309 640,352"
   expect tab.count(css(".earshot circle[cx='360']")) == 4
   expect score(tab) == ["0", "3", "0 of 5"]
 

@@ -4,7 +4,7 @@ import ../rules/mountain { Farm }
 import ../rules/walk { peals_of }
 import ./barn { Barn }
 import ./cattle { Cattle }
-import ./forecast { Arrivals, Routes }
+import ./forecast { Forecast }
 import ./hearing { Earshot, SoundMap }
 import ./layout { frame }
 import ./signpost { Signpost }
@@ -22,12 +22,11 @@ pub view Scene() {
         <Earshot peal={peal} mountain={play.mountain}/>
       }
       <SoundMap peals={@peals} mountain={play.mountain}/>
-      <Routes stages={play.forecast} mountain={play.mountain}/>
       for bridge in play.mountain.bridges {
         <Signpost bridge={bridge} herd={play.shown} chart={@chart} is_for_now={play.is_undecided}/>
       }
       <Cattle herd={play.shown} mountain={play.mountain}/>
-      <Arrivals stages={play.forecast} mountain={play.mountain}/>
+      <Forecast stages={play.forecast} mountain={play.mountain}/>
     </svg>
   </div>
 }

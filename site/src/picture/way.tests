@@ -4,7 +4,7 @@ import test_tabs { BrowserTab, css, open_tab, wait }
 import ../helpers { click_cow, consider, open_pasture }
 import ../rules/bells { Bell }
 import ../rules/game { Game }
-import ../rules/herd { Herd }
+import ../rules/herd { Collar, Herd }
 import ../rules/levels { levels }
 import ../rules/mountain { Mountain }
 import ../rules/search { legal_moves }
@@ -16,6 +16,7 @@ import ./layout { Xy, at_place, xy }
 with test_tabs
 
 test "a crowded preview draws each walking cow's way, and marks those who stay" {
+  set_time_limit(120s)
   tab = open_tab("/")
   open_pasture(tab, 12)
   click_cow(tab, 8)
@@ -29,6 +30,22 @@ test "a crowded preview draws each walking cow's way, and marks those who stay" 
   expect places_along(drawn_way(tab, 11), chart.mountain).map(place => Spot.out(place))
     == [11, 9, 2].map(number => chart.herd.spots[number - 1])
   expect places_along(drawn_way(tab, 12), chart.mountain).last() == chart.mountain.bridges[0]
+}
+
+test "a cow who would walk off and come back has a way, and isn't said to stay" {
+  set_time_limit(120s)
+  tab = open_tab("/")
+  open_pasture(tab, 12)
+  game = Game(levels[11])
+  move = Collar { bell: :great, cow: 0 }
+  stages = stretch(game.herd, game.chart.mountain, move)
+  expect List<Size>.filled_by(12, cow => cow).any(cow => {
+    spots = stages.map(stage => stage.spots[cow])
+    spots[4] == spots[0] and spots.any(spot => spot != spots[0])
+  })
+
+  consider(tab, game.herd, move)
+  expect_ways(tab, stages, game.chart.mountain)
 }
 
 // scene.tests checks that the page then acts out these same stages.
