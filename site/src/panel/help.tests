@@ -18,3 +18,34 @@ test "the help gives the rules for equal ways, a ring, squeezing past and a chan
   expect help.contains("a lower number who wants either place has to wait")
   expect help.contains("a transfer can change it")
 }
+
+// These words come from README.md's rules, with some for each that decides where a cow goes.
+const rules: List<Text> = [
+  "4 steps",
+  "heads for her own barn",
+  "loudest bell",
+  "stays put",
+  "shortest trail, even if other cows are in her way",
+  "higher up the map",
+  "on the left",
+  "fades with each pace",
+  "nearest whole pace",
+  "bigger bell wins a tie",
+  "stops at a ridge",
+  "only grazes",
+  "No two cows share a place",
+  "the lowest number gets it",
+  "Waiting earns no priority",
+  "a transfer can change it",
+  "squeeze past, except on a bridge",
+  "a lower number who wants",
+  "in a ring",
+  "won't enter another farm's barn",
+  "at home stays there",
+  "her bell goes on ringing",
+]
+
+test "the help leaves out no rule that decides a move" {
+  help = help_text()
+  expect rules.filter(rule => not help.contains(rule)) == []
+}
