@@ -40,6 +40,11 @@ view Following() {
       "toward the loudest bell. If she hears none, she stays put. A cow at home stays there, "
       "and her bell goes on ringing."
     </p>
+    <p>
+      "A cow takes the shortest trail, even if other cows are in her way. Of two equally short ways, "
+      "she takes the one whose next place is higher up the map, and if those are level, the one on "
+      "the left."
+    </p>
   </section>
 }
 
@@ -47,8 +52,9 @@ view Loudness() {
   <section>
     <h3>"The loudest bell"</h3>
     <p>
-      "Sound travels straight, fades with each pace, and stops at a ridge. The bigger bell wins a "
-      "tie. Each place has the color of the bell that's loudest there."
+      "Sound travels straight, fades with each pace, and stops at a ridge, even one that it only "
+      "grazes. Distances are rounded to the nearest whole pace, and the bigger bell wins a tie. "
+      "Each place has the color of the bell that's loudest there."
     </p>
     <ul class="reaches">
       for bell in Bell.all {
@@ -63,8 +69,13 @@ view RightOfWay() {
     <h3>"Right of way"</h3>
     <p>
       "No two cows share a place. When several want the same free place or bridge, the lowest number "
-      "gets it. Cows who meet head on squeeze past, except on a bridge. A cow won't enter another "
-      "farm's barn, but she can block its door."
+      "gets it. Cows who meet head on squeeze past, except on a bridge. While they do, a lower "
+      "number who wants either place has to wait. Three or more in a ring, who each want the next "
+      "one's place, all wait. A cow won't enter another farm's barn, but she can block its door."
+    </p>
+    <p>
+      "A signpost shows its bridge's queue with the bells where they're shown, so a transfer can "
+      "change it. Waiting earns no priority."
     </p>
   </section>
 }
