@@ -70,7 +70,7 @@ pub fn Game.can_undo(self) -> Bool { not @moves.is_empty() or not @erased.is_emp
 pub fn Game.undone(self) -> Game {
   claim result.level == @level and result.erased.is_empty()
   claim if @moves.last() is some(move) { result.moves + [move] == @moves }
-  claim if not @can_undo() { result == self }
+  claim if @moves.is_empty() and @erased.is_empty() { result == self }
 
   Game(@level, moves: if @moves.is_empty() { @erased } else { @moves[..@moves.size - 1] })
 }
