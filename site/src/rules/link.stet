@@ -1,0 +1,120 @@
+// Writes a herd as the query of a link, such as `pasture=1&herd=g7.g11.r2.r5.r1&bells=2.4`, and
+// reads it back.
+import url
+import ./chart { Chart }
+import ./herd { Collar, Herd }
+import ./level { Level }
+import ./levels { levels }
+import ./mountain { Farm }
+import ./traffic { Spot }
+
+// What a link says. Pastures, places and cows all count from 1, and may not exist.
+pub data Link { pasture: Size, cows: List<Cow>, wearers: List<Size> }
+
+pub data Cow { farm: Farm, place: Size }
+
+pub type Part = pasture | herd | bells
+
+// Cows and places have the numbers that the link gave them.
+pub type Fault =
+  | missing(Part)
+  | repeated(Part)
+  | unreadable(Part)
+  | no_such_pasture(Size)
+  | wrong_count(farm: Farm, given: Size, needed: Size)
+  | no_such_place(cow: Size, place: Size)
+  | on_bridge(cow: Size)
+  | in_barn(cow: Size)
+  | shared_place(place: Size)
+  | wrong_bells(given: Size, needed: Size)
+  | no_such_wearer(cow: Size)
+  | two_bells(cow: Size)
+
+// The link to a herd that hasn't yet set off.
+pub fn Link.to(pasture: Size, herd: Herd) -> Link {
+  cows = List<Cow>.filled_by(herd.spots.size, cow => {
+    :out(place) = herd.spots[cow] else panic("a cow starts at home")
+    Cow { farm: herd.farms[cow], place: place + 1 }
+  })
+
+  Link { pasture, cows, wearers: herd.collars.map(collar => collar.cow + 1) }
+}
+
+pub fn Link.query(self) -> Text {
+  cows = @cows.map(cow => "{cow.farm.name[..1]}{cow.place}").join(".")
+  wearers = @wearers.map(wearer => "{wearer}").join(".")
+  "pasture={@pasture}&herd={cows}&bells={wearers}"
+}
+
+// An address may pick up other parameters as it's passed around, and they don't make it a link.
+pub fn is_link(query: Str) -> Bool {
+  url.parse_query(query).any(param => Part.from_name(param.name) is not none)
+}
+
+pub fn Link.read(query: Str) -> Link {
+  params = url.parse_query(query)
+  Link {
+    pasture: read_number(part_of(params, :pasture)) else fail Fault.unreadable(:pasture),
+    cows: part_of(params, :herd)
+      .split('.')
+      .list()
+      .map(text => { read_cow(text) else fail Fault.unreadable(:herd) }),
+    wearers: part_of(params, :bells)
+      .split('.')
+      .list()
+      .map(text => { read_number(text) else fail Fault.unreadable(:bells) }),
+  }
+}
+
+fn part_of(params: [url.Param], part: Part) -> Text {
+  match params.filter(param => param.name == part.name) {
+    [] => fail Fault.missing(part)
+    [only] => only.value.lower_ascii()
+    else => fail Fault.repeated(part)
+  }
+}
+
+fn read_cow(text: Str) -> Cow? {
+  for farm in Farm.all {
+    if text.strip_prefix(farm.name[..1]) is some(rest) {
+      return Cow { farm, place: try read_number(rest) }
+    }
+  }
+
+  none
+}
+
+fn read_number(text: Str) -> Size? { Size.of(try text.parse_digits(10)) }
+
+// Fails unless the link keeps the rules of its pasture, whose own chart is `own`.
+pub fn Link.herd(self, own: Chart) -> Herd {
+  for farm in Farm.all {
+    given = @cows.count(cow => cow.farm == farm)
+    needed = own.herd.farms.count(it => it == farm)
+    if given != needed { fail Fault.wrong_count(farm, given, needed) }
+  }
+
+  for at, cow in @cows {
+    place = own.mountain.places.get(cow.place - 1) else fail Fault.no_such_place(at + 1, cow.place)
+    if place.ground == :bridge { fail Fault.on_bridge(at + 1) }
+    if place.ground is :barn(_) { fail Fault.in_barn(at + 1) }
+    if @cows[..at].any(other => other.place == cow.place) { fail Fault.shared_place(cow.place) }
+  }
+
+  bells = own.herd.collars.map(collar => collar.bell)
+  if @wearers.size != bells.size { fail Fault.wrong_bells(@wearers.size, bells.size) }
+  for at, wearer in @wearers {
+    if not 1 <= wearer <= @cows.size { fail Fault.no_such_wearer(wearer) }
+    if @wearers[..at].has(wearer) { fail Fault.two_bells(wearer) }
+  }
+
+  cows = @cows.map(cow => (cow.farm, Spot.out(cow.place - 1)))
+  collars =
+    List<Collar>.filled_by(bells.size, at => Collar { bell: bells[at], cow: @wearers[at] - 1 })
+  Herd(cows, collars) catch _ { panic("a link's herd was checked wrongly") }
+}
+
+// The link's pasture, with its own herd.
+pub fn Link.own_level(self) -> Level {
+  levels.get(@pasture - 1) else fail Fault.no_such_pasture(@pasture)
+}

@@ -1,0 +1,101 @@
+import random
+
+const a = "pasture=1&herd=g7.g11.r2.r5.r1&bells=2.4"
+
+fn herd_of(query: Str) -> Herd {
+  link = Link.read(query)
+  link.herd(link.own_level().chart())
+}
+
+test "a link gives each cow's farm and place, and the wearers from the biggest bell" {
+  herd = herd_of(a)
+  expect herd.farms == [:gentian, :gentian, :rowan, :rowan, :rowan]
+  expect herd.spots == [:out(6), :out(10), :out(1), :out(4), :out(0)]
+  expect herd.collars == [Collar { bell: :great, cow: 1 }, Collar { bell: :middle, cow: 3 }]
+}
+
+expect Link.to(1, levels[0].chart().herd).query() == "pasture=1&herd=r5.r2.r7.g6.g8&bells=5.1"
+
+test "every pasture has its places in reading order, and its biggest bell first" {
+  chart = levels[each(0..levels.size)].chart()
+  places = chart.mountain.places
+  expect places == places.sorted_by(place => (place.point.y, place.point.x))
+  expect chart.herd.collars == chart.herd.collars.sorted_by(collar => -collar.bell.reach)
+}
+
+test "a link may be spelled in other ways" {
+  expect herd_of(
+    each(
+      "bells=2.4&herd=g7.g11.r2.r5.r1&pasture=1",
+      "pasture=01&herd=G7.g011.R2.r5.r1&bells=02.4",
+      "from=chat&pasture=1&herd=g7%2Eg11.r2.r5.r1&bells=2.4&",
+    )
+  ) == herd_of(a)
+}
+
+expect is_link(a) and is_link("bells") and not is_link("") and not is_link("from=pasture")
+
+fn fault_with(before: Str, after: Str) -> Fault? {
+  _ = herd_of(a.replace(before, after)) catch fault { return fault }
+  none
+}
+
+test fault_with {
+  "g11", "g7"                        => :shared_place(7)
+  "g11", "g17"                       => :in_barn(2)
+  "g11", "g16"                       => :in_barn(2)
+  "g11", "g15"                       => none
+  "g11", "g18"                       => :no_such_place(2, 18)
+  "g11", "g0"                        => :no_such_place(2, 0)
+  "g11", "r11"                       => :wrong_count(:rowan, 4, 3)
+  "g11.", ""                         => :wrong_count(:gentian, 1, 2)
+  "g11", "g11.l3"                    => :wrong_count(:larch, 1, 0)
+  "g11", "x11"                       => :unreadable(:herd)
+  "g11", "g"                         => :unreadable(:herd)
+  "g11", ""                          => :unreadable(:herd)
+  "g11", "g-1"                       => :unreadable(:herd)
+  "g11", "é11"                       => :unreadable(:herd)
+  "g11", "g99999999999999999999999"  => :unreadable(:herd)
+  "2.4", "2.2"                       => :two_bells(2)
+  "2.4", "2"                         => :wrong_bells(1, 2)
+  "2.4", "2.4.1"                     => :wrong_bells(3, 2)
+  "2.4", "2.6"                       => :no_such_wearer(6)
+  "2.4", "0.4"                       => :no_such_wearer(0)
+  "2.4", ""                          => :unreadable(:bells)
+  "&bells=2.4", ""                   => :missing(:bells)
+  "pasture=1", "pasture=13"          => :no_such_pasture(13)
+  "pasture=1", "pasture=0"           => :no_such_pasture(0)
+  "pasture=1", "pasture=one"         => :unreadable(:pasture)
+  "pasture=1", "pasture=1&pasture=2" => :repeated(:pasture)
+}
+
+expect herd_of("pasture=4&herd=r14.l5.r21.l10.g13.r16.g19&bells=3.7") fails Fault.on_bridge(1)
+
+test "any herd that keeps the rules comes back from its link" (seed: u32) {
+  var rng = random.new(seed)
+  for at, level in levels {
+    own = level.chart()
+    all = List<Size>.filled_by(own.mountain.places.size, place => place)
+    count = own.herd.spots.size
+    places = rng.sample(all.filter(it => own.mountain.places[it].ground == :pasture), count)
+    farms = rng.sample(own.herd.farms, count)
+    wearers = rng.sample(all[..count], count)
+    herd = Herd(
+      List.filled_by(count, cow => (farms[cow], :out(places[cow]))),
+      own.herd.collars.map(collar => Collar { ..collar, cow: wearers[collar.cow] }),
+    )
+
+    query = Link.to(at + 1, herd).query()
+    expect Link.read(query).own_level() == level and herd_of(query) == herd
+  }
+}
+
+test "a link with anything put into it is refused, or gives a herd that has a link" (
+  at: u8,
+  extra: Text,
+) {
+  cut = Int(at) % (a.size + 1)
+  query = "{a[..cut]}{extra}{a[cut..]}"
+  herd = herd_of(query) catch _ { return }
+  expect herd_of(Link.to(Link.read(query).pasture, herd).query()) == herd
+}
