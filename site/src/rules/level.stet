@@ -1,8 +1,10 @@
 import ./bells { Bell }
 import ./chart { Chart }
-import ./herd { Collar }
+import ./fewest { Target }
+import ./herd { Collar, Herd }
 
-// `id` names the level in saved games. `wearers` and `shortest` name cows by the numbers they wear.
+// `id` names the level in saved games. `wearers` and `shortest` name cows by the numbers they wear,
+// and are about the herd in the drawing. A `guest` takes that herd's place.
 pub data Level {
   key id: Text,
   title: Text,
@@ -10,15 +12,24 @@ pub data Level {
   wearers: List<(Bell, Size)>,
   shortest: List<(Bell, Size)>,
   drawing: Text,
+  guest: Guest? = none,
 }
+
+// A herd that was dealt, or came by a link.
+pub data Guest { herd: Herd, target: Target }
 
 pub fn Level.chart(self) -> Chart {
-  Chart(@drawing, @wearers) catch _ { panic("a level is drawn wrongly") }
+  drawn = Chart(@drawing, @wearers) catch _ { panic("a level is drawn wrongly") }
+  Chart { ..drawn, herd: @guest?.herd else drawn.herd }
 }
 
-// The fewest transfers that can bring everyone home.
-pub fn Level.par(self) -> Size { @shortest.size }
+// The number of transfers to aim at.
+pub fn Level.par(self) -> Size { @route().size }
+
+// Whether par is the fewest possible, and not just the best known.
+pub fn Level.is_par_fewest(self) -> Bool { @guest?.target.is_fewest else true }
 
 pub fn Level.route(self) -> List<Collar> {
+  if @guest is some(guest) { return guest.target.route }
   @shortest.map(((bell, number)) => Collar { bell, cow: number - 1 })
 }
