@@ -33,6 +33,14 @@ pub fn settle(herd: Herd, mountain: Mountain, tries: Size = most_tries) -> Targe
   Target { route, is_fewest: true }
 }
 
+// A cheap guess at whether `settle` would soon find the fewest. Each further move that has to be
+// ruled out takes up to about 50 times the tries, so this leaves out the last.
+pub fn looks_easy(herd: Herd, mountain: Mountain) -> Bool {
+  route = find_route(herd, mountain, most_moves, narrow_width) else return false
+  var sweep = Sweep { tries_left: most_tries / 64 }
+  sweep.look(herd, mountain, max(0, route.size - 2)) != :out_of_tries
+}
+
 // What a narrow search finds lets a wide one drop far more positions.
 fn good_route(herd: Herd, mountain: Mountain) -> List<Collar>? {
   first = find_route(herd, mountain, most_moves, narrow_width)
