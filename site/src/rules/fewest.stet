@@ -4,7 +4,7 @@ import json { Json }
 import ./herd { Collar, Herd }
 import ./mountain { Mountain }
 import ./search { find_route, legal_moves }
-import ./walk { after_move, steps_per_move }
+import ./walk { step, steps_per_move }
 
 // The number to aim at is the length of `route`. Unless `is_fewest`, it's only the best known.
 pub data Target { route: List<Collar>, is_fewest: Bool }
@@ -57,13 +57,13 @@ data Sweep { tries_left: Size, ruled_out: Map<Herd, Size> = Map() }
 // Tries every route of up to `count` moves.
 fn Sweep.look(edit self, herd: Herd, mountain: Mountain, count: Size) -> Finding {
   if herd.is_home() { return :found([]) }
-  if count == 0 or has_straggler(herd, mountain, count) { return :ruled_out }
+  if count == 0 { return :ruled_out }
   if @ruled_out.get(herd) is some(too_few) and count <= too_few { return :ruled_out }
 
   for move in legal_moves(herd) {
     if @tries_left == 0 { return :out_of_tries }
     @tries_left -= 1
-    next = after_move(herd, mountain, move) catch _ { panic("a legal move was refused") }
+    next = hopeful_move(herd, mountain, move, count - 1) else continue
     match @look(next, mountain, count - 1) {
       :found(rest) => return :found([move] + rest)
       :ruled_out => continue
@@ -75,12 +75,24 @@ fn Sweep.look(edit self, herd: Herd, mountain: Mountain, count: Size) -> Finding
   :ruled_out
 }
 
-// Whether some cow is too far from her barn to walk there in `count` moves.
-fn has_straggler(herd: Herd, mountain: Mountain, count: Size) -> Bool {
+// The herd after a move, or none if some cow couldn't then be home in `count` more. Most moves that
+// are tried turn out hopeless within a step or two, so this doesn't finish their walk.
+fn hopeful_move(herd: Herd, mountain: Mountain, move: Collar, count: Size) -> Herd? {
+  var walking = copy herd
+  walking.transfer(move) catch _ { panic("a legal move was refused") }
+  for left in reverse 0..steps_per_move {
+    step(edit walking, mountain)
+    if has_straggler(walking, mountain, count * steps_per_move + left) { return none }
+  }
+
+  walking
+}
+
+// Whether some cow is more than `steps` from her barn.
+fn has_straggler(herd: Herd, mountain: Mountain, steps: Int) -> Bool {
   for cow, spot in herd.spots {
     :out(place) = spot else continue
-    steps = mountain.steps_between(place, mountain.barn(herd.farms[cow]))
-    if steps > count * steps_per_move { return true }
+    if mountain.steps_between(place, mountain.barn(herd.farms[cow])) > steps { return true }
   }
 
   false
