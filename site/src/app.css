@@ -45,6 +45,8 @@ hgroup p {
   text-transform: uppercase;
 }
 
+hgroup .guest { font-size: 0.8rem; letter-spacing: 0; text-transform: none; }
+
 .story { margin: 0; color: var(--faded-ink); font-size: 0.925rem; }
 
 /* On an upright screen the mountain goes on top, and stays in sight while the list scrolls. */

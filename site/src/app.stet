@@ -1,5 +1,7 @@
 import icons { Icon }
+import site
 import widgets/shortcuts
+import widgets/toasts { ToastList }
 import widgets/tooltips { Tooltips }
 import ./commands
 import ./panel/help { Help }
@@ -14,6 +16,8 @@ import ./picture/scene { Scene }
 import ./play
 import ./rules/levels { levels }
 import ./sound
+
+const config = site.Config { wasm: ["site/src/solver"] }
 
 view Page() {
   var keys = shortcuts.Listener()
@@ -37,6 +41,7 @@ view Page() {
     <Panel on.choose={@is_choosing = true}/>
     if @is_choosing { <Pastures on.close={@is_choosing = false}/> }
     <Tooltips/>
+    <ToastList/>
   </main>
 }
 
@@ -46,6 +51,7 @@ view Panel(on.choose) {
       <hgroup>
         <p>"Pasture {play.level_number} of {levels.size}"</p>
         <h2>{play.current.level.title}</h2>
+        if play.current.level.guest is not none { <p class="guest">"Not the pasture's own herd"</p> }
       </hgroup>
       <button class="small" on.click={on.choose()}><Icon name={icons.map}/>"Pastures"</button>
     </div>

@@ -1,5 +1,6 @@
 // What the page tests share.
-import test_tabs { BrowserTab, css, wait }
+import test_tabs { BrowserTab, css, open_tab, wait }
+import ./rules/bells { Bell }
 import ./rules/herd { Collar, Herd }
 
 pub fn click_cow(tab: BrowserTab, number: Int) { tab.click(css("#cow-{number}")) }
@@ -40,3 +41,35 @@ pub fn open_pasture(tab: BrowserTab, number: Int) {
 pub fn win_first_pasture(tab: BrowserTab) {
   for (from, to) in [(1, 2), (2, 3), (5, 1)] { transfer(tab, from, to) }
 }
+
+pub const link_a = "/?pasture=1&herd=g7.g11.r2.r5.r1&bells=2.4"
+
+// Opens a link in a new tab, and waits for its search.
+pub fn open_link(link: Str, browser: Str = "tab") -> BrowserTab {
+  tab = open_tab(link, browser: browser)
+  wait(1s)
+  tab
+}
+
+// Gives each bell in turn to the cow with that number, from the list.
+pub fn give(tab: BrowserTab, moves: [(Bell, Int)]) {
+  for (bell, number) in moves {
+    tab.press_in(css(".roster button:has(.bell-{bell.name})"), "enter")
+    tab.press_in(row(number), "enter")
+    wait(3s)
+  }
+}
+
+// Follows hints until everyone is home.
+pub fn follow_hints(tab: BrowserTab) {
+  while tab.count(css(".homecoming")) == 0 {
+    tab.press("h")
+    tab.click(css(".cow:has(.suggestion)"))
+    wait(3s)
+  }
+}
+
+// What the number to aim at is called.
+pub fn aim(tab: BrowserTab) -> Text { tab.texts(css(".score dt"))[1] }
+
+pub fn heading(tab: BrowserTab) -> List<Text> { tab.texts(css(".heading hgroup > *")) }

@@ -1,12 +1,15 @@
 // The game that's being played, and the move that's being chosen.
 import storage
+import ./guests
 import ./rules/advice { plan_for }
 import ./rules/bells { Bell }
 import ./rules/game { Game }
 import ./rules/herd { Collar, Herd }
+import ./rules/herdbook { Herdbook }
 import ./rules/level { Level }
 import ./rules/levels { levels }
 import ./rules/progress { Progress }
+import ./rules/puzzle { Puzzle, pasture_number }
 import ./rules/walk { stretch }
 import ./sound
 
@@ -16,18 +19,29 @@ const step_time = 400ms
 live store = storage.slot("who-wears-the-bell", Progress {}, on.outside_change: catch_up())
 pub live saved = @store.value
 
-// The id of this tab's pasture. No game is lost if it can't be saved, so that needs no notice.
+live herd_store = storage.slot("who-wears-the-bell.herds", Herdbook {})
+pub live herdbook = @herd_store.value
+
+// The id of this tab's level. No game is lost if it can't be saved, so that needs no notice.
 live own_pasture =
   storage.slot<Text?>("who-wears-the-bell.pasture", none, area: :tab, shows_notice: false)
 
-// Tabs can be on different pastures, but those on the same one share its game.
-pub var current = @saved.resume_tab(levels, @own_pasture.value)
+// This tab's herd, if it's a guest. Until it's been played, it may be saved nowhere else.
+live own_guest =
+  storage.slot<Puzzle?>("who-wears-the-bell.guest", none, area: :tab, shows_notice: false)
+
+// Tabs can show different herds, but those on the same one share its game.
+pub var current = @saved.resume_tab(
+  levels + [@own_guest.value, @herdbook.latest].filter_map(puzzle => (try puzzle).level()),
+  @own_pasture.value,
+)
 
 // This also runs as the page opens, since a tab may be reloaded before it has saved anything.
 task remember_pasture {
   restart on @current.level.id
 
   @own_pasture.set(@current.level.id)
+  @own_guest.set(Puzzle.from(@current.level))
 }
 
 // The bell that the player has picked up. It stays on its cow until it's given to another.
@@ -57,7 +71,7 @@ data Step { from: Herd, to: Herd }
 // A move is made at once, and then acted out. This is the step that's being shown.
 var walking: Step? = none
 
-pub live level_number = 1 + (levels.find(@current.level) else panic("an unknown level"))
+pub live level_number = pasture_number(@current.level)
 pub live mountain = @current.chart.mountain
 pub live is_walking = @walking is not none
 pub live is_won = @current.herd.is_home() and not @is_walking
@@ -147,6 +161,7 @@ fn stages_of(move: Collar) -> List<Herd> {
 }
 
 fn make_move(move: Collar) {
+  guests.cancel()
   stages = stages_of(move)
   put_back()
   @current.play(move)
@@ -178,6 +193,13 @@ pub fn open(level: Level) {
   switch_to(if resumed.herd.is_home() { resumed.restarted() } else { resumed })
 }
 
+// Shows a herd that was dealt or linked to, with its game just as it was left.
+pub fn arrive(level: Level) {
+  show(@saved.resume(level))
+  remember_guest(level)
+  @store.change(it => it.visit(level))
+}
+
 // A tab that fell behind would save its old game over the moves that were made in another.
 fn catch_up() {
   if not @saved.moves.has(@current.level.id) { return }
@@ -187,6 +209,7 @@ fn catch_up() {
 }
 
 fn switch_to(take other: Game) {
+  guests.cancel()
   show(other)
   save(@current)
 }
@@ -199,4 +222,11 @@ fn show(take other: Game) {
   @current = other
 }
 
-fn save(played: Game) { @store.change(it => it.record(played)) }
+fn save(played: Game) {
+  remember_guest(played.level)
+  @store.change(it => it.record(played))
+}
+
+fn remember_guest(level: Level) {
+  if Puzzle.from(level) is some(puzzle) { @herd_store.change(it => it.latest = copy puzzle) }
+}

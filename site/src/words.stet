@@ -1,5 +1,7 @@
-// How the page speaks of cows and bells.
+// How the page speaks of cows, bells and links.
 import ./rules/herd { Herd }
+import ./rules/levels { levels }
+import ./rules/link { Fault, Part }
 import ./rules/mountain { Mountain }
 import ./rules/walk { intent_of }
 
@@ -34,4 +36,30 @@ pub fn bridge_name(mountain: Mountain, bridge: Size) -> Text {
   } else {
     if here.x < there.x { "Left bridge" } else { "Right bridge" }
   }
+}
+
+// Why a link is refused.
+pub fn reason_for(fault: Fault) -> Text {
+  match fault {
+    :missing(part) => "It has no “{part.name}” part."
+    :repeated(part) => "It has more than one “{part.name}” part."
+    :unreadable(part) => "Its “{part.name}” part should be {form_of(part)}."
+    :no_such_pasture(number) => "There's no pasture {number}. They go from 1 to {levels.size}."
+    :wrong_count(farm, given, needed) =>
+      "It has {given} of {farm.label}'s cows, but this pasture takes {needed}."
+    :no_such_place(cow, place) => "Cow {cow} is on place {place}, but there's no such place."
+    :on_bridge(cow) => "Cow {cow} is on a bridge, where no cow may start."
+    :in_barn(cow) => "Cow {cow} is in a barn, where no cow may start."
+    :shared_place(place) => "Two cows are on place {place}, and they can't share it."
+    :wrong_bells(given, needed) =>
+      "It gives out {given.with_noun("bell", "bells")}, but this pasture has {needed}."
+    :no_such_wearer(cow) => "It gives a bell to cow {cow}, but there's no such cow."
+    :two_bells(cow) => "It gives two bells to cow {cow}, who can wear only one."
+  }
+}
+
+table form_of(part: Part) -> Str {
+  :pasture => "a number"
+  :herd    => "each cow's farm and place, as in g7.r2"
+  :bells   => "the numbers of the cows who wear them, as in 2.4"
 }

@@ -6,16 +6,25 @@ import ./edelweiss { Edelweiss }
 
 pub view Homecoming(on.choose) {
   (transfers, par) = (play.current.moves.size, play.current.level.par())
+  is_perfect = transfers == par and play.current.level.is_par_fewest()
 
   <FallingLeaves/>
   <section class="homecoming" aria-label="Homecoming">
     <h2>
-      if transfers == par { "A perfect descent" } else { "Home before the snow" }
+      if is_perfect { "A perfect descent" } else { "Home before the snow" }
     </h2>
     <div class="rating"><Edelweiss count={flowers_for(transfers, par)}/></div>
     <p>
-      "Everyone is home in {transfers} transfers. "
-      if transfers == par { "It can't be done in fewer." } else { "It can be done in {par}." }
+      "Everyone is home in {transfers.with_noun("transfer", "transfers")}. "
+      if is_perfect {
+        "It can't be done in fewer."
+      } else if transfers < par {
+        "You beat the best known, which is {par}."
+      } else if transfers == par {
+        "That matches the best known."
+      } else {
+        "It can be done in {par}."
+      }
     </p>
     <div class="choices">
       <button on.click={play.restart()}>"Play again"</button>

@@ -1,8 +1,11 @@
 // One line that always says what to do next.
+import ../guests
 import ../play
 import ../words { name_and_number }
 
-live message = if play.is_won {
+live message = if guests.is_opening {
+  "Opening the link…"
+} else if play.is_won {
   "Everyone is home."
 } else if play.is_walking and play.current.moves.last() is some(move) {
   "{name_and_number(move.cow)} takes the {move.bell.name} bell, and the herd walks on."

@@ -46,6 +46,13 @@ pub fn Progress.record(edit self, game: Game) {
   }
 }
 
+// Notes where a new tab should open, and leaves every game and score as it is.
+pub fn Progress.visit(edit self, level: Level) {
+  claim identical(self, Progress { ..old self, last_played: level.id })
+
+  @last_played = level.id
+}
+
 pub fn Progress.resume(self, level: Level) -> Game {
   claim result.level == level
   claim if not @moves.has(level.id) { result.moves.is_empty() }

@@ -1,0 +1,161 @@
+// Opening a herd by its link.
+import test_tabs { BrowserTab, css, open_tab, wait }
+import ./helpers {
+  aim, cows_home, follow_hints, give, heading, link_a, open_link, open_pasture, prompt, score,
+}
+
+with test_tabs
+
+const hard_link = "/?pasture=12&herd=l12.g1.r16.r15.l9.l4.r6.g20.l2.g10.g3.r7&bells=8.9.12"
+
+fn card(tab: BrowserTab) -> List<Text> { tab.texts(css(".homecoming h2, .homecoming p")) }
+
+fn all_saved(tab: BrowserTab) -> List<Text?> {
+  tab.stored_keys(:local).sorted().map(key => tab.stored(:local, key))
+    + tab.stored_keys(:tab).sorted().map(key => tab.stored(:tab, key))
+}
+
+test "a link opens its herd, which is played like any other" {
+  set_time_limit(120s)
+  tab = open_tab(link_a)
+  expect prompt(tab) == "Opening the link…" and heading(tab) == ["Pasture 1 of 12", "The Fork"]
+  wait(1s)
+  expect heading(tab) == ["Pasture 1 of 12", "The Fork", "Not the pasture's own herd"]
+  expect tab.texts(css(".cow.farm-gentian .number")).sorted() == ["1", "2"]
+  expect tab.texts(css("#doing-2, #doing-4")) == ["wears the great bell", "wears the middle bell"]
+  expect aim(tab) == "Fewest possible" and score(tab) == ["0", "4", "0 of 5"]
+
+  give(tab, [(:great, 1), (:great, 2)])
+  expect cows_home(tab) == [1, 2, 4]
+  give(tab, [(:great, 3), (:great, 1)])
+  expect card(tab)
+    == ["A perfect descent", "Everyone is home in 4 transfers. It can't be done in fewer."]
+  expect tab.count(css(".homecoming .earned")) == 3
+
+  tab.click("Pastures")
+  expect tab.count(css("#pasture-1 small")) == 0
+  expect tab.texts(css(".total")) == ["0 of 36 edelweiss"]
+}
+
+test "one bell brings a linked herd home in seven, by hand or by hints" {
+  set_time_limit(120s)
+  tab = open_link("/?pasture=7&herd=g4.r10.l6.g11.r20&bells=4")
+  expect aim(tab) == "Fewest possible"
+  if each(false, true) {
+    follow_hints(tab)
+  } else {
+    give(tab, [5, 3, 1, 4, 2, 5, 2].map(number => (:great, number)))
+  }
+
+  expect score(tab) == ["7", "7", "5 of 5"]
+}
+
+test "a herd that's too hard to settle has a best known, which hints match and a player can beat" {
+  set_time_limit(5m)
+  tab = open_link(hard_link)
+  expect aim(tab) == "Best known" and score(tab) == ["0", "7", "0 of 12"]
+  follow_hints(tab)
+  expect card(tab)
+    == ["Home before the snow", "Everyone is home in 7 transfers. That matches the best known."]
+  expect tab.count(css(".homecoming .earned")) == 3
+
+  tab.click("Play again")
+  give(tab, [(:little, 5), (:middle, 6), (:great, 9), (:great, 12), (:middle, 10), (:great, 11)])
+  expect card(tab)[1] == "Everyone is home in 6 transfers. You beat the best known, which is 7."
+  expect tab.count(css(".homecoming .earned")) == 3
+  tab.reload()
+  expect aim(tab) == "Best known" and score(tab) == ["6", "7", "12 of 12"]
+}
+
+test "a link that spells out a pasture's own herd shares that pasture's game" {
+  tab = open_tab("/")
+  give(tab, [(:middle, 2)])
+  other = open_link("/?pasture=1&herd=r5.r2.r7.g6.g8&bells=5.1")
+  expect heading(other) == ["Pasture 1 of 12", "The Fork"] and score(other) == ["1", "3", "0 of 5"]
+  give(other, [(:middle, 3)])
+  expect score(tab) == ["2", "3", "2 of 5"] and score(other) == score(tab)
+}
+
+const refusals: List<(Text, Text)> = [
+  (link_a.replace("g11", "g7"), "Two cows are on place 7, and they can't share it."),
+  (link_a.replace("g11", "g17"), "Cow 2 is in a barn, where no cow may start."),
+  (link_a.replace("g11", "g18"), "Cow 2 is on place 18, but there's no such place."),
+  (link_a.replace("g11", "r11"), "It has 4 of Rowan's cows, but this pasture takes 3."),
+  (link_a.replace("2.4", "2.2"), "It gives two bells to cow 2, who can wear only one."),
+  (link_a.replace("2.4", "2"), "It gives out 1 bell, but this pasture has 2."),
+  (link_a.replace("2.4", "2.4.1"), "It gives out 3 bells, but this pasture has 2."),
+  (link_a.replace("2.4", "2.6"), "It gives a bell to cow 6, but there's no such cow."),
+  (link_a.replace("pasture=1", "pasture=13"), "There's no pasture 13. They go from 1 to 12."),
+  (
+    "/?pasture=4&herd=r14.l5.r21.l10.g13.r16.g19&bells=3.7",
+    "Cow 1 is on a bridge, where no cow may start.",
+  ),
+  ("/?pasture=1", "It has no “herd” part."),
+  ("{link_a}&bells=1.3", "It has more than one “bells” part."),
+  (
+    link_a.replace("g11", "%ff"),
+    "Its “herd” part should be each cow's farm and place, as in g7.r2.",
+  ),
+]
+
+test "a bad link is refused with its reason, and changes nothing" {
+  set_time_limit(5m)
+  tab = open_tab("/")
+  open_pasture(tab, 2)
+  give(tab, [(:great, 2)])
+  before = all_saved(tab)
+  for (link, reason) in refusals {
+    tab.visit(link)
+    wait(1s)
+    expect tab.has_text(css(".toast"), "That link can't be opened. {reason}")
+    expect heading(tab) == ["Pasture 2 of 12", "Great and Little"] and score(tab)[0] == "1"
+    expect all_saved(tab) == before and tab.address() == "/"
+  }
+
+  tab.visit("/?pasture=4&herd=r20.l5.r21.l10.g13.r16.g19&bells=3.7")
+  wait(1s)
+  expect tab.count(css(".toast")) == 0 and heading(tab)[0] == "Pasture 4 of 12"
+  expect aim(tab) == "Fewest possible" and score(tab) == ["0", "4", "0 of 7"]
+}
+
+test "other parameters don't make a link, or spoil one" {
+  expect open_link("/?from=chat").count(css(".toast")) == 0
+  expect score(open_link("{link_a}&from=chat#top")) == ["0", "4", "0 of 5"]
+}
+
+test "a reload stays on a linked herd, and doesn't go back to it once it's been left" {
+  tab = open_link(link_a)
+  open_pasture(open_tab("/"), 3)
+  tab.reload()
+  expect heading(tab).size == 3 and score(tab) == ["0", "4", "0 of 5"]
+
+  give(tab, [(:great, 1)])
+  expect score(open_tab("/")) == ["1", "4", "0 of 5"]
+  open_pasture(tab, 2)
+  tab.reload()
+  wait(1s)
+  expect heading(tab) == ["Pasture 2 of 12", "Great and Little"]
+  expect score(open_link(link_a)) == ["1", "4", "0 of 5"]
+}
+
+test "a move or a visit elsewhere cancels a link that's being opened" {
+  tab = open_tab(link_a)
+  expect prompt(tab) == "Opening the link…"
+  is_moving = each(false, true)
+  if is_moving { give(tab, [(:middle, 2)]) } else { open_pasture(tab, 2) }
+  for _ in 0..2 {
+    wait(1s)
+    expect heading(tab).size == 2 and prompt(tab) == "Pick a cow who wears a bell."
+    expect score(tab) == if is_moving { ["1", "3", "0 of 5"] } else { ["0", "4", "0 of 6"] }
+    tab.reload()
+  }
+}
+
+test "a saved herd that's been damaged is passed over, and its link still opens its game" {
+  tab = open_link(link_a)
+  give(tab, [(:great, 1)])
+  key = "who-wears-the-bell.herds"
+  tab.store(:local, key, (tab.stored(:local, key) else "").replace("great", "little"))
+  expect score(open_tab("/")) == ["0", "3", "0 of 5"]
+  expect score(open_link(link_a)) == ["1", "4", "0 of 5"]
+}
