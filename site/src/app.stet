@@ -11,6 +11,7 @@ import ./panel/prompt { Prompt }
 import ./panel/queues { Queues }
 import ./panel/roster { Roster }
 import ./panel/score { Score }
+import ./panel/sharing { BrowserCopier, Copier, Sharing }
 import ./panel/tools { Tools }
 import ./picture/scene { Scene }
 import ./play
@@ -18,6 +19,8 @@ import ./rules/levels { levels }
 import ./sound
 
 const config = site.Config { wasm: ["site/src/solver"] }
+
+with Copier = BrowserCopier {}
 
 view Page() {
   var keys = shortcuts.Listener()
@@ -58,6 +61,7 @@ view Panel(on.choose) {
     <p class="story">{play.current.level.story}</p>
     <Score/>
     <Tools/>
+    <Sharing/>
     <Roster/>
   </section>
 }

@@ -1,10 +1,11 @@
 // Brings in a herd by its link. The game on show can be played meanwhile.
+import browser
 import router
 import widgets/toasts
 import worker
 import ./play
 import ./rules/link { Link, is_link }
-import ./rules/puzzle { Puzzle, known_level }
+import ./rules/puzzle { Puzzle, known_level, link_to }
 import ./solver
 import ./words { reason_for }
 
@@ -13,6 +14,9 @@ live path: Text = @address.cut('?').0
 live query: Text = @address.cut('?').1 else ""
 
 pub live is_opening = open_link.running
+
+// The whole address of the herd on show.
+pub fn own_link() -> Text { "{window.origin}{@path}?{link_to(play.current.level).query()}" }
 
 task follow_link {
   if is_link(@query) { open_link(@query) }

@@ -73,3 +73,11 @@ pub fn follow_hints(tab: BrowserTab) {
 pub fn aim(tab: BrowserTab) -> Text { tab.texts(css(".score dt"))[1] }
 
 pub fn heading(tab: BrowserTab) -> List<Text> { tab.texts(css(".heading hgroup > *")) }
+
+// Presses "Copy link", and gives what's copied from its path on.
+pub fn copied_link(tab: BrowserTab) -> Text {
+  tab.click("Copy link")
+  wait(100ms)
+  after_scheme = (tab.copied() else "").strip_prefix("http") else panic("not a whole address")
+  "/{after_scheme.split('/').list()[3..].join("/")}"
+}
