@@ -81,3 +81,20 @@ pub fn copied_link(tab: BrowserTab) -> Text {
   after_scheme = (tab.copied() else "").strip_prefix("http") else panic("not a whole address")
   "/{after_scheme.split('/').list()[3..].join("/")}"
 }
+
+// Each tile under "Your herds", as its words and its edelweiss.
+pub fn your_herds(tab: BrowserTab) -> List<(Text, Int)> {
+  tab.click("Pastures")
+  tiles = List<(Text, Int)>.filled_by(tab.count(css(".your-herds li")), at => {
+    tile = ".your-herds li:nth-child({at + 1})"
+    (tab.texts(css("{tile} b, {tile} small")).join(", "), tab.count(css("{tile} .earned")))
+  })
+
+  tab.press("escape")
+  tiles
+}
+
+pub fn open_your_herd(tab: BrowserTab, position: Int) {
+  tab.click("Pastures")
+  tab.press_in(css(".your-herds li:nth-child({position}) button"), "enter")
+}

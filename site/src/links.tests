@@ -2,6 +2,7 @@
 import test_tabs { BrowserTab, css, open_tab, wait }
 import ./helpers {
   aim, cows_home, follow_hints, give, heading, link_a, open_link, open_pasture, prompt, score,
+  your_herds,
 }
 
 with test_tabs
@@ -24,6 +25,7 @@ test "a link opens its herd, which is played like any other" {
   expect tab.texts(css(".cow.farm-gentian .number")).sorted() == ["1", "2"]
   expect tab.texts(css("#doing-2, #doing-4")) == ["wears the great bell", "wears the middle bell"]
   expect aim(tab) == "Fewest possible" and score(tab) == ["0", "4", "0 of 5"]
+  expect your_herds(tab) == []
 
   give(tab, [(:great, 1), (:great, 2)])
   expect cows_home(tab) == [1, 2, 4]
@@ -32,6 +34,7 @@ test "a link opens its herd, which is played like any other" {
     == ["A perfect descent", "Everyone is home in 4 transfers. It can't be done in fewer."]
   expect tab.count(css(".homecoming .earned")) == 3
 
+  expect your_herds(tab) == [("1. The Fork, Your best: 4", 3)]
   tab.click("Pastures")
   expect tab.count(css("#pasture-1 small")) == 0
   expect tab.texts(css(".total")) == ["0 of 36 edelweiss"]
@@ -65,6 +68,7 @@ test "a herd that's too hard to settle has a best known, which hints match and a
   expect tab.count(css(".homecoming .earned")) == 3
   tab.reload()
   expect aim(tab) == "Best known" and score(tab) == ["6", "7", "12 of 12"]
+  expect your_herds(tab) == [("12. The Great Descent, Your best: 6", 3)]
 }
 
 test "a link that spells out a pasture's own herd shares that pasture's game" {
@@ -74,6 +78,7 @@ test "a link that spells out a pasture's own herd shares that pasture's game" {
   expect heading(other) == ["Pasture 1 of 12", "The Fork"] and score(other) == ["1", "3", "0 of 5"]
   give(other, [(:middle, 3)])
   expect score(tab) == ["2", "3", "2 of 5"] and score(other) == score(tab)
+  expect your_herds(other) == []
 }
 
 const refusals: List<(Text, Text)> = [

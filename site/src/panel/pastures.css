@@ -35,3 +35,6 @@ svg {
 .piece { fill: var(--farm); stroke: white; stroke-width: 7; }
 .result { display: flex; align-items: center; justify-content: space-between; font-size: 1.2rem; }
 small { color: var(--faded-ink); font-size: 0.75rem; }
+
+h3 { margin: 0 0 0.4rem; font: 700 1.2rem var(--font-heading); }
+.your-herds p { margin: 0; color: var(--faded-ink); }

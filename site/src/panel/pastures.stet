@@ -7,6 +7,7 @@ import ../rules/chart { Chart }
 import ../rules/level { Level }
 import ../rules/levels { levels }
 import ../rules/progress { most_flowers }
+import ../rules/puzzle { pasture_number }
 import ./edelweiss { Edelweiss }
 
 pub view Pastures(on.close) {
@@ -19,21 +20,40 @@ pub view Pastures(on.close) {
       <button on.click={on.close()}>"Close"</button>
     </header>
     <ol>
-      for at, level in levels key level.id {
-        <li><Choice number={at + 1} level={level} on.chosen={on.close()}/></li>
-      }
+      for level in levels { <li><Choice level={level} on.chosen={on.close()}/></li> }
     </ol>
+    <YourHerds on.chosen={on.close()}/>
   </Dialog>
 }
 
-view Choice(number: Int, level: Level, on.chosen) {
+view YourHerds(on.chosen) {
+  <section class="your-herds" aria-label="Your herds">
+    <h3>"Your herds"</h3>
+    if play.herdbook.played.is_empty() {
+      <p>
+        "None yet. A fresh herd, or one from a link, is listed here once you've made a transfer."
+      </p>
+    } else {
+      <ol>
+        for puzzle in play.herdbook.played key puzzle.query {
+          level = puzzle.level() else continue
+          <li><Choice level={level} on.chosen={on.chosen()}/></li>
+        }
+      </ol>
+    }
+  </section>
+}
+
+view Choice(level: Level, on.chosen) {
+  number = pasture_number(level)
+
   fn choose() {
     play.open(level)
     on.chosen()
   }
 
   <button
-    id="pasture-{number}"
+    id={if level.guest is none { "pasture-{number}" }}
     class="plain"
     aria-current={if level.id == play.current.level.id { "true" }}
     on.click={choose()}

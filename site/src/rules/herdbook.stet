@@ -3,11 +3,19 @@
 import json { Json }
 import ./puzzle { Puzzle }
 
-// `latest` is the last one to be opened or played, which a new tab may need.
-pub data Herdbook { latest: Puzzle? = none }
+// `played` has every one on which there's been a transfer, latest transfer first. `latest` is the
+// last to be opened or saved, which a new tab may need.
+pub data Herdbook { played: List<Puzzle> = [], latest: Puzzle? = none }
 
 Herdbook is Json
 
+pub fn Herdbook.note_transfer(edit self, puzzle: Puzzle) {
+  claim @played == [puzzle] + (old @played).filter(other => other.query != puzzle.query)
+
+  @played.retain(other => other.query != puzzle.query)
+  @played.insert(0, puzzle)
+}
+
 pub fn Herdbook.puzzles(self) -> List<Puzzle> {
-  if @latest is some(puzzle) { [puzzle] } else { [] }
+  if @latest is some(puzzle) { [puzzle] + @played } else { @played }
 }

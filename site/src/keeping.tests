@@ -1,0 +1,144 @@
+// Each herd's own game and best, and the list of them.
+import random
+import test_tabs { css, open_tab, wait }
+import ./helpers {
+  copied_link, give, heading, link_a, open_link, open_pasture, open_your_herd, score, your_herds,
+}
+
+with test_tabs
+
+const link_b = "/?pasture=1&herd=g7.g11.r2.r5.r1&bells=4.2"
+const link_c = "/?pasture=7&herd=g4.r10.l6.g11.r20&bells=4"
+
+test "a link resumes a finished game, and the list starts it again, as it does a pasture's" {
+  set_time_limit(120s)
+  tab = open_tab("/")
+  give(tab, [(:middle, 2)])
+  tab.visit(link_a)
+  wait(1s)
+  give(tab, [(:middle, 1), (:great, 4), (:great, 2), (:great, 4), (:middle, 3)])
+  expect score(tab) == ["5", "4", "5 of 5"] and tab.count(css(".homecoming .earned")) == 2
+  expect your_herds(tab) == [("1. The Fork, Your best: 5", 2)]
+
+  tab.visit(link_a)
+  wait(1s)
+  expect score(tab) == ["5", "4", "5 of 5"]
+  open_your_herd(tab, 1)
+  expect score(tab) == ["0", "4", "0 of 5"]
+  tab.click("Undo")
+  expect score(tab) == ["5", "4", "5 of 5"]
+  open_pasture(tab, 1)
+  expect heading(tab).size == 2 and score(tab) == ["1", "3", "0 of 5"]
+}
+
+test "herds are listed by their latest transfer, even one that's been undone" {
+  set_time_limit(120s)
+  (tab, other) = (open_link(link_a), open_link(link_c))
+  fork: (Text, Int) = ("1. The Fork", 0)
+  one_bell: (Text, Int) = ("7. One Bell for All", 0)
+  give(tab, [(:great, 1)])
+  give(other, [(:great, 5)])
+  expect your_herds(tab) == [one_bell, fork]
+
+  for key in ["r", "z", "z"] { tab.press(key) }
+  open_your_herd(tab, 2)
+  expect score(tab) == ["0", "4", "0 of 5"] and your_herds(tab) == [one_bell, fork]
+  give(tab, [(:great, 1)])
+  expect your_herds(other) == [fork, one_bell]
+}
+
+test "a herd's tile shows its own cows, and is the only one that's marked as on show" {
+  tab = open_link(link_a)
+  give(tab, [(:great, 1)])
+  tab.click("Pastures")
+  expect tab.count(css("[aria-current]")) == 1 and tab.count(css(".your-herds [aria-current]")) == 1
+  for (farm, at) in [("rowan", "280,265"), ("gentian", "520,404"), ("gentian", "440,542")] {
+    expect tab.count(css(".your-herds [transform='translate({at})'] circle.farm-{farm}")) == 1
+  }
+
+  expect tab.count(css(".your-herds circle.piece")) == 5
+}
+
+test "today's save keeps all that it has while another herd is opened and played" {
+  tab = open_tab("/")
+  saved = `{"last_played":"fork","moves":{"fork":[{"bell":"middle","cow":1}],"descent":[]},`
+    + `"best":{"fork":4},"erased":{"fork":[],"descent":[{"bell":"little","cow":0}]}}`
+  tab.store(:local, "who-wears-the-bell", saved)
+  tab.visit(link_a)
+  wait(1s)
+  give(tab, [(:great, 1), (:great, 2)])
+
+  open_pasture(tab, 1)
+  expect score(tab) == ["1", "3", "0 of 5"]
+  open_pasture(tab, 12)
+  tab.click("Undo")
+  expect score(tab)[0] == "1"
+  tab.click("Pastures")
+  expect tab.texts(css(".result small")) == ["Your best: 4"]
+}
+
+test "a linked herd can be played when nothing can be saved" {
+  tab = open_tab(link_a)
+  tab.set_storage_full(true)
+  wait(1s)
+  give(tab, [(:great, 1), (:great, 2)])
+  expect score(tab) == ["2", "4", "3 of 5"]
+}
+
+test "however two tabs take turns with three herds on one pasture, each herd keeps its own game" {
+  set_time_limit(5m)
+  var rng = random.new(each(1, 2, 3))
+  links = ["/?pasture=1&herd=r5.r2.r7.g6.g8&bells=5.1", link_a, link_b]
+  var tabs = [open_tab("/"), open_tab("/")]
+  tabs[0].click("Turn sound off")
+
+  // The herd in each tab, the one that was saved last, the moves made and erased on each, and the
+  // order of the list.
+  var showing = [0, 0], last = 0, made = [0, 0, 0], erased = [0, 0, 0], listed = List<Int>()
+  for _ in 0..40 {
+    turn = rng.below(2)
+    (tab, herd) = (copy tabs[turn], showing[turn])
+    match rng.below(11) {
+      0 => tab.reload()
+      1 | 2 => {
+        last = rng.below(3)
+        showing[turn] = last
+        tab.visit(links[last])
+      }
+      3 => {
+        tab.close()
+        (tabs[turn], showing[turn]) = (open_tab("/"), last)
+      }
+      4 if not listed.is_empty() => {
+        position = rng.below(listed.size)
+        open_your_herd(tab, position + 1)
+        (showing[turn], last) = (listed[position], listed[position])
+      }
+      5 if made[herd] > 0 => {
+        tab.press("r")
+        (made[herd], erased[herd], last) = (0, made[herd], herd)
+      }
+      // A third move could end the game.
+      4..=9 if made[herd] < 2 => {
+        tab.press("h")
+        tab.click(css(".cow:has(.suggestion)"))
+        (made[herd], erased[herd], last) = (made[herd] + 1, 0, herd)
+        if herd > 0 { listed = [herd] + listed.filter(other => other != herd) }
+      }
+      else => {
+        tab.press("z")
+        made[herd] = if made[herd] > 0 { made[herd] - 1 } else { erased[herd] }
+        (erased[herd], last) = (0, herd)
+      }
+    }
+
+    wait(3s)
+    for at, watching in tabs {
+      shown = showing[at]
+      expect copied_link(watching) == links[shown] and score(watching)[0] == "{made[shown]}"
+      expect watching.is_disabled("Undo") == (made[shown] + erased[shown] == 0)
+    }
+  }
+
+  expect your_herds(tabs[0]).size == listed.size
+}
