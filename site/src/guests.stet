@@ -1,4 +1,4 @@
-// Brings in a herd by its link. The game on show can be played meanwhile.
+// Deals a herd, or brings one in by its link. The game on show can be played meanwhile.
 import browser
 import router
 import widgets/toasts
@@ -9,14 +9,31 @@ import ./rules/puzzle { Puzzle, known_level, link_to }
 import ./solver
 import ./words { reason_for }
 
+const offline = "Part of the page couldn't be loaded, so try again when you're online."
+
 live address = router.url.cut('#').0
 live path: Text = @address.cut('?').0
 live query: Text = @address.cut('?').1 else ""
 
+pub live is_dealing = deal.running
 pub live is_opening = open_link.running
 
 // The whole address of the herd on show.
 pub fn own_link() -> Text { "{window.origin}{@path}?{link_to(play.current.level).query()}" }
+
+pub action deal() {
+  skip if running
+
+  stop_opening()
+  pasture = play.level_number
+  barred = play.herdbook.played.map(puzzle => puzzle.query) + [play.current.level.id]
+  seed = Random.below(Int.max_value())
+  match await worker.run(() => solver.deal_on(pasture, barred, seed)) {
+    some(some(puzzle)) => welcome(puzzle)
+    some(none) => toasts.show("No fresh herd was found this time. Try again.", kind: :error)
+    none => toasts.show("No herd can be dealt. {offline}", kind: :error)
+  }
+}
 
 task follow_link {
   if is_link(@query) { open_link(@query) }
@@ -36,7 +53,7 @@ fn bring_in(text: Str) {
   match await worker.run(() => solver.solve(link)) {
     some(some(puzzle)) => welcome(puzzle)
     some(none) => refuse("No way was found to bring its herd home.")
-    none => refuse("The search for its way home couldn't be loaded. Try again when you're online.")
+    none => refuse(offline)
   }
 }
 
@@ -47,6 +64,11 @@ fn refuse(reason: Str) {
 }
 
 pub fn cancel() {
+  deal.stop()
+  stop_opening()
+}
+
+fn stop_opening() {
   open_link.stop()
   drop_link()
 }

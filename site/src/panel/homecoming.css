@@ -18,7 +18,7 @@
 h2 { margin: 0; font: 700 1.8rem/1.1 var(--font-heading); }
 p { margin: 0; }
 .rating { font-size: 3.4rem; line-height: 0; }
-.choices { display: flex; justify-content: center; gap: 0.6rem; }
+.choices { display: flex; flex-wrap: wrap; justify-content: center; gap: 0.6rem; }
 
 .leaves { position: absolute; inset: 0; overflow: hidden; pointer-events: none; }
 

@@ -3,6 +3,7 @@ import ../play
 import ../rules/levels { levels }
 import ../rules/progress { flowers_for }
 import ./edelweiss { Edelweiss }
+import ./sharing { FreshHerd }
 
 pub view Homecoming(on.choose) {
   (transfers, par) = (play.current.moves.size, play.current.level.par())
@@ -28,6 +29,7 @@ pub view Homecoming(on.choose) {
     </p>
     <div class="choices">
       <button on.click={play.restart()}>"Play again"</button>
+      <FreshHerd/>
       if levels.get(play.level_number) is some(next) {
         <button class="primary" autofocus on.click={play.open(next)}>"Next pasture"</button>
       } else {

@@ -3,7 +3,9 @@ import ../guests
 import ../play
 import ../words { name_and_number }
 
-live message = if guests.is_opening {
+live message = if guests.is_dealing {
+  "Dealing a fresh herd…"
+} else if guests.is_opening {
   "Opening the link…"
 } else if play.is_won {
   "Everyone is home."

@@ -1,4 +1,4 @@
-// The button that sends a herd to a friend.
+// The buttons that deal a herd, and send one to a friend.
 import browser
 import icons { Icon }
 import widgets/dialog { Dialog }
@@ -19,7 +19,16 @@ pub BrowserCopier is Copier {
 }
 
 pub view Sharing() {
-  <div class="sharing"><CopyLink/></div>
+  <div class="sharing"><FreshHerd/><CopyLink/></div>
+}
+
+// The finishing card can cover the prompt, so this also says when it's dealing. It isn't disabled
+// then, since that would lose the focus.
+pub view FreshHerd() {
+  <button aria-disabled={guests.is_dealing} on.click={guests.deal()}>
+    <Icon name={icons.shuffle}/>
+    if guests.is_dealing { "Dealing…" } else { "Fresh herd" }
+  </button>
 }
 
 view CopyLink() {
