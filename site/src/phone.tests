@@ -1,7 +1,7 @@
 // What has to be large enough on a phone that's 360 px wide.
 import json
 import test_tabs { BoundingBox, BrowserTab, css, open_tab, wait }
-import ./helpers { click_cow, open_pasture, transfer }
+import ./helpers { click_cow, give, link_a, open_pasture, transfer }
 import ./rules/game { Game }
 import ./rules/levels { levels }
 import ./rules/progress { Progress }
@@ -79,6 +79,27 @@ test "all through a game, each bridge's queue can be read, and hides no cow" {
       expect tab.bounding_boxes(css(".queue")).all(box => not cows.any(cow => cow.overlaps(box)))
     }
   }
+}
+
+test "a linked herd's card, its tile and a refusal all fit" {
+  set_time_limit(120s)
+  window = BoundingBox { x: 0.0, y: 0.0, width: 360.0, height: 512.0 }
+  tab = open_phone(512, 1)
+  tab.visit(link_a)
+  wait(1s)
+  give(tab, [(:great, 1), (:great, 2), (:great, 3), (:great, 1)])
+  card = tab.bounding_box(css(".homecoming"))
+  expect tab.bounding_boxes(css(".homecoming button")).count(box => is_inside(box, card)) == 3
+  expect not tab.overflows_horizontally(css("html, .sharing button"))
+
+  tab.click("Pastures")
+  for _ in 0..13 { tab.press("tab") }
+  expect is_inside(tab.bounding_box(css(".your-herds button:focus .result")), window)
+  expect not tab.overflows_horizontally(css("dialog"))
+
+  tab.visit(link_a.replace("g11", "x"))
+  wait(1s)
+  expect is_inside(tab.bounding_box(css(".toast")), window)
 }
 
 // The page takes this as another tab's play, which is quicker than making each move.

@@ -12,7 +12,7 @@ pub view Help(on.close) {
       "Autumn has come, and the farms' cattle are mixed together on the high pasture. "
       "Bring every cow to the barn that matches her blanket, in as few transfers as you can."
     </p>
-    <div class="topics"><Moves/><Following/><Loudness/><RightOfWay/></div>
+    <div class="topics"><Moves/><Following/><Loudness/><RightOfWay/><FreshHerds/><Links/></div>
     <section>
       <h3>"Keys"</h3>
       <p>"Tab through the list of cows, and press Enter to pick one."</p>
@@ -76,6 +76,26 @@ view RightOfWay() {
     <p>
       "A signpost shows its bridge's queue with the bells where they're shown, so a transfer can "
       "change it. Waiting earns no priority."
+    </p>
+  </section>
+}
+
+view FreshHerds() {
+  <section>
+    <h3>"Fresh herds"</h3>
+    <p>
+      "“Fresh herd” deals new cows on the same mountain. Each herd keeps its own game and best. Once "
+      "you've made a transfer, it's listed under “Your herds”, in “Pastures”."
+    </p>
+  </section>
+}
+
+view Links() {
+  <section>
+    <h3>"Sending a herd"</h3>
+    <p>
+      "“Copy link” gives the address of the herd on show, as it starts. If a link's herd is too hard "
+      "to settle, you aim at the “Best known” and not the “Fewest possible”, and you may beat it."
     </p>
   </section>
 }

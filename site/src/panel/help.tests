@@ -49,3 +49,8 @@ test "the help leaves out no rule that decides a move" {
   help = help_text()
   expect rules.filter(rule => not help.contains(rule)) == []
 }
+
+test "the help mentions fresh herds, their links and their list" {
+  help = help_text()
+  expect ["Fresh herd", "Copy link", "Your herds", "Best known"].all(name => help.contains(name))
+}
