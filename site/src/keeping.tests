@@ -1,9 +1,12 @@
 // Each herd's own game and best, and the list of them.
+import json
 import random
 import test_tabs { css, open_tab, wait }
 import ./helpers {
   copied_link, give, heading, link_a, open_link, open_pasture, open_your_herd, score, your_herds,
 }
+import ./rules/deal { deal }
+import ./rules/herdbook { Herdbook }
 
 with test_tabs
 
@@ -57,6 +60,23 @@ test "a herd's tile shows its own cows, and is the only one that's marked as on 
   }
 
   expect tab.count(css(".your-herds circle.piece")) == 5
+}
+
+test "a long list is drawn whole, and in order" {
+  set_time_limit(120s)
+  var book = Herdbook {}
+  for seed in 0..40 {
+    book.note_transfer(deal(1 + seed % 3, [], seed) else panic("no deal"))
+  }
+
+  tab = open_tab("/")
+  tab.store(:local, "who-wears-the-bell.herds", json.encode(book))
+  tab.click("Pastures")
+  wait(1s)
+  titles = ["1. The Fork", "2. Great and Little", "3. Behind the Ridge"]
+  expect tab.texts(css(".your-herds b")) == List<Text>.filled_by(40, at => titles[(39 - at) % 3])
+  tab.click(css(".your-herds li:last-child button"))
+  expect copied_link(tab) == "/?{book.played[39].query}"
 }
 
 test "today's save keeps all that it has while another herd is opened and played" {

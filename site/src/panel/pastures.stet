@@ -7,7 +7,7 @@ import ../rules/chart { Chart }
 import ../rules/level { Level }
 import ../rules/levels { levels }
 import ../rules/progress { most_flowers }
-import ../rules/puzzle { pasture_number }
+import ../rules/puzzle { Puzzle, pasture_number }
 import ./edelweiss { Edelweiss }
 
 pub view Pastures(on.close) {
@@ -26,22 +26,42 @@ pub view Pastures(on.close) {
   </Dialog>
 }
 
+// A tile takes some milliseconds to draw, and there may be thousands, so they come in batches.
+const tiles_at_once = 12
+
 view YourHerds(on.chosen) {
+  var drawn = tiles_at_once
+  live played = play.herdbook.played
+
+  task draw_more {
+    run while @drawn < @played.size
+
+    loop {
+      await sleep(30ms)
+      @drawn += tiles_at_once
+    }
+  }
+
   <section class="your-herds" aria-label="Your herds">
     <h3>"Your herds"</h3>
-    if play.herdbook.played.is_empty() {
+    if @played.is_empty() {
       <p>
         "None yet. A fresh herd, or one from a link, is listed here once you've made a transfer."
       </p>
     } else {
       <ol>
-        for puzzle in play.herdbook.played key puzzle.query {
-          level = puzzle.level() else continue
-          <li><Choice level={level} on.chosen={on.chosen()}/></li>
+        for puzzle in @played[..min(@drawn, @played.size)] key puzzle.query {
+          <GuestTile puzzle={puzzle} on.chosen={on.chosen()}/>
         }
       </ol>
     }
   </section>
+}
+
+view GuestTile(puzzle: Puzzle, on.chosen) {
+  level = puzzle.level() else return
+
+  <li><Choice level={level} on.chosen={on.chosen()}/></li>
 }
 
 view Choice(level: Level, on.chosen) {
