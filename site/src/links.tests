@@ -95,6 +95,10 @@ const refusals: List<(Text, Text)> = [
     "/?pasture=4&herd=r14.l5.r21.l10.g13.r16.g19&bells=3.7",
     "Cow 1 is on a bridge, where no cow may start.",
   ),
+  (
+    "/?pasture=12&herd=l29.r17.r28.l9.l19.g15.r21.g26.g27.l11.g20.r16&bells=7.12.5",
+    "No way was found to bring its herd home.",
+  ),
   ("/?pasture=1", "It has no “herd” part."),
   ("{link_a}&bells=1.3", "It has more than one “bells” part."),
   (
