@@ -54,7 +54,9 @@ view Panel(on.choose) {
       <hgroup>
         <p>"Pasture {play.level_number} of {levels.size}"</p>
         <h2>{play.current.level.title}</h2>
-        if play.current.level.guest is not none { <p class="guest">"Not the pasture's own herd"</p> }
+        if play.current.level.guest is not none {
+          <p class="guest">"Not the pasture's own herd"</p>
+        }
       </hgroup>
       <button class="small" on.click={on.choose()}><Icon name={icons.map}/>"Pastures"</button>
     </div>

@@ -1,8 +1,8 @@
 // Deals a herd, or brings one in by its link. The game on show can be played meanwhile.
 import browser
 import router
-import widgets/toasts
 import worker
+import widgets/toasts
 import ./play
 import ./rules/link { Link, is_link }
 import ./rules/puzzle { Puzzle, known_level, link_to }
@@ -19,7 +19,9 @@ pub live is_dealing = deal.running
 pub live is_opening = open_link.running
 
 // The whole address of the herd on show.
-pub fn own_link() -> Text { "{window.origin}{@path}?{link_to(play.current.level).query()}" }
+pub fn own_link() -> Text {
+  "{window.origin}{@path}?{link_to(play.current.level).query()}"
+}
 
 pub action deal() {
   skip if running
@@ -57,7 +59,9 @@ fn bring_in(text: Str) {
   }
 }
 
-fn welcome(puzzle: Puzzle) { play.arrive(puzzle.level() else panic("a route doesn't lead home")) }
+fn welcome(puzzle: Puzzle) {
+  play.arrive(puzzle.level() else panic("a route doesn't lead home"))
+}
 
 fn refuse(reason: Str) {
   toasts.show("That link can't be opened. {reason}", kind: :error, duration: 0s)

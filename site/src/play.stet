@@ -165,7 +165,10 @@ fn make_move(move: Collar) {
   stages = stages_of(move)
   put_back()
   @current.play(move)
-  if Puzzle.from(@current.level) is some(puzzle) { @herd_store.change(it => it.note_transfer(puzzle)) }
+  if Puzzle.from(@current.level) is some(puzzle) {
+    @herd_store.change(it => it.note_transfer(puzzle))
+  }
+
   save(@current)
   act_out(stages)
 }

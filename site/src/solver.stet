@@ -7,4 +7,6 @@ export fn solve(link: Link) -> Puzzle? {
   Puzzle.solve(link) catch _ { panic("a link wasn't checked before its search") }
 }
 
-export fn deal_on(pasture: Size, barred: [Text], seed: Int) -> Puzzle? { deal(pasture, barred, seed) }
+export fn deal_on(pasture: Size, barred: [Text], seed: Int) -> Puzzle? {
+  deal(pasture, barred, seed)
+}

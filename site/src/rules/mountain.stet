@@ -113,6 +113,15 @@ pub proof fn no_walk_is_shorter(mountain: Mountain, walk: [Size]) {
   if walk.size > 1 { no_walk_is_shorter(mountain, walk[1..]) }
 }
 
+pub proof fn a_step_gains_one(mountain: Mountain, from: Size, to: Size) {
+  require from < mountain.places.size and to < mountain.places.size
+  claim every next in mountain.places[from].neighbors {
+    if next < mountain.places.size {
+      mountain.steps_between(from, to) <= mountain.steps_between(next, to) + 1
+    }
+  }
+}
+
 // How many paces a sound travels between two places, or none if a ridge stops it.
 pub fn Mountain.sound_paces(self, from: Size, to: Size) -> Size? {
   require from < @places.size and to < @places.size

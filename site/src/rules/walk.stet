@@ -125,6 +125,13 @@ pub fn step(edit herd: Herd, mountain: Mountain) {
   herd.walk_toward(wishes, mountain.bridges)
 }
 
+// The one herd that `step` makes of this one, for a search that takes a move's steps by itself.
+pub spec fn stepped(herd: Herd, mountain: Mountain) -> Herd {
+  var walking = copy herd
+  step(edit walking, mountain)
+  walking
+}
+
 // All the rules of one step.
 pub spec fn is_step(before: Herd, after: Herd, mountain: Mountain) -> Bool {
   after.collars == before.collars
@@ -152,6 +159,9 @@ pub proof fn signposts_are_obeyed(before: Herd, after: Herd, mountain: Mountain,
 pub fn stretch(herd: Herd, mountain: Mountain, move: Collar) -> List<Herd> {
   claim succeeds == herd.allows(move)
   claim if succeeds { is_stretch(result, herd, mountain, move) }
+  claim if succeeds {
+    every at in 1..result.size { result[at] == stepped(result[at - 1], mountain) }
+  }
 
   var walking = copy herd
   walking.transfer(move)
@@ -162,6 +172,7 @@ pub fn stretch(herd: Herd, mountain: Mountain, move: Collar) -> List<Herd> {
 
     // Each stage so far is one step on from the one before it.
     invariant every at in 1..stages.size { is_step(stages[at - 1], stages[at], mountain) }
+    invariant every at in 1..stages.size { stages[at] == stepped(stages[at - 1], mountain) }
 
     step(edit walking, mountain)
     stages.push(walking)
