@@ -22,6 +22,11 @@ pub fn plan_for(game: Game, earlier: [Collar]) -> List<Collar>? {
     plan == game.level.route() or plan == earlier or brings_home(start, mountain, plan)
   }
 
+  // Hints that are followed from the start keep to the level's route, and so take just its par.
+  claim if game.moves.size < game.level.par() and game.moves.is_prefix_of(game.level.route()) {
+    result == game.level.route()
+  }
+
   if continues(game.level.route(), game) { return game.level.route() }
   if continues(earlier, game) { return earlier }
 

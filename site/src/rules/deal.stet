@@ -16,6 +16,15 @@ const most_draws = 60
 // Draws herds until one is fit to play, and isn't among the `barred` queries. It's solved just as
 // its link would be, so the two always show the same number.
 pub fn deal(pasture: Size, barred: [Text], seed: Int) -> Puzzle? {
+  claim if result is some(dealt) {
+    dealt.target.is_fewest
+      and dealt.target.route.size >= 3
+      and dealt.target.route.size >= levels[pasture - 1].par() - 1
+      and not barred.has(dealt.query)
+  }
+
+  claim if result is some(dealt) { dealt.is_true() }
+
   level = levels[pasture - 1]
   own = level.chart()
   var rng = random.new(seed)

@@ -26,6 +26,11 @@ pub type Herd {
   }
 
 pub fn Herd.new(cows: [(Farm, Spot)], collars: [Collar]) -> Herd {
+  claim if succeeds { result.collars == collars and result.spots.size == cows.size }
+  claim if succeeds {
+    every cow, (farm, spot) in cows { result.farms[cow] == farm and result.spots[cow] == spot }
+  }
+
   var herd = Herd { farms: [], spots: [], collars: [] }
   for (farm, spot) in cows { herd.add_cow(farm, spot) }
   for collar in collars { herd.add_bell(collar) }

@@ -30,8 +30,24 @@ pub type Fault =
   | no_such_wearer(cow: Size)
   | two_bells(cow: Size)
 
+pub spec fn Link.describes(self, herd: Herd) -> Bool {
+  herd.spots.size == @cows.size
+    and herd.collars.size == @wearers.size
+    and (every at, cow in @cows {
+      herd.farms[at] == cow.farm and herd.spots[at] is :out(place) and place + 1 == cow.place
+    })
+    and every at, wearer in @wearers { herd.collars[at].cow + 1 == wearer }
+}
+
+spec fn have_same_bells(a: Herd, b: Herd) -> Bool {
+  a.collars.size == b.collars.size
+    and every at, collar in a.collars { collar.bell == b.collars[at].bell }
+}
+
 // The link to a herd that hasn't yet set off.
 pub fn Link.to(pasture: Size, herd: Herd) -> Link {
+  claim result.pasture == pasture and result.describes(herd)
+
   cows = List<Cow>.filled_by(herd.spots.size, cow => {
     :out(place) = herd.spots[cow] else panic("a cow starts at home")
     Cow { farm: herd.farms[cow], place: place + 1 }
@@ -88,6 +104,17 @@ fn read_number(text: Str) -> Size? { Size.of(try text.parse_digits(10)) }
 
 // Fails unless the link keeps the rules of its pasture, whose own chart is `own`.
 pub fn Link.herd(self, own: Chart) -> Herd {
+  claim if succeeds { @describes(result) and have_same_bells(result, own.herd) }
+  claim if succeeds {
+    every farm: Farm {
+      @cows.count(cow => cow.farm == farm) == own.herd.farms.count(it => it == farm)
+    }
+  }
+
+  claim if succeeds {
+    every cow in @cows { own.mountain.places.get(cow.place - 1)?.ground == :pasture }
+  }
+
   for farm in Farm.all {
     given = @cows.count(cow => cow.farm == farm)
     needed = own.herd.farms.count(it => it == farm)
@@ -112,6 +139,12 @@ pub fn Link.herd(self, own: Chart) -> Herd {
   collars =
     List<Collar>.filled_by(bells.size, at => Collar { bell: bells[at], cow: @wearers[at] - 1 })
   Herd(cows, collars) catch _ { panic("a link's herd was checked wrongly") }
+}
+
+// What a link says of a herd gives back that herd, and no other.
+pub proof fn link_gives_its_herd(pasture: Size, herd: Herd, own: Chart) {
+  require have_same_bells(herd, own.herd)
+  claim if Link.to(pasture, herd).herd(own) returns opened { opened == herd }
 }
 
 // The link's pasture, with its own herd.

@@ -90,6 +90,14 @@ test "any herd that keeps the rules comes back from its link" (seed: u32) {
   }
 }
 
+test "a link comes back from its text, whatever its numbers" (link: Link) {
+  if link.cows.is_empty() or link.wearers.is_empty() {
+    expect Link.read(link.query()) fails Fault.unreadable(_)
+  } else {
+    expect Link.read(link.query()) == link
+  }
+}
+
 test "a link with anything put into it is refused, or gives a herd that has a link" (
   at: u8,
   extra: Text,

@@ -1,10 +1,13 @@
 // A herd that isn't its pasture's own, in the form that's saved, and the level that it makes.
 import json { Json }
+import ./distance { needs_more_than }
 import ./fewest { Target, settle }
 import ./game { Game }
+import ./herd { Herd }
 import ./level { Guest, Level }
 import ./levels { levels }
 import ./link { Link }
+import ./replay { brings_home }
 
 // `query` is its link's, as `Link.query` spells it. That's also its level's id, so a herd has the
 // same game however it was reached.
@@ -12,10 +15,18 @@ pub data Puzzle { query: Text, target: Target }
 
 Puzzle is Json
 
-// This is none if no way home is found.
+pub spec fn Puzzle.is_true(self) -> Bool {
+  read_herd(@query) returns (own, herd) and @target.is_true_of(herd, own.chart().mountain)
+}
+
+// This is none if no way home is found. It solves the herd that the query spells out, since that's
+// the one that will be played.
 pub fn Puzzle.solve(link: Link) -> Puzzle? {
-  own = link.own_level().chart()
-  Puzzle { query: link.query(), target: try settle(link.herd(own), own.mountain) }
+  claim if succeeds and result is some(puzzle) { puzzle.query == link.query() and puzzle.is_true() }
+
+  query = link.query()
+  (own, herd) = read_herd(query)
+  Puzzle { query, target: try settle(herd, own.chart().mountain) }
 }
 
 // This is none for a pasture's own herd.
@@ -25,16 +36,29 @@ pub fn Puzzle.from(level: Level) -> Puzzle? {
 
 // This is none if the puzzle was damaged while it was saved.
 pub fn Puzzle.level(self) -> Level? {
-  level = @unplayed_level() catch _ { return none }
+  claim if result is some(level) {
+    level.id == @query
+      and level.par() == @target.route.size
+      and level.is_par_fewest() == @target.is_fewest
+      and brings_home(level.chart().herd, level.chart().mountain, level.route())
+  }
+
+  claim if @is_true() and result is some(level) and level.is_par_fewest() {
+    needs_more_than(level.chart().herd, level.chart().mountain, level.par() - 1)
+  }
+
+  (own, herd) = read_herd(@query) catch _ { return none }
+  level = Level { ..own, id: @query, guest: Guest { herd, target: @target } }
   game = Game(level, moves: @target.route)
   if game.moves != @target.route or not game.herd.is_home() { return none }
   level
 }
 
-fn Puzzle.unplayed_level(self) -> Level {
-  link = Link.read(@query)
+// A query's herd, and the level of the pasture that it's on.
+fn read_herd(query: Str) -> (Level, Herd) {
+  link = Link.read(query)
   own = link.own_level()
-  Level { ..own, id: @query, guest: Guest { herd: link.herd(own.chart()), target: @target } }
+  (own, link.herd(own.chart()))
 }
 
 // The level for a link, if it needs no search. Fails if the link breaks a rule.
