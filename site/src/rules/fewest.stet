@@ -36,6 +36,7 @@ pub fn settle(herd: Herd, mountain: Mountain, tries: Size = most_tries) -> Targe
   route = try good_route(herd, mountain)
   var sweep = Sweep { tries_left: tries }
   for count in 0..route.size {
+    // Every smaller count has been ruled out, so a route that turns up now is a shortest.
     invariant sweep.is_sound(mountain) and needs_more_than(herd, mountain, count - 1)
 
     match sweep.look(herd, mountain, count) {

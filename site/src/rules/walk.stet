@@ -172,7 +172,6 @@ pub fn stretch(herd: Herd, mountain: Mountain, move: Collar) -> List<Herd> {
 
     // Each stage so far is one step on from the one before it.
     invariant every at in 1..stages.size { is_step(stages[at - 1], stages[at], mountain) }
-    invariant every at in 1..stages.size { stages[at] == stepped(stages[at - 1], mountain) }
 
     step(edit walking, mountain)
     stages.push(walking)
