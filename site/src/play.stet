@@ -36,9 +36,10 @@ pub var current = @saved.resume_tab(
   @own_pasture.value,
 )
 
-// This also runs as the page opens, since a tab may be reloaded before it has saved anything.
+// This also runs as the page opens, since a tab may be reloaded before it has saved anything. It
+// runs again if Back revives the page from the browser's cache, after a link took the tab elsewhere.
 task remember_pasture {
-  restart on @current.level.id
+  restart on @current.level.id, @own_pasture.value
 
   @own_pasture.set(@current.level.id)
   @own_guest.set(Puzzle.from(@current.level))

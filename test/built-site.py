@@ -1,0 +1,109 @@
+#!/usr/bin/env python3
+# Drives the built site in Chromium, for what the page tests can't see: real workers, real time and
+# the back/forward cache.
+import functools, http.server, json, os, shutil, subprocess, sys, tempfile, threading, time
+
+LINK_A = "?pasture=1&herd=g7.g11.r2.r5.r1&bells=2.4"
+# The first uses up all the search's tries, and the second all its moves.
+TOO_HARD = "?pasture=12&herd=l12.g1.r16.r15.l9.l4.r6.g20.l2.g10.g3.r7&bells=8.9.12"
+JAMMED = "?pasture=12&herd=l29.r17.r28.l9.l19.g15.r21.g26.g27.l11.g20.r16&bells=7.12.5"
+MOST_SECONDS = 5
+
+
+class Quiet(http.server.SimpleHTTPRequestHandler):
+    def log_message(self, *_):
+        pass
+
+
+class Tab:
+    def __init__(self, chromium, profile):
+        (its_input, self.output), (self.input, its_output) = os.pipe(), os.pipe()
+        flags = f"--headless --no-sandbox --user-data-dir={profile} --remote-debugging-pipe"
+        pipes = f"3<&{its_input} 4>&{its_output}"
+        self.browser = subprocess.Popen(
+            ["bash", "-c", f"exec {chromium} {flags} about:blank {pipes}"],
+            pass_fds=(its_input, its_output),
+            stderr=subprocess.DEVNULL,
+        )
+        os.close(its_input)
+        os.close(its_output)
+        self.unread, self.calls, self.session = b"", 0, {}
+        target = self.call("Target.createTarget", url="about:blank")["targetId"]
+        self.session = self.call("Target.attachToTarget", targetId=target, flatten=True)
+
+    def call(self, method, **params):
+        self.calls += 1
+        request = {"id": self.calls, "method": method, "params": params, **self.session}
+        os.write(self.output, json.dumps(request).encode() + b"\0")
+        while True:
+            while b"\0" not in self.unread:
+                self.unread += os.read(self.input, 1 << 16) or sys.exit("Chromium has gone")
+            message, self.unread = self.unread.split(b"\0", 1)
+            reply = json.loads(message)
+            if reply.get("id") == self.calls:
+                return reply.get("result", {})
+
+    def run(self, script):
+        reply = self.call("Runtime.evaluate", expression=script, awaitPromise=True)
+        return reply.get("result", {}).get("value")
+
+    # Gives what the page shows at its next turn.
+    def click(self, selector):
+        return self.run(f"""
+            document.querySelector('{selector}').click();
+            new Promise(done => setTimeout(() => done(document.body.textContent)))
+        """)
+
+    def expect(self, words, seconds=30):
+        began = time.monotonic()
+        while words not in (shown := self.run("document.body.textContent") or ""):
+            assert time.monotonic() - began < seconds, f"no {words!r} in {seconds} s: {shown}"
+            time.sleep(0.02)
+
+    def close(self):
+        self.browser.terminate()
+        self.browser.wait()
+
+
+def check(tab, site):
+    tab.call("Page.navigate", url=site)
+    tab.expect("The Fork")
+    for link, words in [(JAMMED, "No way was found"), (TOO_HARD, "Best known7")]:
+        tab.call("Page.navigate", url=site + link)
+        tab.expect(words, MOST_SECONDS)
+
+    # The page couldn't be seen to say that it's dealing if the search held it up.
+    for _ in range(5):
+        assert "Dealing a fresh herd" in tab.click(".sharing button")
+        tab.expect("Pick a cow who wears a bell", MOST_SECONDS)
+        tab.expect("Fewest possible", 0)
+
+    # A reload stays on a page that Back has brought back from a link.
+    tab.click(".heading button")
+    tab.expect("Your herds")
+    tab.click("#pasture-2")
+    tab.expect("Pasture 2 of 12")
+    tab.call("Page.navigate", url=site + LINK_A)
+    tab.expect("The ForkNot the pasture's own herd")
+    tab.run("history.back()")
+    time.sleep(2)
+    heading = tab.run("document.querySelector('hgroup').textContent")
+    tab.call("Page.reload")
+    time.sleep(2)
+    tab.expect(heading)
+
+
+chromium = os.environ.get("CHROME_PATH") or shutil.which("chromium")
+if not chromium:
+    open(os.environ["SKIP_FILE"], "w").write("Chromium wasn't found.")
+    sys.exit(0)
+
+serve_site = functools.partial(Quiet, directory=os.environ["SITE"])
+server = http.server.ThreadingHTTPServer(("127.0.0.1", int(os.environ["PORT"])), serve_site)
+threading.Thread(target=server.serve_forever, daemon=True).start()
+with tempfile.TemporaryDirectory(ignore_cleanup_errors=True) as profile:
+    tab = Tab(chromium, profile)
+    try:
+        check(tab, f"http://127.0.0.1:{server.server_port}/")
+    finally:
+        tab.close()
