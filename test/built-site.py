@@ -99,7 +99,7 @@ if not chromium:
     sys.exit(0)
 
 serve_site = functools.partial(Quiet, directory=os.environ["SITE"])
-server = http.server.ThreadingHTTPServer(("127.0.0.1", int(os.environ["PORT"])), serve_site)
+server = http.server.ThreadingHTTPServer(("127.0.0.1", 0), serve_site)
 threading.Thread(target=server.serve_forever, daemon=True).start()
 with tempfile.TemporaryDirectory(ignore_cleanup_errors=True) as profile:
     tab = Tab(chromium, profile)
