@@ -37,7 +37,8 @@ pub var current = @saved.resume_tab(
 )
 
 // This also runs as the page opens, since a tab may be reloaded before it has saved anything. It
-// runs again if Back revives the page from the browser's cache, after a link took the tab elsewhere.
+// runs again if Back revives the page from the browser's cache, after a link took the tab
+// elsewhere.
 task remember_pasture {
   restart on @current.level.id, @own_pasture.value
 
