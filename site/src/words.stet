@@ -55,6 +55,14 @@ pub fn reason_for(fault: Fault) -> Text {
       "It gives out {given.with_noun("bell", "bells")}, but this pasture has {needed}."
     :no_such_wearer(cow) => "It gives a bell to cow {cow}, but there's no such cow."
     :two_bells(cow) => "It gives two bells to cow {cow}, who can wear only one."
+    :no_such_bell(turn, bell) =>
+      "Transfer {turn} moves the {bell.name} bell, but this pasture has no {bell.name} bell."
+    :no_such_taker(turn, cow) =>
+      "Transfer {turn} gives a bell to cow {cow}, but there's no such cow."
+    :already_belled(turn, cow) =>
+      "Transfer {turn} gives a bell to cow {cow}, who already wears one."
+    :already_home(turn) => "Transfer {turn} comes after everyone is home."
+    :finished => "Its transfers would bring everyone home, and leave nothing to play."
   }
 }
 
@@ -62,4 +70,5 @@ table form_of(part: Part) -> Str {
   :pasture => "a number"
   :herd    => "each cow's farm and place, as in g7.r2"
   :bells   => "the numbers of the cows who wear them, as in 2.4"
+  :moves   => "each transfer's bell and cow, as in g1.m2"
 }

@@ -1,6 +1,7 @@
 // Writes a herd as the query of a link, such as `pasture=1&herd=g7.g11.r2.r5.r1&bells=2.4`, and
-// reads it back.
+// reads it back. A game's link has its transfers too, as in `&moves=g1.g2`.
 import url
+import ./bells { Bell }
 import ./chart { Chart }
 import ./herd { Collar, Herd }
 import ./level { Level }
@@ -13,9 +14,12 @@ pub data Link { pasture: Size, cows: List<Cow>, wearers: List<Size> }
 
 pub data Cow { farm: Farm, place: Size }
 
-pub type Part = pasture | herd | bells
+// A move as a link gives it. Its cow counts from 1, and may not exist.
+pub data Transfer { bell: Bell, cow: Size }
 
-// Cows and places have the numbers that the link gave them.
+pub type Part = pasture | herd | bells | moves
+
+// Cows and places have the numbers that the link gave them, and turns count from 1.
 pub type Fault =
   | missing(Part)
   | repeated(Part)
@@ -29,6 +33,11 @@ pub type Fault =
   | wrong_bells(given: Size, needed: Size)
   | no_such_wearer(cow: Size)
   | two_bells(cow: Size)
+  | no_such_bell(turn: Size, bell: Bell)
+  | no_such_taker(turn: Size, cow: Size)
+  | already_belled(turn: Size, cow: Size)
+  | already_home(turn: Size)
+  | finished
 
 pub spec fn Link.describes(self, herd: Herd) -> Bool {
   herd.spots.size == @cows.size
@@ -62,6 +71,12 @@ pub fn Link.query(self) -> Text {
   "pasture={@pasture}&herd={cows}&bells={wearers}"
 }
 
+// The transfers are kept out of a Link, since its query is its herd's id.
+pub fn Link.query_with(self, transfers: [Transfer]) -> Text {
+  moves = transfers.map(transfer => "{transfer.bell.name[..1]}{transfer.cow}").join(".")
+  "{@query()}&moves={moves}"
+}
+
 // An address may pick up other parameters as it's passed around, and they don't make it a link.
 pub fn is_link(query: Str) -> Bool {
   url.parse_query(query).any(param => Part.from_name(param.name) is not none)
@@ -82,6 +97,17 @@ pub fn Link.read(query: Str) -> Link {
   }
 }
 
+// This is none for a link that gives only a herd.
+pub fn read_transfers(query: Str) -> List<Transfer>? {
+  params = url.parse_query(query)
+  if not params.any(param => param.name == Part.moves.name) { return none }
+
+  part_of(params, :moves)
+    .split('.')
+    .list()
+    .map(text => { read_transfer(text) else fail Fault.unreadable(:moves) })
+}
+
 fn part_of(params: [url.Param], part: Part) -> Text {
   match params.filter(param => param.name == part.name) {
     [] => fail Fault.missing(part)
@@ -94,6 +120,16 @@ fn read_cow(text: Str) -> Cow? {
   for farm in Farm.all {
     if text.strip_prefix(farm.name[..1]) is some(rest) {
       return Cow { farm, place: try read_number(rest) }
+    }
+  }
+
+  none
+}
+
+fn read_transfer(text: Str) -> Transfer? {
+  for bell in Bell.all {
+    if text.strip_prefix(bell.name[..1]) is some(rest) {
+      return Transfer { bell, cow: try read_number(rest) }
     }
   }
 

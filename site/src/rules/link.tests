@@ -107,3 +107,15 @@ test "a link with anything put into it is refused, or gives a herd that has a li
   herd = herd_of(query) catch _ { return }
   expect herd_of(Link.to(Link.read(query).pasture, herd).query()) == herd
 }
+
+expect read_transfers(a) is none and is_link("moves=g1")
+
+test "transfers come back from a link's text, whatever their numbers" (transfers: List<Transfer>) {
+  query = Link.read(a).query_with(transfers)
+  expect Link.read(query) == Link.read(a)
+  if transfers.is_empty() {
+    expect read_transfers(query) fails Fault.unreadable(:moves)
+  } else {
+    expect read_transfers(query) == transfers
+  }
+}
