@@ -4,8 +4,10 @@ import router
 import worker
 import widgets/toasts
 import ./play
-import ./rules/link { Link, is_link }
+import ./rules/level { Level }
+import ./rules/link { Link, is_link, read_transfers }
 import ./rules/puzzle { Puzzle, known_level, link_to }
+import ./rules/sending { game_from }
 import ./solver
 import ./words { reason_for }
 
@@ -31,7 +33,7 @@ pub action deal() {
   barred = play.herdbook.played.map(puzzle => puzzle.query) + [play.current.level.id]
   seed = Random.below(Int.max_value())
   match await worker.run(() => solver.deal_on(pasture, barred, seed)) {
-    some(some(puzzle)) => welcome(puzzle)
+    some(some(puzzle)) => play.arrive(level_of(puzzle))
     some(none) => toasts.show("No fresh herd was found this time. Try again.", kind: :error)
     none => toasts.show("No herd can be dealt. {offline}", kind: :error)
   }
@@ -50,18 +52,18 @@ action open_link(text: Text) {
 
 fn bring_in(text: Str) {
   link = Link.read(text)
-  if known_level(link, play.herdbook.puzzles()) is some(level) { return play.arrive(level) }
+  transfers = read_transfers(text)
+  level = known_level(link, play.herdbook.puzzles())
+    else match await worker.run(() => solver.solve(link)) {
+      some(some(puzzle)) => level_of(puzzle)
+      some(none) => return refuse("No way was found to bring its herd home.")
+      none => return refuse(offline)
+    }
 
-  match await worker.run(() => solver.solve(link)) {
-    some(some(puzzle)) => welcome(puzzle)
-    some(none) => refuse("No way was found to bring its herd home.")
-    none => refuse(offline)
-  }
+  if transfers is some(sent) { play.receive(game_from(level, sent)) } else { play.arrive(level) }
 }
 
-fn welcome(puzzle: Puzzle) {
-  play.arrive(puzzle.level() else panic("a route doesn't lead home"))
-}
+fn level_of(puzzle: Puzzle) -> Level { puzzle.level() else panic("a route doesn't lead home") }
 
 fn refuse(reason: Str) {
   toasts.show("That link can't be opened. {reason}", kind: :error, duration: 0s)

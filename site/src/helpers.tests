@@ -98,3 +98,8 @@ pub fn open_your_herd(tab: BrowserTab, position: Int) {
   tab.click("Pastures")
   tab.press_in(css(".your-herds li:nth-child({position}) button"), "enter")
 }
+
+pub fn all_saved(tab: BrowserTab) -> List<Text?> {
+  tab.stored_keys(:local).sorted().map(key => tab.stored(:local, key))
+    + tab.stored_keys(:tab).sorted().map(key => tab.stored(:tab, key))
+}

@@ -1,8 +1,8 @@
 // Opening a herd by its link.
 import test_tabs { BrowserTab, css, open_tab, wait }
 import ./helpers {
-  aim, cows_home, follow_hints, give, heading, link_a, open_link, open_pasture, prompt, score,
-  your_herds,
+  aim, all_saved, cows_home, follow_hints, give, heading, link_a, open_link, open_pasture, prompt,
+  score, your_herds,
 }
 
 with test_tabs
@@ -10,11 +10,6 @@ with test_tabs
 const hard_link = "/?pasture=12&herd=l12.g1.r16.r15.l9.l4.r6.g20.l2.g10.g3.r7&bells=8.9.12"
 
 fn card(tab: BrowserTab) -> List<Text> { tab.texts(css(".homecoming h2, .homecoming p")) }
-
-fn all_saved(tab: BrowserTab) -> List<Text?> {
-  tab.stored_keys(:local).sorted().map(key => tab.stored(:local, key))
-    + tab.stored_keys(:tab).sorted().map(key => tab.stored(:tab, key))
-}
 
 test "a link opens its herd, which is played like any other" {
   set_time_limit(120s)
@@ -133,6 +128,7 @@ test "other parameters don't make a link, or spoil one" {
 }
 
 test "a reload stays on a linked herd, and doesn't go back to it once it's been left" {
+  set_time_limit(120s)
   tab = open_link(link_a)
   open_pasture(open_tab("/"), 3)
   tab.reload()

@@ -46,6 +46,9 @@ task remember_pasture {
   @own_guest.set(Puzzle.from(@current.level))
 }
 
+// Whether the game on show is still just as it came by a link.
+pub var is_as_sent = false
+
 // The bell that the player has picked up. It stays on its cow until it's given to another.
 pub var held: Bell? = none
 
@@ -167,10 +170,8 @@ fn make_move(move: Collar) {
   stages = stages_of(move)
   put_back()
   @current.play(move)
-  if Puzzle.from(@current.level) is some(puzzle) {
-    @herd_store.change(it => it.note_transfer(puzzle))
-  }
-
+  @is_as_sent = false
+  note_transfer(@current.level)
   save(@current)
   act_out(stages)
 }
@@ -206,6 +207,14 @@ pub fn arrive(level: Level) {
   @store.change(it => it.visit(level))
 }
 
+// Shows a game that came by a link, in place of the one that its herd had.
+pub fn receive(sent: Game) {
+  show(sent)
+  @is_as_sent = true
+  note_transfer(sent.level)
+  save(sent)
+}
+
 // A tab that fell behind would save its old game over the moves that were made in another.
 fn catch_up() {
   if not @saved.moves.has(@current.level.id) { return }
@@ -225,12 +234,17 @@ fn show(take other: Game) {
   @walking = none
   put_back()
   @plan = []
+  @is_as_sent = false
   @current = other
 }
 
 fn save(played: Game) {
   remember_guest(played.level)
   @store.change(it => it.record(played))
+}
+
+fn note_transfer(level: Level) {
+  if Puzzle.from(level) is some(puzzle) { @herd_store.change(it => it.note_transfer(puzzle)) }
 }
 
 fn remember_guest(level: Level) {

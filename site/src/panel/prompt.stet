@@ -24,6 +24,9 @@ live message = if guests.is_dealing {
   "If {name_and_number(move.cow)} takes the {move.bell.name} bell, each cow stops at her tag."
 } else if play.held is some(bell) {
   "Who wears the {bell.name} bell next? Pick a cow without one."
+} else if play.is_as_sent {
+  "{play.current.moves.size.with_noun("transfer", "transfers")} came with the link. "
+    + "Pick a cow who wears a bell."
 } else {
   "Pick a cow who wears a bell."
 }

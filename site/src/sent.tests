@@ -1,0 +1,131 @@
+// Opening a game that was sent by a link.
+import test_tabs { css, open_tab, wait }
+import ./helpers {
+  aim, all_saved, copied_link, cows_home, give, heading, link_a, open_link, open_pasture, prompt,
+  score, your_herds,
+}
+
+with test_tabs
+
+const own_link = "/?pasture=1&herd=r5.r2.r7.g6.g8&bells=5.1"
+
+test "a link's transfers are already made, and count toward the score" {
+  set_time_limit(120s)
+  tab = open_link("{link_a}&moves=g1.g2")
+  expect prompt(tab) == "2 transfers came with the link. Pick a cow who wears a bell."
+  expect aim(tab) == "Fewest possible" and score(tab) == ["2", "4", "3 of 5"]
+  expect cows_home(tab) == [1, 2, 4] and tab.address() == "/"
+  expect tab.texts(css("#doing-2, #doing-4"))
+    == ["is home with the great bell", "is home with the middle bell"]
+  expect your_herds(tab) == [("1. The Fork", 0)]
+
+  give(tab, [(:great, 3)])
+  expect prompt(tab) == "Pick a cow who wears a bell."
+  give(tab, [(:great, 1)])
+  expect score(tab) == ["4", "4", "5 of 5"] and tab.count(css(".homecoming .earned")) == 3
+  expect your_herds(tab) == [("1. The Fork, Your best: 4", 3)]
+}
+
+test "Undo takes a link's transfers back one at a time, and a reload keeps the rest" {
+  tab = open_link("/?moves=M01.G4&bells=2.4&pasture=1&herd=g7.g11.r2.r5.r1")
+  expect cows_home(tab) == [1, 4]
+  tab.click("Undo")
+  expect prompt(tab) == "Pick a cow who wears a bell."
+  tab.reload()
+  wait(1s)
+  expect score(tab)[0] == "1"
+  tab.click("Undo")
+  expect score(tab) == ["0", "4", "0 of 5"] and tab.is_disabled("Undo")
+  expect tab.texts(css("#doing-2, #doing-4")) == ["wears the great bell", "wears the middle bell"]
+}
+
+test "a reload, a new tab and the herd's plain link all keep a link's transfers" {
+  tab = open_link("{link_a}&moves=g1")
+  expect prompt(tab) == "1 transfer came with the link. Pick a cow who wears a bell."
+  tab.reload()
+  for showing in [tab, open_tab("/"), open_link(link_a)] {
+    expect score(showing)[0] == "1" and copied_link(showing) == link_a
+    expect prompt(showing) == "Pick a cow who wears a bell."
+  }
+}
+
+test "a game on a pasture's own herd isn't acted out, and counts for that pasture" {
+  tab = open_tab("{own_link}&moves=m2.m3")
+  expect cows_home(tab) == [4, 5] and tab.count(css(".ringing")) == 0
+  expect heading(tab) == ["Pasture 1 of 12", "The Fork"] and score(tab) == ["2", "3", "2 of 5"]
+  expect your_herds(tab) == []
+  give(tab, [(:great, 1)])
+  tab.click("Pastures")
+  expect tab.texts(css(".total")) == ["3 of 36 edelweiss"]
+}
+
+test "a jammed game opens, and can be undone to its start" {
+  set_time_limit(120s)
+  herd = "l9.g1.r16.r15.l12.l4.r6.g20.l2.g10.g3.r7"
+  tab = open_link("/?pasture=12&herd={herd}&bells=8.9.12&moves=l4.l10.g6.l5")
+  expect heading(tab) == ["Pasture 12 of 12", "The Great Descent"]
+  expect aim(tab) == "Fewest possible" and score(tab) == ["4", "6", "3 of 12"]
+  expect cows_home(tab) == [6, 8, 9]
+  tab.click("Hint")
+  expect prompt(tab) == "No way home was found from here. Try undoing a move."
+  for left in reverse 0..4 {
+    tab.click("Undo")
+    expect score(tab)[0] == "{left}"
+  }
+
+  expect cows_home(tab) == [] and tab.is_disabled("Undo")
+}
+
+const unreadable = "Its “moves” part should be each transfer's bell and cow, as in g1.m2."
+
+const refusals: List<(Text, Text)> = [
+  ("", unreadable),
+  ("x1", unreadable),
+  ("g1..g2", unreadable),
+  ("g1&moves=g1", "It has more than one “moves” part."),
+  ("l1", "Transfer 1 moves the little bell, but this pasture has no little bell."),
+  ("g6", "Transfer 1 gives a bell to cow 6, but there's no such cow."),
+  ("g4", "Transfer 1 gives a bell to cow 4, who already wears one."),
+  ("g1.g1", "Transfer 2 gives a bell to cow 1, who already wears one."),
+  ("g1.g2.g3.g1", "Its transfers would bring everyone home, and leave nothing to play."),
+  ("g1.g2.g3.g1.g2", "Transfer 5 comes after everyone is home."),
+]
+
+test "a link with bad transfers is refused whole, with its reason, and changes nothing" {
+  set_time_limit(5m)
+  tab = open_tab("/")
+  open_pasture(tab, 2)
+  give(tab, [(:great, 2)])
+  before = all_saved(tab)
+  for (moves, reason) in refusals {
+    tab.visit("{link_a}&moves={moves}")
+    wait(1s)
+    expect tab.has_text(css(".toast"), "That link can't be opened. {reason}")
+    expect heading(tab) == ["Pasture 2 of 12", "Great and Little"] and score(tab)[0] == "1"
+    expect all_saved(tab) == before and tab.address() == "/" and your_herds(tab) == []
+  }
+
+  tab.visit("{link_a}&moves=g1.g2.g3")
+  wait(1s)
+  expect tab.count(css(".toast")) == 0 and score(tab)[0] == "3"
+  open_pasture(tab, 2)
+  expect score(tab)[0] == "1"
+}
+
+test "a game's link puts its herd first in the list, even one that's there already" {
+  set_time_limit(120s)
+  tab = open_link("{link_a}&moves=g1")
+  tab.visit("/?pasture=7&herd=g4.r10.l6.g11.r20&bells=4&moves=g5")
+  wait(1s)
+  expect your_herds(tab).map(tile => tile.0) == ["7. One Bell for All", "1. The Fork"]
+  tab.visit("{link_a}&moves=g1")
+  expect your_herds(tab).map(tile => tile.0) == ["1. The Fork", "7. One Bell for All"]
+}
+
+test "a move cancels a game's link that's being opened, and none of it is kept" {
+  tab = open_tab("{link_a}&moves=g1.g2")
+  expect prompt(tab) == "Opening the link…"
+  give(tab, [(:middle, 2)])
+  expect score(tab) == ["1", "3", "0 of 5"] and your_herds(tab) == []
+  expect score(open_link(link_a)) == ["0", "4", "0 of 5"]
+}
