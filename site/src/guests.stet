@@ -7,7 +7,7 @@ import ./play
 import ./rules/level { Level }
 import ./rules/link { Link, is_link, read_transfers }
 import ./rules/puzzle { Puzzle, known_level, link_to }
-import ./rules/sending { game_from }
+import ./rules/sending { game_from, transfers_of }
 import ./solver
 import ./words { reason_for }
 
@@ -21,9 +21,14 @@ pub live is_dealing = deal.running
 pub live is_opening = open_link.running
 
 // The whole address of the herd on show.
-pub fn own_link() -> Text {
-  "{window.origin}{@path}?{link_to(play.current.level).query()}"
+pub fn own_link() -> Text { address_of(link_to(play.current.level).query()) }
+
+// The same, with the transfers so far.
+pub fn game_link() -> Text {
+  address_of(link_to(play.current.level).query_with(transfers_of(play.current)))
 }
+
+fn address_of(search: Str) -> Text { "{window.origin}{@path}?{search}" }
 
 pub action deal() {
   skip if running

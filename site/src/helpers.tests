@@ -74,9 +74,13 @@ pub fn aim(tab: BrowserTab) -> Text { tab.texts(css(".score dt"))[1] }
 
 pub fn heading(tab: BrowserTab) -> List<Text> { tab.texts(css(".heading hgroup > *")) }
 
-// Presses "Copy link", and gives what's copied from its path on.
-pub fn copied_link(tab: BrowserTab) -> Text {
-  tab.click("Copy link")
+pub fn copied_link(tab: BrowserTab) -> Text { copied_by(tab, "Copy link") }
+
+pub fn copied_game(tab: BrowserTab) -> Text { copied_by(tab, "Copy my game") }
+
+// Presses the button, and gives what's copied from its path on.
+fn copied_by(tab: BrowserTab, button: Str) -> Text {
+  tab.click(button)
   wait(100ms)
   after_scheme = (tab.copied() else "").strip_prefix("http") else panic("not a whole address")
   "/{after_scheme.split('/').list()[3..].join("/")}"

@@ -1,9 +1,13 @@
 // Opening a game that was sent by a link.
-import test_tabs { css, open_tab, wait }
+import random
+import test_tabs { BrowserTab, css, open_tab, wait }
 import ./helpers {
-  aim, all_saved, copied_link, cows_home, give, heading, link_a, open_link, open_pasture, prompt,
-  score, your_herds,
+  aim, all_saved, copied_game, copied_link, cows_home, give, heading, link_a, open_link,
+  open_pasture, prompt, score, your_herds,
 }
+import ./rules/game { Game }
+import ./rules/levels { levels }
+import ./rules/search { legal_moves }
 
 with test_tabs
 
@@ -128,4 +132,46 @@ test "a move cancels a game's link that's being opened, and none of it is kept" 
   give(tab, [(:middle, 2)])
   expect score(tab) == ["1", "3", "0 of 5"] and your_herds(tab) == []
   expect score(open_link(link_a)) == ["0", "4", "0 of 5"]
+}
+
+// Where each cow and bell is drawn, and what the panel says.
+fn position(tab: BrowserTab) -> List<Text?> {
+  cows = List<Text>.filled_by(12, cow => "#cow-{cow + 1}")
+  (cows + ["#worn-great", "#worn-middle", "#worn-little"])
+      .filter(piece => tab.count(css(piece)) == 1)
+      .map(piece => tab.attribute(css(piece), "style"))
+    + (tab.texts(css(".doing, .score div")) + heading(tab)).map(text => some(text))
+}
+
+test "on any pasture, a friend has every cow and bell just where the sender had them" {
+  set_time_limit(5m)
+  pasture = each(1..=12)
+  var rng = random.new(pasture), game = Game(levels[pasture - 1])
+  tab = open_tab("/")
+  tab.click("Turn sound off")
+  open_pasture(tab, pasture)
+  for _ in 1..game.level.par() {
+    moves = legal_moves(game.herd)
+    move = moves[rng.below(moves.size)]
+    game.play(move)
+    give(tab, [(move.bell, move.cow + 1)])
+  }
+
+  expect position(open_link(copied_game(tab), browser: "friend")) == position(tab)
+}
+
+test "a game on a dealt herd reaches a friend too" {
+  set_time_limit(120s)
+  tab = open_tab("/")
+  open_pasture(tab, 12)
+  tab.click("Fresh herd")
+  wait(1s)
+  for _ in 0..3 {
+    tab.press("h")
+    tab.click(css(".cow:has(.suggestion)"))
+    wait(3s)
+  }
+
+  expect heading(tab).size == 3 and score(tab)[0] == "3"
+  expect position(open_link(copied_game(tab), browser: "friend")) == position(tab)
 }

@@ -1,9 +1,11 @@
-// The buttons that deal a herd, and send one to a friend.
+// The buttons that deal a herd, and send a herd or a game to a friend.
 import browser
 import icons { Icon }
 import widgets/dialog { Dialog }
 import widgets/toasts
 import ../guests
+import ../play
+import ../rules/sending { can_send }
 
 // The clipboard is behind a port so that a test can have it refuse.
 pub port Copier {
@@ -19,7 +21,7 @@ pub BrowserCopier is Copier {
 }
 
 pub view Sharing() {
-  <div class="sharing"><FreshHerd/><CopyLink/></div>
+  <div class="sharing"><FreshHerd/><CopyButtons/></div>
 }
 
 // The finishing card can cover the prompt, so this also says when it's dealing. It isn't disabled
@@ -31,28 +33,37 @@ pub view FreshHerd() {
   </button>
 }
 
-view CopyLink() {
-  // A link that the browser wouldn't copy.
-  var uncopied: Text? = none
+view CopyButtons() {
+  // A link that the browser wouldn't copy, and the title to show it under.
+  var uncopied: (Text, Text)? = none
 
-  action copy_link() {
+  action copy_link(link: Text, title: Text) {
     restart if running
 
-    link = guests.own_link()
     if await Copier.write(link) is :copied {
       toasts.show("Link copied.", kind: :success)
     } else {
-      @uncopied = link
+      @uncopied = (link, title)
     }
   }
 
-  <button on.click={copy_link()}><Icon name={icons.link}/>"Copy link"</button>
-  if @uncopied is some(link) { <ByHand link={link} on.close={@uncopied = none}/> }
+  <button on.click={copy_link(guests.own_link(), "This herd's link")}>
+    <Icon name={icons.link}/>"Copy link"
+  </button>
+  <button
+    disabled={not can_send(play.current)}
+    on.click={copy_link(guests.game_link(), "This game's link")}
+  >
+    <Icon name={icons.footprints}/>"Copy my game"
+  </button>
+  if @uncopied is some((link, title)) {
+    <ByHand link={link} title={title} on.close={@uncopied = none}/>
+  }
 }
 
-view ByHand(link: Str, on.close) {
-  <Dialog class="paper by-hand" aria-label="This herd's link" on.close={on.close()}>
-    <header><h2>"This herd's link"</h2><button on.click={on.close()}>"Close"</button></header>
+view ByHand(link: Str, title: Str, on.close) {
+  <Dialog class="paper by-hand" aria-label={title} on.close={on.close()}>
+    <header><h2>{title}</h2><button on.click={on.close()}>"Close"</button></header>
     <label>
       "The browser wouldn't copy it, so copy it from here."
       <textarea readonly autofocus rows="3" value={link} on.mount={select_all(element)}></textarea>

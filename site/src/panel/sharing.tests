@@ -1,5 +1,5 @@
 import test_tabs { css, open_tab, wait }
-import ../helpers { copied_link, give, link_a, open_link }
+import ../helpers { click_cow, copied_game, copied_link, give, link_a, open_link, score }
 
 with test_tabs
 
@@ -16,6 +16,44 @@ test "a linked herd's link is spelled in the one way, even once some cows are ho
   expect copied_link(tab) == link_a
 }
 
+test "a game's link has its transfers, but none that were undone or erased" {
+  set_time_limit(120s)
+  tab = open_link(link_a)
+  expect tab.is_disabled("Copy my game")
+  give(tab, [(:great, 1), (:great, 2)])
+  expect copied_game(tab) == "{link_a}&moves=g1.g2" and tab.has_text(css(".toast"), "Link copied.")
+  expect copied_link(tab) == link_a
+  tab.click("Undo")
+  expect copied_game(tab) == "{link_a}&moves=g1"
+  tab.click("Restart")
+  expect tab.is_disabled("Copy my game")
+  give(tab, [(:middle, 1)])
+  expect copied_game(tab) == "{link_a}&moves=m1"
+}
+
+test "a game on a pasture's own herd can be sent" {
+  set_time_limit(120s)
+  tab = open_tab("/")
+  give(tab, [(:middle, 2), (:middle, 3)])
+  expect copied_game(tab) == "/?pasture=1&herd=r5.r2.r7.g6.g8&bells=5.1&moves=m2.m3"
+}
+
+test "a game that came by a link is sent on in the one spelling" {
+  tab = open_link("/?moves=M01.G4&bells=2.4&pasture=1&herd=g7.g11.r2.r5.r1")
+  expect copied_game(tab) == "{link_a}&moves=m1.g4"
+}
+
+test "a finished game can't be sent, even while the last cows are walking home" {
+  set_time_limit(120s)
+  tab = open_link("{link_a}&moves=g1.g2")
+  give(tab, [(:great, 3)])
+  expect tab.is_enabled("Copy my game")
+  for number in [3, 1] { click_cow(tab, number) }
+  expect tab.count(css(".homecoming")) == 0 and tab.is_disabled("Copy my game")
+  wait(3s)
+  expect score(tab) == ["4", "4", "5 of 5"] and tab.is_disabled("Copy my game")
+}
+
 data RefusingCopier {}
 
 RefusingCopier is Copier {
@@ -30,4 +68,16 @@ test "a link that the browser won't copy is shown" with Copier = RefusingCopier 
   expect tab.count(css(".toast")) == 0
   tab.press("escape")
   expect tab.count(css("dialog")) == 0 and tab.is_focused("Copy link")
+}
+
+test "a game's link that the browser won't copy is shown" with Copier = RefusingCopier {} {
+  tab = open_link("{link_a}&moves=g1.g2")
+  tab.focus("Copy link")
+  for key in ["tab", "enter"] { tab.press(key) }
+  wait(100ms)
+  expect tab.texts(css("dialog h2")) == ["This game's link"] and tab.count(css(".toast")) == 0
+  expect tab.value(css("textarea")).ends_with("{link_a}&moves=g1.g2")
+  expect tab.is_focused(css("textarea"))
+  tab.press("escape")
+  expect tab.count(css("dialog")) == 0 and tab.is_focused("Copy my game")
 }

@@ -4,6 +4,8 @@ import ./herd { Collar }
 import ./level { Level }
 import ./link { Fault, Transfer }
 
+pub fn can_send(game: Game) -> Bool { not game.moves.is_empty() and not game.herd.is_home() }
+
 pub fn transfers_of(game: Game) -> List<Transfer> {
   game.moves.map(move => Transfer { bell: move.bell, cow: move.cow + 1 })
 }
