@@ -6,6 +6,7 @@ import widgets/tooltips { Tooltips }
 import ./commands
 import ./panel/help { Help }
 import ./panel/homecoming { Homecoming }
+import ./panel/offer { Offer }
 import ./panel/pastures { Pastures }
 import ./panel/prompt { Prompt }
 import ./panel/queues { Queues }
@@ -63,6 +64,7 @@ view Panel(on.choose) {
     <p class="story">{play.current.level.story}</p>
     <Score/>
     <Tools/>
+    <Offer/>
     <Sharing/>
     <Roster/>
   </section>

@@ -49,6 +49,9 @@ task remember_pasture {
 // Whether the game on show is still just as it came by a link.
 pub var is_as_sent = false
 
+// The moves of a game on this herd whose place a link has taken.
+pub live offer = @saved.offer(@current.level)
+
 // The bell that the player has picked up. It stays on its cow until it's given to another.
 pub var held: Bell? = none
 
@@ -212,7 +215,18 @@ pub fn receive(sent: Game) {
   show(sent)
   @is_as_sent = true
   note_transfer(sent.level)
-  save(sent)
+  remember_guest(sent.level)
+  @store.change(it => it.receive(sent))
+}
+
+pub fn take_offer() {
+  switch_to(Game(@current.level, moves: @offer else return))
+  drop_offer()
+}
+
+pub fn drop_offer() {
+  level = @current.level
+  @store.change(it => it.drop_offer(level))
 }
 
 // A tab that fell behind would save its old game over the moves that were made in another.

@@ -26,7 +26,7 @@ live message = if guests.is_dealing {
   "Who wears the {bell.name} bell next? Pick a cow without one."
 } else if play.is_as_sent {
   "{play.current.moves.size.with_noun("transfer", "transfers")} came with the link. "
-    + "Pick a cow who wears a bell."
+    + if play.offer is none { "Pick a cow who wears a bell." } else { "Your game was set aside." }
 } else {
   "Pick a cow who wears a bell."
 }

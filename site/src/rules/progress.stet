@@ -5,12 +5,14 @@ import ./herd { Collar }
 import ./level { Level }
 
 // Levels are named by their ids. `best` has the fewest transfers for each that has been finished,
-// and `erased` has the moves that Undo would give back after a Restart.
+// and `erased` has the moves that Undo would give back after a Restart. `set_aside` has the games
+// whose place a link has taken, latest last.
 pub data Progress {
   last_played: Text = "",
   moves: Map<Text, List<Collar>> = Map(),
   best: Map<Text, Size> = Map(),
   erased: Map<Text, List<Collar>> = Map(),
+  set_aside: Map<Text, List<List<Collar>>> = Map(),
 }
 
 Progress is Json
@@ -44,6 +46,24 @@ pub fn Progress.record(edit self, game: Game) {
   if game.herd.is_home() {
     @best[played] = min(game.moves.size, @best.get(played) else game.moves.size)
   }
+}
+
+// Records a game that came by a link. The level's own game, or else its erased one, is set aside if
+// it would be lost.
+pub fn Progress.receive(edit self, sent: Game) {
+  id = sent.level.id
+  for own in [@moves.get(id) else [], @erased.get(id) else []] {
+    if sent.moves.strip_prefix(own) is none { @set_aside.get_or_insert(id, []).push(own) }
+  }
+
+  @record(sent)
+}
+
+// The moves of the game that was set aside last on this level.
+pub fn Progress.offer(self, level: Level) -> List<Collar>? { (try @set_aside.get(level.id)).last() }
+
+pub fn Progress.drop_offer(edit self, level: Level) {
+  if edit @set_aside.get(level.id) is some(games) { _ = games.pop() }
 }
 
 // Notes where a new tab should open, and leaves every game and score as it is.

@@ -15,6 +15,22 @@ test "only a finished game earns flowers, and a better one earns more" {
   expect progress.best.get(level.id) == 3 and progress.flowers(level) == 3
 }
 
+test "a link sets aside a game or an erased one, unless it begins with all its transfers" {
+  level = levels[0]
+  route = level.route()
+  is_erased = each(false, true)
+  for made in 0..=3 {
+    own = Game(level, moves: route[..made])
+    var progress = Progress {}
+    progress.record(if is_erased { own.restarted() } else { own })
+    progress.receive(Game(level, moves: route[..2]))
+    expect progress.resume(level) == Game(level, moves: route[..2])
+    expect progress.offer(level) == if made == 3 { some(route) } else { none }
+    expect progress.offer(levels[1]) is none
+    expect json.decode<Progress>(json.encode(progress)) == progress
+  }
+}
+
 type Choices = List<u8> where it.size <= 12
 
 // The proofs stop short of the text that's saved.

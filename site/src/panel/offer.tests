@@ -1,0 +1,88 @@
+import test_tabs { BrowserTab, css, open_tab, wait }
+import ../helpers {
+  all_saved, copied_game, give, link_a, open_link, open_pasture, open_your_herd, prompt, score,
+  your_herds,
+}
+
+with test_tabs
+
+fn offer(tab: BrowserTab) -> List<Text> { tab.texts(css(".offer p")) }
+
+fn send(tab: BrowserTab, moves: Str) {
+  tab.visit("{link_a}&moves={moves}")
+  wait(1s)
+}
+
+test "a game that a link replaces can be had back, after a move, a visit elsewhere and a reload" {
+  set_time_limit(120s)
+  tab = open_link(link_a)
+  give(tab, [(:middle, 1), (:great, 4), (:great, 2)])
+  send(tab, "g1.g2")
+  expect prompt(tab) == "2 transfers came with the link. Your game was set aside."
+  expect score(tab) == ["2", "4", "3 of 5"]
+
+  give(tab, [(:great, 3)])
+  open_pasture(tab, 1)
+  expect offer(tab) == []
+  open_your_herd(tab, 1)
+  tab.reload()
+  expect offer(tab) == ["A link took the place of your game of 3 transfers."]
+  tab.press_in("Back to my game", "enter")
+  expect copied_game(tab) == "{link_a}&moves=m1.g4.g2" and offer(tab) == []
+  tab.reload()
+  expect copied_game(tab) == "{link_a}&moves=m1.g4.g2" and offer(tab) == []
+}
+
+test "a link that goes on from your game, or a bad one, sets nothing aside" {
+  tab = open_link("{link_a}&moves=g1")
+  send(tab, "g1.g2")
+  expect score(tab)[0] == "2" and offer(tab) == []
+  before = all_saved(tab)
+  send(tab, "m1.m1")
+  expect score(tab)[0] == "2" and all_saved(tab) == before
+}
+
+test "each of several links' games is offered in turn, and can be forgotten" {
+  set_time_limit(120s)
+  tab = open_link("{link_a}&moves=m1")
+  for moves in ["g1.g2", "g3.g2.g1"] { send(tab, moves) }
+  expect offer(tab) == ["A link took the place of your game of 2 transfers."]
+  tab.click("Forget it")
+  expect offer(tab) == ["A link took the place of your game of 1 transfer."]
+  expect copied_game(tab) == "{link_a}&moves=g3.g2.g1"
+  tab.click("Back to my game")
+  expect copied_game(tab) == "{link_a}&moves=m1" and offer(tab) == []
+}
+
+test "a finished game keeps its best, and is set aside even if it was erased" {
+  set_time_limit(120s)
+  tab = open_link("{link_a}&moves=g1.g2.g3")
+  give(tab, [(:great, 1)])
+  if each(false, true) { tab.click("Play again") }
+  send(tab, "m1")
+  expect score(tab)[0] == "1" and your_herds(tab) == [("1. The Fork, Your best: 4", 3)]
+  tab.click("Back to my game")
+  expect score(tab) == ["4", "4", "5 of 5"]
+}
+
+test "of two links that open at once, one is shown in both tabs and the other is set aside" {
+  set_time_limit(120s)
+  tab = open_tab("{link_a}&moves=g1.g2")
+  other = open_tab("{link_a}&moves=m1")
+  expect [tab, other].all(it => prompt(it) == "Opening the link…")
+  wait(1s)
+  shown = copied_game(tab)
+  expect copied_game(other) == shown and offer(tab).size == 1 and offer(other) == offer(tab)
+  tab.click("Back to my game")
+  expect copied_game(other) == copied_game(tab) and offer(other) == []
+  expect [shown, copied_game(tab)].sorted() == ["{link_a}&moves=g1.g2", "{link_a}&moves=m1"]
+}
+
+test "a link's game and the offer both work when nothing more can be saved" {
+  tab = open_link("{link_a}&moves=m1")
+  tab.set_storage_full(true)
+  send(tab, "g1.g2")
+  expect score(tab) == ["2", "4", "3 of 5"]
+  tab.click("Back to my game")
+  expect copied_game(tab) == "{link_a}&moves=m1" and offer(tab) == []
+}
