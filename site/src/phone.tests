@@ -102,6 +102,31 @@ test "a linked herd's card, its tile and a refusal all fit" {
   expect is_inside(tab.bounding_box(css(".toast")), window)
 }
 
+test "a sent game's prompt, its offer and the buttons that copy fit, and Tab reaches each" {
+  set_time_limit(120s)
+
+  // Scrolling goes by whole pixels, and the layout doesn't.
+  window = BoundingBox { x: 0.0, y: 0.0, width: 360.0, height: 513.0 }
+  tab = open_phone(512, 1)
+  for moves in ["m1", "g1.g2"] {
+    tab.visit("{link_a}&moves={moves}")
+    wait(1s)
+  }
+
+  expect legible(tab, ".prompt", 512)
+    == ["2 transfers came with the link. Your game was set aside."]
+  expect not tab.overflows_horizontally(css("html, .prompt, .sharing button, .offer button"))
+  tab.focus("Hint")
+  for label in ["Back to my game", "Forget it", "Fresh herd", "Copy link", "Copy my game"] {
+    tab.press("tab")
+    box = tab.bounding_box(label)
+    expect tab.is_focused(label) and is_inside(box, window) and box.height >= least_target
+    expect not box.overlaps(tab.bounding_box(css(".stage")))
+  }
+
+  expect tab.bounding_box("Copy my game").y == tab.bounding_box("Copy link").y
+}
+
 // The page takes this as another tab's play, which is quicker than making each move.
 fn load(tab: BrowserTab, game: Game) {
   var progress = Progress {}

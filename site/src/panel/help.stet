@@ -92,10 +92,14 @@ view FreshHerds() {
 
 view Links() {
   <section>
-    <h3>"Sending a herd"</h3>
+    <h3>"Sending a herd or a game"</h3>
     <p>
       "“Copy link” gives the address of the herd on show, as it starts. If a link's herd is too hard "
       "to settle, you aim at the “Best known” and not the “Fewest possible”, and you may beat it."
+    </p>
+    <p>
+      "Stuck? “Copy my game” adds your transfers so far, and a friend can play on from there, or undo "
+      "them. If they had a game on that herd, it's set aside for them to go back to."
     </p>
   </section>
 }

@@ -54,3 +54,7 @@ test "the help mentions fresh herds, their links and their list" {
   help = help_text()
   expect ["Fresh herd", "Copy link", "Your herds", "Best known"].all(name => help.contains(name))
 }
+
+test "the help mentions sending a game" {
+  expect help_text().contains("“Copy my game” adds your transfers so far")
+}
