@@ -7,6 +7,12 @@ LINK_A = "?pasture=1&herd=g7.g11.r2.r5.r1&bells=2.4"
 # The first uses up all the search's tries, and the second all its moves.
 TOO_HARD = "?pasture=12&herd=l12.g1.r16.r15.l9.l4.r6.g20.l2.g10.g3.r7&bells=8.9.12"
 JAMMED = "?pasture=12&herd=l29.r17.r28.l9.l19.g15.r21.g26.g27.l11.g20.r16&bells=7.12.5"
+OWN_1 = "?pasture=1&herd=r5.r2.r7.g6.g8&bells=5.1"
+# In this jam a bell can go to and fro for ever. The link is about as long as this server takes.
+LONG_GAME = (
+    "?pasture=12&herd=l9.g1.r16.r15.l12.l4.r6.g20.l2.g10.g3.r7&bells=8.9.12&moves=l4.l10.g6.l5"
+    + ".m8.m9" * 10_000
+)
 MOST_SECONDS = 5
 
 
@@ -91,6 +97,27 @@ def check(tab, site):
     tab.call("Page.reload")
     time.sleep(2)
     tab.expect(heading)
+
+    # The cows don't glide to where a game's link puts them, even if their herd was the one on show.
+    tab.call("Page.navigate", url=site + OWN_1)
+    tab.expect("The ForkPastures")
+    tab.call("Page.enable")
+    watch = "addEventListener('transitionrun', it => glided ||= !!it.target.closest('.scene'))"
+    tab.call("Page.addScriptToEvaluateOnNewDocument", source=f"var glided = false; {watch}")
+    tab.call("Page.navigate", url=site + OWN_1 + "&moves=m2.m3")
+    tab.expect("2 transfers came with the link")
+    time.sleep(1)
+    assert tab.run("glided") is False
+
+    # They do after an Undo, so the watch would have seen it.
+    tab.click(".tools button")
+    time.sleep(1)
+    assert tab.run("glided") is True
+
+    tab.call("Page.navigate", url=site + LONG_GAME)
+    tab.expect("20,004 transfers came with the link", MOST_SECONDS)
+    tab.click(".tools button")
+    tab.expect("Transfers20003", MOST_SECONDS)
 
 
 chromium = os.environ.get("CHROME_PATH") or shutil.which("chromium")
