@@ -31,6 +31,7 @@ pub fn Progress.record(edit self, game: Game) {
   }
 
   claim @is_playing(game)
+  claim identical(@set_aside, old @set_aside)
   claim every id: Text {
     if id != game.level.id {
       @best.get(id) == (old @best).get(id)
@@ -51,12 +52,35 @@ pub fn Progress.record(edit self, game: Game) {
 // Records a game that came by a link. The level's own game, or else its erased one, is set aside if
 // it would be lost.
 pub fn Progress.receive(edit self, sent: Game) {
+  claim @is_playing(sent)
+  claim if not sent.herd.is_home() { identical(@best, old @best) }
+
+  // No link loses a game, whether it was being played, erased or already set aside.
+  claim every id: Text, moves: List<Collar> {
+    if (old self).has_game(id, moves) { @has_game(id, moves) }
+  }
+
+  claim every id: Text {
+    if id != sent.level.id {
+      @moves.get(id) == (old @moves).get(id)
+        and @erased.get(id) == (old @erased).get(id)
+        and @set_aside.get(id) == (old @set_aside).get(id)
+    }
+  }
+
   id = sent.level.id
   for own in [@moves.get(id) else [], @erased.get(id) else []] {
     if sent.moves.strip_prefix(own) is none { @set_aside.get_or_insert(id, []).push(own) }
   }
 
   @record(sent)
+}
+
+// Whether the player can get back to these moves, by Undo or from the games that were set aside.
+spec fn Progress.has_game(self, id: Text, moves: [Collar]) -> Bool {
+  moves.is_prefix_of(@moves.get(id) else [])
+    or moves.is_prefix_of(@erased.get(id) else [])
+    or any game in (@set_aside.get(id) else []) { moves.is_prefix_of(game) }
 }
 
 // The moves of the game that was set aside last on this level.
