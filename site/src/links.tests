@@ -94,6 +94,11 @@ const refusals: List<(Text, Text)> = [
     "/?pasture=12&herd=l29.r17.r28.l9.l19.g15.r21.g26.g27.l11.g20.r16&bells=7.12.5",
     "No way was found to bring its herd home.",
   ),
+  (
+    "/?pasture=12&herd=l29.r17.r28.l9.l19.g15.r21.g26.g27.l11.g20.r16&bells=7.12.5&moves=g1",
+    "No way was found to bring its herd home.",
+  ),
+  ("/?moves=g1", "It has no “pasture” part."),
   ("/?pasture=1", "It has no “herd” part."),
   ("{link_a}&bells=1.3", "It has more than one “bells” part."),
   (
