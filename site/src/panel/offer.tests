@@ -1,4 +1,4 @@
-import test_tabs { BrowserTab, css, open_tab, wait }
+import test_tabs { BrowserTab, css, open_blank_tab, open_tab, wait }
 import ../helpers {
   all_saved, copied_game, give, link_a, open_link, open_pasture, open_your_herd, prompt, score,
   your_herds,
@@ -85,4 +85,101 @@ test "a link's game and the offer both work when nothing more can be saved" {
   expect score(tab) == ["2", "4", "3 of 5"]
   tab.click("Back to my game")
   expect copied_game(tab) == "{link_a}&moves=m1" and offer(tab) == []
+}
+
+// How many transfers the offer says that its game has.
+fn offered(tab: BrowserTab) -> Int? {
+  (try offer(tab).first()).words().list().filter_map(word => word.to_int()).first()
+}
+
+// The game on show, as its link spells it.
+fn on_show(tab: BrowserTab) -> Text { copied_game(tab).replace("{link_a}&moves=", "") }
+
+type Pointer = mouse | finger
+
+// Shows g3, with g1.g2.g3 on offer and m1 behind it.
+fn with_two_set_aside(pointer: Pointer) -> BrowserTab {
+  tab = open_blank_tab()
+  if pointer == :finger {
+    tab.add_touch_screen()
+    tab.resize(360, 700)
+  }
+
+  tab.visit(link_a)
+  wait(1s)
+  give(tab, [(:middle, 1)])
+  send(tab, "g1.g2")
+  give(tab, [(:great, 3)])
+  send(tab, "g3")
+  expect offered(tab) == 3
+  tab
+}
+
+fn press_twice(tab: BrowserTab, pointer: Pointer, button: Str) {
+  match pointer {
+    :mouse => tab.double_click(button)
+    :finger => for _ in 0..2 { tab.tap(button) }
+  }
+
+  wait(1s)
+}
+
+fn press_once(tab: BrowserTab, pointer: Pointer, button: Str) {
+  match pointer {
+    :mouse => tab.click(button)
+    :finger => tab.tap(button)
+  }
+
+  wait(1s)
+}
+
+test "a double press takes back one game, and separate presses go round them all" {
+  set_time_limit(120s)
+  pointer = each(Pointer.mouse, :finger)
+  tab = with_two_set_aside(pointer)
+  press_twice(tab, pointer, "Back to my game")
+  expect on_show(tab) == "g1.g2.g3" and offered(tab) == 1
+  for moves in ["m1", "g3", "g1.g2.g3"] {
+    press_once(tab, pointer, "Back to my game")
+    expect on_show(tab) == moves
+  }
+}
+
+test "a double press forgets only the game that was named" {
+  set_time_limit(120s)
+  pointer = each(Pointer.mouse, :finger)
+  tab = with_two_set_aside(pointer)
+  press_twice(tab, pointer, "Forget it")
+  expect on_show(tab) == "g3" and offered(tab) == 1
+  press_once(tab, pointer, "Back to my game")
+  expect on_show(tab) == "m1" and offered(tab) == 1
+  press_once(tab, pointer, "Forget it")
+  expect on_show(tab) == "m1" and offered(tab) is none
+}
+
+test "taking a game back sets aside the one on show, or the one that Restart erased" {
+  set_time_limit(120s)
+  tab = open_link(link_a)
+  give(tab, [(:middle, 1)])
+  send(tab, "g1")
+  give(tab, [(:great, 2), (:great, 3)])
+  if each(false, true) { tab.click("Restart") }
+  tab.click("Back to my game")
+  for _ in 0..2 {
+    expect on_show(tab) == "m1" and offered(tab) == 3
+    tab.reload()
+  }
+
+  tab.click("Back to my game")
+  expect on_show(tab) == "g1.g2.g3"
+  give(tab, [(:great, 1)])
+  expect score(tab) == ["4", "4", "5 of 5"]
+}
+
+test "taking back a game that goes on from the one on show sets nothing aside" {
+  tab = open_link(link_a)
+  give(tab, [(:great, 1), (:great, 2)])
+  send(tab, "g1")
+  tab.click("Back to my game")
+  expect on_show(tab) == "g1.g2" and offered(tab) is none
 }
