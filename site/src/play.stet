@@ -220,13 +220,16 @@ pub fn receive(sent: Game) {
 }
 
 pub fn take_offer() {
-  switch_to(Game(@current.level, moves: @offer else return))
-  drop_offer()
+  taken = Game(@current.level, moves: @offer else return)
+  guests.cancel()
+  show(taken)
+  remember_guest(taken.level)
+  @store.change(it => it.take_back(taken))
 }
 
 pub fn drop_offer() {
-  level = @current.level
-  @store.change(it => it.drop_offer(level))
+  (level, named) = (@current.level, @offer else return)
+  @store.change(it => it.forget(level, named))
 }
 
 // A tab that fell behind would save its old game over the moves that were made in another.

@@ -1,3 +1,4 @@
+import random
 import test_tabs { BrowserTab, css, open_blank_tab, open_tab, wait }
 import ../helpers {
   all_saved, copied_game, give, link_a, open_link, open_pasture, open_your_herd, prompt, score,
@@ -118,7 +119,16 @@ fn with_two_set_aside(pointer: Pointer) -> BrowserTab {
 fn press_twice(tab: BrowserTab, pointer: Pointer, button: Str) {
   match pointer {
     :mouse => tab.double_click(button)
-    :finger => for _ in 0..2 { tab.tap(button) }
+    :finger => {
+      // The second tap lands on whatever is there by then.
+      tab.focus(button)
+      (box, page) = (tab.bounding_box(button), tab.bounding_box(css("main")))
+      for _ in 0..2 {
+        tab.finger_down(css("main"), box.x - page.x + 20.0, box.y - page.y + 20.0)
+        tab.finger_up()
+        wait(100ms)
+      }
+    }
   }
 
   wait(1s)
@@ -182,4 +192,58 @@ test "taking back a game that goes on from the one on show sets nothing aside" {
   send(tab, "g1")
   tab.click("Back to my game")
   expect on_show(tab) == "g1.g2" and offered(tab) is none
+}
+
+// A herd's games, as the ticket describes them. The one on offer is the first that's waiting.
+data Games { shown: Text, is_erased: Bool = false, waiting: List<Text> = [] }
+
+fn begins_with(game: Str, other: Str) -> Bool { "{game}.".starts_with("{other}.") }
+
+fn Games.receive(edit self, sent: Text) {
+  if not begins_with(sent, @shown) { @waiting.insert(0, @shown) }
+  (@shown, @is_erased) = (sent, false)
+}
+
+fn Games.take_back(edit self) {
+  taken = @waiting.remove(0)
+  if not begins_with(taken, @shown) { @waiting.push(@shown) }
+  (@shown, @is_erased) = (taken, false)
+}
+
+test "however two tabs mix links with single and double presses, only a named game is lost" {
+  set_time_limit(5m)
+  var rng = random.new(each(1, 2)), games = Games { shown: "m1" }
+  tabs = [open_link("{link_a}&moves=m1"), open_link(link_a)]
+  links = ["m1", "g1", "g3", "g1.g2", "m1.g4", "g1.g2.g3"]
+  for _ in 0..24 {
+    tab = tabs[rng.below(2)]
+    pointer = Pointer.all[rng.below(2)]
+    deed = rng.below(8)
+    if deed < 3 or games.waiting.is_empty() {
+      sent = links[rng.below(links.size)]
+      send(tab, sent)
+      games.receive(sent)
+    } else if deed == 3 {
+      tab.press("r")
+      games.is_erased = true
+    } else {
+      button = if deed == 4 { "Forget it" } else { "Back to my game" }
+      if rng.below(2) == 0 {
+        press_once(tab, pointer, button)
+      } else {
+        press_twice(tab, pointer, button)
+      }
+
+      if deed == 4 { _ = games.waiting.remove(0) } else { games.take_back() }
+    }
+
+    for watching in tabs {
+      expect offered(watching) == games.waiting.first().map(game => game.split('.').list().size)
+      if games.is_erased {
+        expect score(watching)[0] == "0"
+      } else {
+        expect on_show(watching) == games.shown
+      }
+    }
+  }
 }

@@ -86,9 +86,34 @@ spec fn Progress.has_game(self, id: Text, moves: [Collar]) -> Bool {
 // The moves of the game that was set aside last on this level.
 pub fn Progress.offer(self, level: Level) -> List<Collar>? { (try @set_aside.get(level.id)).last() }
 
-pub fn Progress.drop_offer(edit self, level: Level) {
+// Goes back to a game that was set aside.
+pub fn Progress.take_back(edit self, game: Game) {
+  claim @is_playing(game)
+
+  // No game is lost, even if another tab has changed the offer since it was shown.
+  claim every id: Text, moves: List<Collar> {
+    if (old self).has_game(id, moves) { @has_game(id, moves) }
+  }
+
+  @record(game)
+  @forget(game.level, game.moves)
+}
+
+// Forgets a game that was set aside.
+pub fn Progress.forget(edit self, level: Level, named: [Collar]) {
+  claim identical(self, Progress { ..old self, set_aside: @set_aside })
+
+  // Just that game is lost, even if another tab has changed the offer since it was shown.
+  claim every id: Text, game: List<Collar> {
+    @waiting(id).count(it => it == game)
+      == (old self).waiting(id).count(it => it == game)
+        - if id == level.id and game == named and (old self).waiting(id).has(game) { 1 } else { 0 }
+  }
+
   if edit @set_aside.get(level.id) is some(games) { _ = games.pop() }
 }
+
+spec fn Progress.waiting(self, id: Text) -> List<List<Collar>> { @set_aside.get(id) else [] }
 
 // Notes where a new tab should open, and leaves every game and score as it is.
 pub fn Progress.visit(edit self, level: Level) {
