@@ -49,7 +49,7 @@ task remember_pasture {
 // Whether the game on show is still just as it came by a link.
 pub var is_as_sent = false
 
-// The moves of a game on this herd whose place a link has taken.
+// The moves of a game on this herd that was set aside.
 pub live offer = @saved.offer(@current.level)
 
 // The bell that the player has picked up. It stays on its cow until it's given to another.

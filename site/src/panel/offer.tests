@@ -27,11 +27,11 @@ test "a game that a link replaces can be had back, after a move, a visit elsewhe
   expect offer(tab) == []
   open_your_herd(tab, 1)
   tab.reload()
-  expect offer(tab) == ["A link took the place of your game of 3 transfers."]
+  expect offer(tab) == ["Your game of 3 transfers is set aside."]
   tab.press_in("Back to my game", "enter")
-  expect copied_game(tab) == "{link_a}&moves=m1.g4.g2" and offer(tab) == []
+  expect copied_game(tab) == "{link_a}&moves=m1.g4.g2" and offered(tab) == 3
   tab.reload()
-  expect copied_game(tab) == "{link_a}&moves=m1.g4.g2" and offer(tab) == []
+  expect copied_game(tab) == "{link_a}&moves=m1.g4.g2" and offered(tab) == 3
 }
 
 test "a link that goes on from your game, or a bad one, sets nothing aside" {
@@ -47,12 +47,12 @@ test "each of several links' games is offered in turn, and can be forgotten" {
   set_time_limit(120s)
   tab = open_link("{link_a}&moves=m1")
   for moves in ["g1.g2", "g3.g2.g1"] { send(tab, moves) }
-  expect offer(tab) == ["A link took the place of your game of 2 transfers."]
+  expect offer(tab) == ["Your game of 2 transfers is set aside."]
   tab.click("Forget it")
-  expect offer(tab) == ["A link took the place of your game of 1 transfer."]
+  expect offer(tab) == ["Your game of 1 transfer is set aside."]
   expect copied_game(tab) == "{link_a}&moves=g3.g2.g1"
   tab.click("Back to my game")
-  expect copied_game(tab) == "{link_a}&moves=m1" and offer(tab) == []
+  expect copied_game(tab) == "{link_a}&moves=m1" and offered(tab) == 3
 }
 
 test "a finished game keeps its best, and is set aside even if it was erased" {
@@ -75,7 +75,8 @@ test "of two links that open at once, one is shown in both tabs and the other is
   shown = copied_game(tab)
   expect copied_game(other) == shown and offer(tab).size == 1 and offer(other) == offer(tab)
   tab.click("Back to my game")
-  expect copied_game(other) == copied_game(tab) and offer(other) == []
+  expect copied_game(other) == copied_game(tab)
+  expect offered(other) == if shown.ends_with("m1") { 1 } else { 2 }
   expect [shown, copied_game(tab)].sorted() == ["{link_a}&moves=g1.g2", "{link_a}&moves=m1"]
 }
 
@@ -85,7 +86,9 @@ test "a link's game and the offer both work when nothing more can be saved" {
   send(tab, "g1.g2")
   expect score(tab) == ["2", "4", "3 of 5"]
   tab.click("Back to my game")
-  expect copied_game(tab) == "{link_a}&moves=m1" and offer(tab) == []
+  expect copied_game(tab) == "{link_a}&moves=m1" and offered(tab) == 2
+  tab.click("Back to my game")
+  expect copied_game(tab) == "{link_a}&moves=g1.g2" and offered(tab) == 1
 }
 
 // How many transfers the offer says that its game has.

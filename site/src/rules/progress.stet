@@ -6,7 +6,7 @@ import ./level { Level }
 
 // Levels are named by their ids. `best` has the fewest transfers for each that has been finished,
 // and `erased` has the moves that Undo would give back after a Restart. `set_aside` has the games
-// whose place a link has taken, latest last.
+// whose place another has taken, and the last of them is on offer.
 pub data Progress {
   last_played: Text = "",
   moves: Map<Text, List<Collar>> = Map(),
@@ -68,12 +68,15 @@ pub fn Progress.receive(edit self, sent: Game) {
     }
   }
 
-  id = sent.level.id
-  for own in [@moves.get(id) else [], @erased.get(id) else []] {
-    if sent.moves.strip_prefix(own) is none { @set_aside.get_or_insert(id, []).push(own) }
-  }
-
+  for own in @displaced_by(sent) { @set_aside.get_or_insert(sent.level.id, []).push(own) }
   @record(sent)
+}
+
+// The level's own game, or else its erased one, unless `next` begins with all its moves.
+fn Progress.displaced_by(self, next: Game) -> List<List<Collar>> {
+  id = next.level.id
+  games: List<List<Collar>> = [@moves.get(id) else [], @erased.get(id) else []]
+  games.filter(own => next.moves.strip_prefix(own) is none)
 }
 
 // Whether the player can get back to these moves, by Undo or from the games that were set aside.
@@ -83,10 +86,10 @@ spec fn Progress.has_game(self, id: Text, moves: [Collar]) -> Bool {
     or any game in (@set_aside.get(id) else []) { moves.is_prefix_of(game) }
 }
 
-// The moves of the game that was set aside last on this level.
+// The moves of the game that's next in line, of those that were set aside on this level.
 pub fn Progress.offer(self, level: Level) -> List<Collar>? { (try @set_aside.get(level.id)).last() }
 
-// Goes back to a game that was set aside.
+// Goes back to a game that was set aside. The one that it displaces waits behind any others.
 pub fn Progress.take_back(edit self, game: Game) {
   claim @is_playing(game)
 
@@ -95,8 +98,9 @@ pub fn Progress.take_back(edit self, game: Game) {
     if (old self).has_game(id, moves) { @has_game(id, moves) }
   }
 
-  @record(game)
   @forget(game.level, game.moves)
+  @set_aside[game.level.id] = @displaced_by(game) + (@set_aside.get(game.level.id) else [])
+  @record(game)
 }
 
 // Forgets a game that was set aside.
@@ -110,7 +114,9 @@ pub fn Progress.forget(edit self, level: Level, named: [Collar]) {
         - if id == level.id and game == named and (old self).waiting(id).has(game) { 1 } else { 0 }
   }
 
-  if edit @set_aside.get(level.id) is some(games) { _ = games.pop() }
+  if edit @set_aside.get(level.id) is some(games) {
+    if games.find_last_where(game => game == named) is some(at) { _ = games.remove(at) }
+  }
 }
 
 spec fn Progress.waiting(self, id: Text) -> List<List<Collar>> { @set_aside.get(id) else [] }
