@@ -23,6 +23,17 @@ pub fn consider(tab: BrowserTab, herd: Herd, move: Collar) {
   tab.focus(row(move.cow + 1))
 }
 
+// Holds a key down while it repeats, ten times a second.
+pub fn hold(tab: BrowserTab, key: Str, repeats: Int = 20) {
+  tab.key_down(key)
+  for _ in 0..repeats {
+    wait(100ms)
+    tab.key_repeat(key)
+  }
+
+  tab.key_up(key)
+}
+
 pub fn prompt(tab: BrowserTab) -> Text { tab.texts(css(".prompt")).join("") }
 
 // The transfers, the fewest possible, and how many cows are home.

@@ -1,7 +1,10 @@
 // Restart, and the Undo that takes it back.
 import random
 import test_tabs { css, open_tab, wait }
-import ./helpers { click_cow, cows_home, open_pasture, prompt, score, transfer, win_first_pasture }
+import ./helpers {
+  click_cow, cows_home, give, hold, link_a, open_link, open_pasture, prompt, score, transfer,
+  win_first_pasture,
+}
 
 with test_tabs
 
@@ -132,4 +135,18 @@ test "whatever two tabs do, a game that's erased can be had back until the next 
 
   tabs[0].click("Pastures")
   expect tabs[0].texts(css("#pasture-1 small")) == ["Your best: {par}"]
+}
+
+test "a held Z is one Undo, though quick clicks on the button are one each" {
+  set_time_limit(120s)
+  tab = open_link(link_a)
+  give(tab, [(:great, 1), (:great, 2), (:great, 3)])
+  tab.click("Restart")
+  for left in ["3", "2"] {
+    hold(tab, "z")
+    expect score(tab)[0] == left
+  }
+
+  tab.double_click("Undo")
+  expect score(tab)[0] == "0"
 }
