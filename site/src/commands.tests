@@ -1,0 +1,21 @@
+import test_tabs { css }
+import ./helpers { all_saved, hold, link_a, open_link, score }
+
+with test_tabs
+
+test "holding any shortcut, for any time, does what one press does" {
+  set_time_limit(120s)
+  key = all[each(0..all.size)].keys
+  repeats = each(1, 4)
+  tabs = ["pressed", "held"].map(name => open_link("{link_a}&moves=g1.g2.g3", browser: name))
+  tabs[0].press(key)
+  hold(tabs[1], key, repeats: repeats)
+  expect tabs[1].screen() == tabs[0].screen() and all_saved(tabs[1]) == all_saved(tabs[0])
+}
+
+test "a key that's held on the Undo button is one Undo" {
+  tab = open_link("{link_a}&moves=g1.g2.g3")
+  tab.focus("Undo")
+  hold(tab, each("enter", "space"))
+  expect score(tab)[0] == "2"
+}
