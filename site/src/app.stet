@@ -29,7 +29,12 @@ view Page() {
 
   <main
     class="light"
-    on.keydown={if @keys.press(event, commands.all) is some(command) { commands.run(command) }}
+    on.keydown={
+      command = @keys.press(event, commands.all) else return
+
+      // A key that's held down is one press.
+      if not event.repeat { commands.run(command) }
+    }
   >
     <header>
       <h1>"Who Wears the Bell"</h1>
