@@ -101,6 +101,8 @@ const refusals: List<(Text, Text)> = [
   ("/?moves=g1", "It has no “pasture” part."),
   ("/?pasture=1", "It has no “herd” part."),
   ("{link_a}&bells=1.3", "It has more than one “bells” part."),
+  ("{link_a}&HERD=g7.g11.r2.r5.r1", "It has more than one “herd” part."),
+  ("{link_a}&moves=g1&MOVES=g1", "It has more than one “moves” part."),
   (
     link_a.replace("g11", "%ff"),
     "Its “herd” part should be each cow's farm and place, as in g7.r2.",

@@ -175,3 +175,16 @@ test "a game on a dealt herd reaches a friend too" {
   expect heading(tab).size == 3 and score(tab)[0] == "3"
   expect position(open_link(copied_game(tab), browser: "friend")) == position(tab)
 }
+
+test "a link in capitals opens the same game, and the same herd" {
+  set_time_limit(120s)
+  tab = open_link(each("{link_a}&moves=g1.g2".upper_ascii(), "{link_a}&Moves=g1.g2"))
+  expect aim(tab) == "Fewest possible" and score(tab) == ["2", "4", "3 of 5"]
+  expect cows_home(tab) == [1, 2, 4] and tab.address() == "/"
+  expect copied_game(tab) == "{link_a}&moves=g1.g2"
+
+  open_pasture(tab, 2)
+  tab.visit(link_a.replace("herd", "Herd"))
+  wait(1s)
+  expect copied_game(tab) == "{link_a}&moves=g1.g2" and your_herds(tab).size == 1
+}
