@@ -119,3 +119,34 @@ test "transfers come back from a link's text, whatever their numbers" (transfers
     expect read_transfers(query) == transfers
   }
 }
+
+// All that the page reads from an address: whether it's a link, its herd, and its transfers.
+fn meaning_of(query: Str) -> (Bool, Link?, List<Transfer>?, Fault?) {
+  (is_link(query), Link.read(query), read_transfers(query), none) catch fault {
+    (is_link(query), none, none, fault)
+  }
+}
+
+test "a link means the same whichever letters are capitals, even if it's refused" (seed: u32) {
+  var rng = random.new(seed), params = "{a}&moves=g1.m2".split('&').list()
+  for _ in 0..rng.below(3) { _ = params.remove(rng.below(params.size)) }
+  for _ in 0..rng.below(3) {
+    extras = ["pasture=2", "herd=l3", "herd=x", "bells", "moves=l3", "moves=", "from=chat"]
+    params.insert(rng.below(params.size + 1), extras[rng.below(extras.size)])
+  }
+
+  small = params.join("&")
+  var mixed = ""
+  for letter in small.bytes {
+    capital = "{Char(letter)}".upper_ascii()
+    mixed.add(match rng.below(8) {
+      0 if letter is 'a'..='z' => "%{Int(capital[0]).hex(2)}"
+      1 | 2 => capital
+      else => "{Char(letter)}"
+    })
+  }
+
+  for query in [mixed, mixed.upper_ascii(), small.upper_ascii()] {
+    expect meaning_of(query) == meaning_of(small)
+  }
+}
