@@ -79,11 +79,11 @@ pub fn Link.query_with(self, transfers: [Transfer]) -> Text {
 
 // An address may pick up other parameters as it's passed around, and they don't make it a link.
 pub fn is_link(query: Str) -> Bool {
-  url.parse_query(query).any(param => Part.from_name(param.name) is not none)
+  params_of(query).any(param => Part.from_name(param.name) is not none)
 }
 
 pub fn Link.read(query: Str) -> Link {
-  params = url.parse_query(query)
+  params = params_of(query)
   Link {
     pasture: read_number(part_of(params, :pasture)) else fail Fault.unreadable(:pasture),
     cows: part_of(params, :herd)
@@ -99,7 +99,7 @@ pub fn Link.read(query: Str) -> Link {
 
 // This is none for a link that gives only a herd.
 pub fn read_transfers(query: Str) -> List<Transfer>? {
-  params = url.parse_query(query)
+  params = params_of(query)
   if not params.any(param => param.name == Part.moves.name) { return none }
 
   part_of(params, :moves)
@@ -108,10 +108,16 @@ pub fn read_transfers(query: Str) -> List<Transfer>? {
     .map(text => { read_transfer(text) else fail Fault.unreadable(:moves) })
 }
 
+// Capitals make no difference anywhere in a link, even where they're written as escapes.
+fn params_of(query: Str) -> List<url.Param> {
+  url.parse_query(query)
+    .map(param => url.Param { name: param.name.lower_ascii(), value: param.value.lower_ascii() })
+}
+
 fn part_of(params: [url.Param], part: Part) -> Text {
   match params.filter(param => param.name == part.name) {
     [] => fail Fault.missing(part)
-    [only] => only.value.lower_ascii()
+    [only] => only.value
     else => fail Fault.repeated(part)
   }
 }
