@@ -1,9 +1,10 @@
 #!/usr/bin/env python3
-# Drives the built site in Chromium, for what the page tests can't see: real workers, real time and
-# the back/forward cache.
+# Drives the built site in Chromium, for what the page tests can't see: real workers, one that can't
+# be loaded, real time and the back/forward cache.
 import functools, http.server, json, os, shutil, subprocess, sys, tempfile, threading, time
 
 LINK_A = "?pasture=1&herd=g7.g11.r2.r5.r1&bells=2.4"
+GAME_A = LINK_A + "&moves=g1"
 # The first uses up all the search's tries, and the second all its moves.
 TOO_HARD = "?pasture=12&herd=l12.g1.r16.r15.l9.l4.r6.g20.l2.g10.g3.r7&bells=8.9.12"
 JAMMED = "?pasture=12&herd=l29.r17.r28.l9.l19.g15.r21.g26.g27.l11.g20.r16&bells=7.12.5"
@@ -16,7 +17,15 @@ LONG_GAME = (
 MOST_SECONDS = 5
 
 
-class Quiet(http.server.SimpleHTTPRequestHandler):
+class Site(http.server.SimpleHTTPRequestHandler):
+    has_solver = True
+
+    def do_GET(self):
+        if self.path.endswith(".wasm") and not Site.has_solver:
+            self.send_error(503)
+        else:
+            super().do_GET()
+
     def log_message(self, *_):
         pass
 
@@ -65,6 +74,15 @@ class Tab:
         while words not in (shown := self.run("document.body.textContent") or ""):
             assert time.monotonic() - began < seconds, f"no {words!r} in {seconds} s: {shown}"
             time.sleep(0.02)
+
+    # Returns once the old page has gone.
+    def load(self, method, **params):
+        self.run("document.body.textContent = ''")
+        self.call(method, **params)
+        self.expect("Transfers")
+
+    def query(self):
+        return self.run("location.search")
 
     def close(self):
         self.browser.terminate()
@@ -120,17 +138,47 @@ def check(tab, site):
     tab.expect("Transfers20003", MOST_SECONDS)
 
 
+def open_without_solver(tab, site):
+    Site.has_solver = False
+    tab.load("Page.navigate", url=site + GAME_A)
+    tab.expect("try again when you're online")
+    assert tab.query() == GAME_A, "the link has left the address"
+
+
+def give_middle_to_2(tab):
+    tab.click(".roster button:has(.bell-middle)")
+    tab.click(".roster li:nth-child(2) button")
+
+
+def check_offline(tab, site):
+    open_without_solver(tab, site)
+    give_middle_to_2(tab)
+    assert tab.query() == ""
+    Site.has_solver = True
+    tab.load("Page.reload")
+    tab.expect("The ForkPastures")
+    tab.expect("Transfers1Fewest possible3")
+
+    open_without_solver(tab, site)
+    Site.has_solver = True
+    tab.load("Page.reload")
+    tab.expect("1 transfer came with the link")
+    tab.expect("Transfers1Fewest possible4")
+    assert tab.query() == ""
+
+
 chromium = os.environ.get("CHROME_PATH") or shutil.which("chromium")
 if not chromium:
     open(os.environ["SKIP_FILE"], "w").write("Chromium wasn't found.")
     sys.exit(0)
 
-serve_site = functools.partial(Quiet, directory=os.environ["SITE"])
+serve_site = functools.partial(Site, directory=os.environ["SITE"])
 server = http.server.ThreadingHTTPServer(("127.0.0.1", 0), serve_site)
 threading.Thread(target=server.serve_forever, daemon=True).start()
-with tempfile.TemporaryDirectory(ignore_cleanup_errors=True) as profile:
-    tab = Tab(chromium, profile)
-    try:
-        check(tab, f"http://127.0.0.1:{server.server_port}/")
-    finally:
-        tab.close()
+for checks in [check, check_offline]:
+    with tempfile.TemporaryDirectory(ignore_cleanup_errors=True) as profile:
+        tab = Tab(chromium, profile)
+        try:
+            checks(tab, f"http://127.0.0.1:{server.server_port}/")
+        finally:
+            tab.close()
