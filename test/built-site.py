@@ -18,10 +18,11 @@ MOST_SECONDS = 5
 
 
 class Site(http.server.SimpleHTTPRequestHandler):
-    has_solver = True
+    # The file of the page that can't be loaded, if any.
+    missing = None
 
     def do_GET(self):
-        if self.path.endswith(".wasm") and not Site.has_solver:
+        if Site.missing and Site.missing in self.path:
             self.send_error(503)
         else:
             super().do_GET()
@@ -138,8 +139,8 @@ def check(tab, site):
     tab.expect("Transfers20003", MOST_SECONDS)
 
 
-def open_without_solver(tab, site):
-    Site.has_solver = False
+def open_without_solver(tab, site, missing=".wasm"):
+    Site.missing = missing
     tab.load("Page.navigate", url=site + GAME_A)
     tab.expect("try again when you're online")
     assert tab.query() == GAME_A, "the link has left the address"
@@ -154,17 +155,56 @@ def check_offline(tab, site):
     open_without_solver(tab, site)
     give_middle_to_2(tab)
     assert tab.query() == ""
-    Site.has_solver = True
+    Site.missing = None
     tab.load("Page.reload")
     tab.expect("The ForkPastures")
     tab.expect("Transfers1Fewest possible3")
 
     open_without_solver(tab, site)
-    Site.has_solver = True
+    Site.missing = None
     tab.load("Page.reload")
     tab.expect("1 transfer came with the link")
     tab.expect("Transfers1Fewest possible4")
     assert tab.query() == ""
+
+
+# Whatever the player does next, the link is in the address until they've moved on from it.
+def check_address(tab, site):
+    def button(label):
+        labeled = f"it => it.textContent == '{label}'"
+        tab.run(f"[...document.querySelectorAll('button')].find({labeled}).click()")
+        time.sleep(0.2)
+
+    # The pasture's own herd needs no solver. This leaves it a game, and two that are set aside.
+    for moves in ["m3", "m4", "m2"]:
+        tab.load("Page.navigate", url=f"{site}{OWN_1}&moves={moves}")
+        tab.expect("came with the link")
+
+    open_without_solver(tab, site, "worker")
+    for label in ["Hint", "Copy link", "Forget it", "Back to my game", "Pastures", "Close"]:
+        button(label)
+        assert tab.query() == GAME_A, f"{label} took the link out"
+
+    tab.load("Page.reload")
+    tab.expect("try again when you're online")
+    assert tab.query() == GAME_A
+
+    for label in ["Restart", "Undo", "Fresh herd"]:
+        open_without_solver(tab, site)
+        button(label)
+        assert tab.query() == "", f"{label} left the link in"
+
+    open_without_solver(tab, site)
+    button("Pastures")
+    tab.click("#pasture-2")
+    assert tab.query() == ""
+
+    # Trying these again wouldn't help.
+    for missing, link in [(".wasm", GAME_A + "x"), (None, GAME_A + ".g1"), (None, JAMMED)]:
+        Site.missing = missing
+        tab.load("Page.navigate", url=site + link)
+        tab.expect("That link can't be opened")
+        assert tab.query() == "", link
 
 
 chromium = os.environ.get("CHROME_PATH") or shutil.which("chromium")
@@ -175,7 +215,7 @@ if not chromium:
 serve_site = functools.partial(Site, directory=os.environ["SITE"])
 server = http.server.ThreadingHTTPServer(("127.0.0.1", 0), serve_site)
 threading.Thread(target=server.serve_forever, daemon=True).start()
-for checks in [check, check_offline]:
+for checks in [check, check_offline, check_address]:
     with tempfile.TemporaryDirectory(ignore_cleanup_errors=True) as profile:
         tab = Tab(chromium, profile)
         try:
