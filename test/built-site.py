@@ -141,6 +141,7 @@ def check(tab, site):
 
 def open_without_solver(tab, site, missing=".wasm"):
     Site.missing = missing
+    tab.call("Network.clearBrowserCache")
     tab.load("Page.navigate", url=site + GAME_A)
     tab.expect("try again when you're online")
     assert tab.query() == GAME_A, "the link has left the address"
@@ -148,6 +149,7 @@ def open_without_solver(tab, site, missing=".wasm"):
 
 def give_middle_to_2(tab):
     tab.click(".roster button:has(.bell-middle)")
+    assert "again to set off" in tab.click(".roster li:nth-child(2) button")
     tab.click(".roster li:nth-child(2) button")
 
 

@@ -5,7 +5,7 @@ import worker
 import widgets/toasts
 import ./play
 import ./rules/level { Level }
-import ./rules/link { Link, is_link, read_transfers }
+import ./rules/link { Fault, Link, is_link, read_transfers }
 import ./rules/puzzle { Puzzle, known_level, link_to }
 import ./rules/sending { game_from, transfers_of }
 import ./solver
@@ -48,10 +48,20 @@ task follow_link {
   if is_link(@query) { open_link(@query) }
 }
 
+data SolverMissing {}
+
 action open_link(text: Text) {
   skip if running
 
-  await bring_in(text) catch fault { refuse(reason_for(fault)) }
+  await bring_in(text) catch error {
+    match error {
+      Fault(fault) => refuse(reason_for(fault))
+
+      // Nothing is known to be wrong with the link, so it stays for a reload to try again.
+      SolverMissing(_) => return refuse(offline)
+    }
+  }
+
   drop_link()
 }
 
@@ -62,7 +72,7 @@ fn bring_in(text: Str) {
     else match await worker.run(() => solver.solve(link)) {
       some(some(puzzle)) => level_of(puzzle)
       some(none) => return refuse("No way was found to bring its herd home.")
-      none => return refuse(offline)
+      none => fail SolverMissing {}
     }
 
   if transfers is some(sent) { play.receive(game_from(level, sent)) } else { play.arrive(level) }

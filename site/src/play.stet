@@ -221,7 +221,9 @@ pub fn receive(sent: Game) {
 
 pub fn take_offer() {
   taken = Game(@current.level, moves: @offer else return)
-  guests.cancel()
+
+  // A link that's only waiting for a reload stays in the address.
+  if guests.is_dealing or guests.is_opening { guests.cancel() }
   show(taken)
   remember_guest(taken.level)
   @store.change(it => it.take_back(taken))
