@@ -99,7 +99,7 @@ pub fn Progress.take_back(edit self, game: Game) {
   }
 
   @forget(game.level, game.moves)
-  @set_aside[game.level.id] = @displaced_by(game) + (@set_aside.get(game.level.id) else [])
+  @set_aside[game.level.id] = @displaced_by(game) + (copy @set_aside.get(game.level.id) else [])
   @record(game)
 }
 
