@@ -1,6 +1,12 @@
 // The way home that a hint has promised.
-import test_tabs { BrowserTab, css, wait }
+import random
+import test_tabs { BrowserTab, css, open_tab, wait }
 import ./helpers { give, link_a, open_link, open_pasture, open_your_herd, prompt, score }
+import ./rules/advice { plan_for }
+import ./rules/game { Game }
+import ./rules/herd { Collar }
+import ./rules/levels { levels }
+import ./rules/search { legal_moves }
 
 with test_tabs
 
@@ -58,4 +64,75 @@ test "a promised way gives place to a shorter one, and to the number to aim at f
   expect hint(tab) == 3
   tab.click("Restart")
   expect hint(tab) == 4
+}
+
+type Deed = follow | stray | undo | restart | reload | visit_elsewhere
+
+const deeds: List<Deed> = [
+  :follow, :follow, :follow, :undo, :undo, :undo, :stray, :restart, :reload, :visit_elsewhere,
+]
+
+// After these transfers on pasture 7, a search finds a way of 8 in all. One transfer earlier, it
+// finds only one of 12.
+const poor_start: List<Collar> = [Collar { bell: :great, cow: 3 }, Collar { bell: :great, cow: 0 }]
+
+fn make(tab: BrowserTab, edit game: Game, move: Collar) {
+  give(tab, [(move.bell, move.cow + 1)])
+  game.play(move)
+}
+
+test "whatever two tabs do, no hint is longer than the latest promise, or than a fresh search" {
+  set_time_limit(5m)
+  var rng = random.new(each(1..=4)), game = Game(levels[6])
+  open_tab("/").click("Turn sound off")
+  tabs = [open_tab("/"), open_tab("/")]
+  for tab in tabs { open_pasture(tab, 7) }
+  for move in poor_start { make(tabs[0], edit game, move) }
+
+  // As much of the latest promised way as has been seen, and its whole length.
+  var way = List<Collar>(), promised = 0
+  for turn in 0..20 {
+    tab = tabs[rng.below(2)]
+    deed = if turn == 0 { Deed.reload } else { deeds[rng.below(deeds.size)] }
+    moves = legal_moves(game.herd)
+    match deed {
+      :follow => make(tab, edit game, way[game.moves.size])
+      :stray => make(tab, edit game, moves[rng.below(moves.size)])
+      :undo => {
+        tab.press("z")
+        game = game.undone()
+      }
+      :restart => {
+        tab.press("r")
+        game = game.restarted()
+      }
+      :reload => tab.reload()
+      :visit_elsewhere => {
+        open_pasture(tab, 2)
+        expect hint(tab) == 4
+        open_pasture(tab, 7)
+      }
+    }
+
+    if game.herd.is_home() {
+      tab.press("z")
+      game = game.undone()
+    }
+
+    wait(1s)
+    total = game.moves.size + (hint(tab) else panic("there's no hint"))
+    if game.moves.is_empty() {
+      expect total == game.level.par()
+    } else if way.starts_with(game.moves) {
+      expect total <= promised
+    }
+
+    // A hint that's followed is kept to without a search.
+    if deed != :follow { expect total <= (plan_for(game, [])?.size else total) }
+
+    suggested = legal_moves(game.herd)
+      .first_where(move => tab.count(css("#cow-{move.cow + 1} .suggestion")) == 1)
+    (way, promised) = (game.moves + [suggested else panic("no cow is suggested")], total)
+    tab.press("escape")
+  }
 }
