@@ -66,6 +66,29 @@ test "a promised way gives place to a shorter one, and to the number to aim at f
   expect hint(tab) == 4
 }
 
+test "a promised way outlasts an Undo when nothing can be saved" {
+  tab = open_tab("/")
+  open_pasture(tab, 7)
+  tab.set_storage_full(true)
+  give(tab, [(:great, 4), (:great, 1)])
+  expect hint(tab) == 6
+  tab.click("Undo")
+  expect hint(tab) == 7
+}
+
+test "a promised way that's been damaged is passed over, and no game is touched" {
+  tab = open_link("{link_a}&moves=m1")
+  before = tab.stored(:local, "who-wears-the-bell")
+  rest = each("", `,{"bell":"great","cow":3}`, `,{"bell":"little","cow":77}`, "not JSON")
+  ways = `{"ways":{"HERD":[{"bell":"middle","cow":0}REST]}}`
+  tab.store(
+    :local,
+    "who-wears-the-bell.promises",
+    ways.replace("HERD", link_a[2..]).replace("REST", rest),
+  )
+  expect hint(tab) == 3 and tab.stored(:local, "who-wears-the-bell") == before
+}
+
 type Deed = follow | stray | undo | restart | reload | visit_elsewhere
 
 const deeds: List<Deed> = [

@@ -9,6 +9,7 @@ import ./rules/herdbook { Herdbook }
 import ./rules/level { Level }
 import ./rules/levels { levels }
 import ./rules/progress { Progress }
+import ./rules/promises { Promises }
 import ./rules/puzzle { Puzzle, pasture_number }
 import ./rules/walk { stretch }
 import ./sound
@@ -21,6 +22,9 @@ pub live saved = @store.value
 
 live herd_store = storage.slot("who-wears-the-bell.herds", Herdbook {})
 pub live herdbook = @herd_store.value
+
+// No game is lost if these can't be saved, so that needs no notice.
+live promises = storage.slot("who-wears-the-bell.promises", Promises {}, shows_notice: false)
 
 // The id of this tab's level. No game is lost if it can't be saved, so that needs no notice.
 live own_pasture =
@@ -71,7 +75,7 @@ pub type Hint = suggested(move: Collar, transfers_left: Int) | no_way_found
 
 pub var hint: Hint? = none
 
-// The whole game that the last hint was taken from.
+// The whole game that was worked out for the last hint, which saves a search while it's followed.
 var plan: List<Collar> = []
 
 data Step { from: Herd, to: Herd }
@@ -148,11 +152,13 @@ pub fn ask_for_hint() {
   if not @can_move { return }
 
   put_back()
-  @plan = plan_for(@current, @plan) else []
-  made = @current.moves.size
-  if @plan.get(made) is some(move) {
+  (game, found) = (@current, plan_for(@current, @plan))
+  @plan = found else []
+  way = @promises.change(it => it.advise(game, found)) else []
+  made = game.moves.size
+  if way.get(made) is some(move) {
     pick_up(move.bell)
-    @hint = :suggested(move, @plan.size - made)
+    @hint = :suggested(move, way.size - made)
   } else {
     @hint = :no_way_found
   }
