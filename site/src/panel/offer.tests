@@ -250,3 +250,13 @@ test "however two tabs mix links with single and double presses, only a named ga
     }
   }
 }
+
+test "taking a game back cancels a link that's being opened" {
+  tab = open_link("{link_a}&moves=m1")
+  send(tab, "g1")
+  tab.visit("/?pasture=7&herd=g4.r10.l6.g11.r20&bells=4")
+  expect prompt(tab) == "Opening the link…"
+  tab.click("Back to my game")
+  wait(1s)
+  expect on_show(tab) == "m1" and tab.address() == "/"
+}
