@@ -67,6 +67,7 @@ test "a promised way gives place to a shorter one, and to the number to aim at f
 }
 
 test "a promised way outlasts an Undo when nothing can be saved" {
+  set_time_limit(120s)
   tab = open_tab("/")
   open_pasture(tab, 7)
   tab.set_storage_full(true)

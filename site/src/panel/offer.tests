@@ -190,6 +190,7 @@ test "taking a game back sets aside the one on show, or the one that Restart era
 }
 
 test "taking back a game that goes on from the one on show sets nothing aside" {
+  set_time_limit(120s)
   tab = open_link(link_a)
   give(tab, [(:great, 1), (:great, 2)])
   send(tab, "g1")
