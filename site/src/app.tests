@@ -93,6 +93,8 @@ test "in a window of any shape, each button is in sight when Tab reaches it, in 
   tab.resize(width, height)
   open_pasture(tab, 12)
   transfer(tab, 12, 1)
+
+  // This is the page's first button.
   tab.focus("Turn sound off")
   for key in ["tab", "shift+tab"] {
     for _ in 1..tab.count(css("button")) {

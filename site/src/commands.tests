@@ -1,4 +1,4 @@
-import test_tabs { css }
+import test_tabs
 import ./helpers { all_saved, hold, link_a, open_link, score }
 
 with test_tabs

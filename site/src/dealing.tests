@@ -1,8 +1,8 @@
 // Dealing a fresh herd.
 import test_tabs { BrowserTab, css, open_tab, wait }
 import ./helpers {
-  aim, click_cow, copied_link, follow_hints, give, heading, link_a, open_link, open_pasture,
-  open_your_herd, prompt, score, win_first_pasture, your_herds,
+  aim, click_cow, copied_link, follow_hint, follow_hints_home, give, heading, link_a, mute,
+  open_link, open_pasture, prompt, score, visit_link, win_first_pasture, your_herds,
 }
 
 with test_tabs
@@ -29,7 +29,7 @@ test "five herds running on each pasture are settled, and open the same in anoth
   set_time_limit(10m)
   pasture = each(1..=12)
   (tab, friend) = (open_tab("/"), open_tab("/", browser: "friend"))
-  tab.click("Turn sound off")
+  mute(tab)
   open_pasture(tab, pasture)
   least = max(3, (score(tab)[1].to_int() else 99) - 1)
   var links = Set.of([copied_link(tab)])
@@ -43,11 +43,10 @@ test "five herds running on each pasture are settled, and open the same in anoth
     link = copied_link(tab)
     links.add(link)
     for key in friend.stored_keys(:local) { friend.store(:local, key, none) }
-    friend.visit(link)
-    wait(1s)
+    visit_link(friend, link)
     expect start_of(friend) == start_of(tab)
 
-    follow_hints(tab)
+    follow_hints_home(tab)
     expect score(tab)[0] == par
   }
 
@@ -68,9 +67,7 @@ test "an unplayed deal outlasts a reload, and is listed once it's played" {
   expect copied_link(tab) == link and score(tab)[0] == "0"
   expect your_herds(tab) == [("1. The Fork", 0)]
 
-  tab.press("h")
-  tab.click(css(".cow:has(.suggestion)"))
-  wait(3s)
+  follow_hint(tab)
   expect your_herds(tab).map(tile => tile.0) == ["2. Great and Little", "1. The Fork"]
   expect score(open_link(link_a)) == ["1", "4", "0 of 5"]
 }

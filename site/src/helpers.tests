@@ -3,6 +3,10 @@ import test_tabs { BrowserTab, css, open_tab, wait }
 import ./rules/bells { Bell }
 import ./rules/herd { Collar, Herd }
 
+// The simulated browser has no sound, so a test that rings a bell moves to Chromium, which is
+// slower. Long tests turn the sound off to stay out of it. That holds for all the browser's tabs.
+pub fn mute(tab: BrowserTab) { tab.click("Turn sound off") }
+
 pub fn click_cow(tab: BrowserTab, number: Int) { tab.click(css("#cow-{number}")) }
 
 // A cow's button in the list.
@@ -34,6 +38,11 @@ pub fn hold(tab: BrowserTab, key: Str, repeats: Int = 20) {
   tab.key_up(key)
 }
 
+// The first word that's a number. A cow's number is in brackets, so it doesn't count.
+pub fn number_in(sentence: Str) -> Int? {
+  sentence.words().list().filter_map(word => word.to_int()).first()
+}
+
 pub fn prompt(tab: BrowserTab) -> Text { tab.texts(css(".prompt")).join("") }
 
 // The transfers, the fewest possible, and how many cows are home.
@@ -62,6 +71,12 @@ pub fn open_link(link: Str, browser: Str = "tab") -> BrowserTab {
   tab
 }
 
+// The same, in a tab that's already open.
+pub fn visit_link(tab: BrowserTab, link: Str) {
+  tab.visit(link)
+  wait(1s)
+}
+
 // Gives each bell in turn to the cow with that number, from the list.
 pub fn give(tab: BrowserTab, moves: [(Bell, Int)]) {
   for (bell, number) in moves {
@@ -71,13 +86,19 @@ pub fn give(tab: BrowserTab, moves: [(Bell, Int)]) {
   }
 }
 
-// Follows hints until everyone is home.
-pub fn follow_hints(tab: BrowserTab) {
-  while tab.count(css(".homecoming")) == 0 {
-    tab.press("h")
-    tab.click(css(".cow:has(.suggestion)"))
-    wait(3s)
-  }
+// Makes the move that the hint on show suggests, and waits for the herd to walk.
+pub fn take_suggestion(tab: BrowserTab) {
+  tab.click(css(".cow:has(.suggestion)"))
+  wait(3s)
+}
+
+pub fn follow_hint(tab: BrowserTab) {
+  tab.press("h")
+  take_suggestion(tab)
+}
+
+pub fn follow_hints_home(tab: BrowserTab) {
+  while tab.count(css(".homecoming")) == 0 { follow_hint(tab) }
 }
 
 // What the number to aim at is called.

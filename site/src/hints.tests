@@ -1,7 +1,10 @@
 // The way home that a hint has promised.
 import random
 import test_tabs { BrowserTab, css, open_tab, wait }
-import ./helpers { give, link_a, open_link, open_pasture, open_your_herd, prompt, score }
+import ./helpers {
+  give, link_a, mute, number_in, open_link, open_pasture, open_your_herd, prompt, score,
+  take_suggestion,
+}
 import ./rules/advice { plan_for }
 import ./rules/game { Game }
 import ./rules/herd { Collar }
@@ -15,21 +18,16 @@ const crowded = "/?pasture=12&herd=l25.l18.r27.g26.g21.g31.r28.r19.g14.l20.r24.l
 // Asks for a hint, and gives the number of transfers that it promises.
 fn hint(tab: BrowserTab) -> Int? {
   tab.press("h")
-  prompt(tab).words().list().filter_map(word => word.to_int()).first()
-}
-
-fn follow(tab: BrowserTab) {
-  tab.click(css(".cow:has(.suggestion)"))
-  wait(3s)
+  number_in(prompt(tab))
 }
 
 test "a promised way outlasts a reload, a visit elsewhere and a hint that finds nothing" {
   set_time_limit(10m)
   tab = open_link(crowded)
-  tab.click("Turn sound off")
+  mute(tab)
   give(tab, [(:little, 2)])
   expect hint(tab) == 14 and prompt(tab).starts_with("Pick Gretl (7) for the middle bell.")
-  follow(tab)
+  take_suggestion(tab)
 
   tab.reload()
   expect hint(tab) == 13
@@ -48,7 +46,7 @@ test "a promised way outlasts a reload, a visit elsewhere and a hint that finds 
     tab.reload()
     left = hint(tab) else panic("the way was forgotten")
     expect left <= promised
-    follow(tab)
+    take_suggestion(tab)
     promised = left - 1
   }
 
@@ -108,7 +106,7 @@ fn make(tab: BrowserTab, edit game: Game, move: Collar) {
 test "whatever two tabs do, no hint is longer than the latest promise, or than a fresh search" {
   set_time_limit(5m)
   var rng = random.new(each(1..=4)), game = Game(levels[6])
-  open_tab("/").click("Turn sound off")
+  mute(open_tab("/"))
   tabs = [open_tab("/"), open_tab("/")]
   for tab in tabs { open_pasture(tab, 7) }
   for move in poor_start { make(tabs[0], edit game, move) }

@@ -3,7 +3,8 @@ import json
 import random
 import test_tabs { css, open_tab, wait }
 import ./helpers {
-  copied_link, give, heading, link_a, open_link, open_pasture, open_your_herd, score, your_herds,
+  copied_link, follow_hint, give, heading, link_a, mute, open_link, open_pasture, open_your_herd,
+  score, visit_link, your_herds,
 }
 import ./rules/deal { deal }
 import ./rules/herdbook { Herdbook }
@@ -17,14 +18,12 @@ test "a link resumes a finished game, and the list starts it again, as it does a
   set_time_limit(120s)
   tab = open_tab("/")
   give(tab, [(:middle, 2)])
-  tab.visit(link_a)
-  wait(1s)
+  visit_link(tab, link_a)
   give(tab, [(:middle, 1), (:great, 4), (:great, 2), (:great, 4), (:middle, 3)])
   expect score(tab) == ["5", "4", "5 of 5"] and tab.count(css(".homecoming .earned")) == 2
   expect your_herds(tab) == [("1. The Fork, Your best: 5", 2)]
 
-  tab.visit(link_a)
-  wait(1s)
+  visit_link(tab, link_a)
   expect score(tab) == ["5", "4", "5 of 5"]
   open_your_herd(tab, 1)
   expect score(tab) == ["0", "4", "0 of 5"]
@@ -84,8 +83,7 @@ test "today's save keeps all that it has while another herd is opened and played
   saved = `{"last_played":"fork","moves":{"fork":[{"bell":"middle","cow":1}],"descent":[]},`
     + `"best":{"fork":4},"erased":{"fork":[],"descent":[{"bell":"little","cow":0}]}}`
   tab.store(:local, "who-wears-the-bell", saved)
-  tab.visit(link_a)
-  wait(1s)
+  visit_link(tab, link_a)
   give(tab, [(:great, 1), (:great, 2)])
 
   open_pasture(tab, 1)
@@ -110,7 +108,7 @@ test "however two tabs take turns with three herds on one pasture, each herd kee
   var rng = random.new(each(1, 2, 3))
   links = ["/?pasture=1&herd=r5.r2.r7.g6.g8&bells=5.1", link_a, link_b]
   var tabs = [open_tab("/"), open_tab("/")]
-  tabs[0].click("Turn sound off")
+  mute(tabs[0])
 
   // The herd in each tab, the one that was saved last, the moves made and erased on each, and the
   // order of the list.
@@ -140,8 +138,7 @@ test "however two tabs take turns with three herds on one pasture, each herd kee
       }
       // A third move could end the game.
       4..=9 if made[herd] < 2 => {
-        tab.press("h")
-        tab.click(css(".cow:has(.suggestion)"))
+        follow_hint(tab)
         (made[herd], erased[herd], last) = (made[herd] + 1, 0, herd)
         if herd > 0 { listed = [herd] + listed.filter(other => other != herd) }
       }

@@ -1,8 +1,8 @@
 // Opening a herd by its link.
 import test_tabs { BrowserTab, css, open_tab, wait }
 import ./helpers {
-  aim, all_saved, cows_home, follow_hints, give, heading, link_a, open_link, open_pasture, prompt,
-  score, your_herds,
+  aim, all_saved, cows_home, follow_hints_home, give, heading, link_a, open_link, open_pasture,
+  prompt, score, visit_link, your_herds,
 }
 
 with test_tabs
@@ -40,7 +40,7 @@ test "one bell brings a linked herd home in seven, by hand or by hints" {
   tab = open_link("/?pasture=7&herd=g4.r10.l6.g11.r20&bells=4")
   expect aim(tab) == "Fewest possible"
   if each(false, true) {
-    follow_hints(tab)
+    follow_hints_home(tab)
   } else {
     give(tab, [5, 3, 1, 4, 2, 5, 2].map(number => (:great, number)))
   }
@@ -52,7 +52,7 @@ test "a herd that's too hard to settle has a best known, which hints match and a
   set_time_limit(5m)
   tab = open_link(hard_link)
   expect aim(tab) == "Best known" and score(tab) == ["0", "7", "0 of 12"]
-  follow_hints(tab)
+  follow_hints_home(tab)
   expect card(tab)
     == ["Home before the snow", "Everyone is home in 7 transfers. That matches the best known."]
   expect tab.count(css(".homecoming .earned")) == 3
@@ -116,15 +116,13 @@ test "a bad link is refused with its reason, and changes nothing" {
   give(tab, [(:great, 2)])
   before = all_saved(tab)
   for (link, reason) in refusals {
-    tab.visit(link)
-    wait(1s)
+    visit_link(tab, link)
     expect tab.has_text(css(".toast"), "That link can't be opened. {reason}")
     expect heading(tab) == ["Pasture 2 of 12", "Great and Little"] and score(tab)[0] == "1"
     expect all_saved(tab) == before and tab.address() == "/"
   }
 
-  tab.visit("/?pasture=4&herd=r20.l5.r21.l10.g13.r16.g19&bells=3.7")
-  wait(1s)
+  visit_link(tab, "/?pasture=4&herd=r20.l5.r21.l10.g13.r16.g19&bells=3.7")
   expect tab.count(css(".toast")) == 0 and heading(tab)[0] == "Pasture 4 of 12"
   expect aim(tab) == "Fewest possible" and score(tab) == ["0", "4", "0 of 7"]
 }

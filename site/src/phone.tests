@@ -1,7 +1,7 @@
 // What has to be large enough on a phone that's 360 px wide.
 import json
 import test_tabs { BoundingBox, BrowserTab, css, open_tab, wait }
-import ./helpers { click_cow, give, link_a, open_pasture, transfer }
+import ./helpers { click_cow, give, link_a, open_pasture, transfer, visit_link }
 import ./rules/game { Game }
 import ./rules/levels { levels }
 import ./rules/progress { Progress }
@@ -85,8 +85,7 @@ test "a linked herd's card, its tile and a refusal all fit" {
   set_time_limit(120s)
   window = BoundingBox { x: 0.0, y: 0.0, width: 360.0, height: 512.0 }
   tab = open_phone(512, 1)
-  tab.visit(link_a)
-  wait(1s)
+  visit_link(tab, link_a)
   give(tab, [(:great, 1), (:great, 2), (:great, 3), (:great, 1)])
   card = tab.bounding_box(css(".homecoming"))
   expect tab.bounding_boxes(css(".homecoming button")).count(box => is_inside(box, card)) == 3
@@ -97,8 +96,7 @@ test "a linked herd's card, its tile and a refusal all fit" {
   expect is_inside(tab.bounding_box(css(".your-herds button:focus .result")), window)
   expect not tab.overflows_horizontally(css("dialog"))
 
-  tab.visit(link_a.replace("g11", "x"))
-  wait(1s)
+  visit_link(tab, link_a.replace("g11", "x"))
   expect is_inside(tab.bounding_box(css(".toast")), window)
 }
 
@@ -108,11 +106,7 @@ test "a sent game's prompt, its offer and the buttons that copy fit, and Tab rea
   // Scrolling goes by whole pixels, and the layout doesn't.
   window = BoundingBox { x: 0.0, y: 0.0, width: 360.0, height: 513.0 }
   tab = open_phone(512, 1)
-  for moves in ["m1", "g1.g2"] {
-    tab.visit("{link_a}&moves={moves}")
-    wait(1s)
-  }
-
+  for moves in ["m1", "g1.g2"] { visit_link(tab, "{link_a}&moves={moves}") }
   expect legible(tab, ".prompt", 512)
     == ["2 transfers came with the link. Your game was set aside."]
   expect not tab.overflows_horizontally(css("html, .prompt, .sharing button, .offer button"))

@@ -1,5 +1,5 @@
 import test_tabs { css, open_tab, wait }
-import ./helpers { click_cow, open_pasture, prompt, score, transfer }
+import ./helpers { click_cow, number_in, open_pasture, prompt, score, take_suggestion, transfer }
 
 with test_tabs
 
@@ -140,11 +140,10 @@ test "after a poor start, hints lead home in as many transfers as they promise" 
   open_pasture(tab, 3)
   transfer(tab, 2, 6)
   tab.click("Hint")
-  promised = prompt(tab).words().list().filter_map(word => word.to_int())[0]
+  promised = number_in(prompt(tab)) else panic("there's no hint")
   for _ in 0..promised {
     tab.click("Hint")
-    tab.click(css(".cow:has(.suggestion)"))
-    wait(3s)
+    take_suggestion(tab)
   }
 
   expect score(tab) == ["{1 + promised}", "4", "6 of 6"]
@@ -175,8 +174,7 @@ test "each hint that's followed promises one transfer fewer, and the last gets e
     tab.click("Hint")
     hints.push(prompt(tab))
     expect prompt(tab).contains("All can be home in {left} more transfer")
-    tab.click(css(".cow:has(.suggestion)"))
-    wait(3s)
+    take_suggestion(tab)
   }
 
   expect hints[0].starts_with("Pick Gretl (7) for the great bell.")

@@ -2,8 +2,8 @@
 import random
 import test_tabs { css, open_tab, wait }
 import ./helpers {
-  click_cow, cows_home, give, hold, link_a, open_link, open_pasture, prompt, score, transfer,
-  win_first_pasture,
+  click_cow, cows_home, follow_hint, give, hold, link_a, mute, open_link, open_pasture, prompt,
+  score, transfer, win_first_pasture,
 }
 
 with test_tabs
@@ -90,7 +90,7 @@ type Deed = transfer | undo | restart | visit_elsewhere | reload
 test "whatever two tabs do, a game that's erased can be had back until the next transfer" {
   set_time_limit(5m)
   tabs = [open_tab("/"), open_tab("/")]
-  tabs[0].click("Turn sound off")
+  mute(tabs[0])
 
   // Few random games are finished, so each run begins with one, and does something else to it.
   first = each(0..Deed.all.size)
@@ -103,8 +103,7 @@ test "whatever two tabs do, a game that's erased can be had back until the next 
     tab = tabs[rng.below(2)]
     match deed {
       :transfer if counts.made < par => {
-        tab.press("h")
-        tab.click(css(".cow:has(.suggestion)"))
+        follow_hint(tab)
         counts = Counts { made: counts.made + 1 }
       }
       :transfer => {

@@ -2,8 +2,8 @@
 import random
 import test_tabs { BrowserTab, css, open_tab, wait }
 import ./helpers {
-  aim, all_saved, copied_game, copied_link, cows_home, give, heading, link_a, open_link,
-  open_pasture, prompt, score, your_herds,
+  aim, all_saved, copied_game, copied_link, cows_home, follow_hint, give, heading, link_a, mute,
+  open_link, open_pasture, prompt, score, visit_link, your_herds,
 }
 import ./rules/game { Game }
 import ./rules/levels { levels }
@@ -102,15 +102,13 @@ test "a link with bad transfers is refused whole, with its reason, and changes n
   give(tab, [(:great, 2)])
   before = all_saved(tab)
   for (moves, reason) in refusals {
-    tab.visit("{link_a}&moves={moves}")
-    wait(1s)
+    visit_link(tab, "{link_a}&moves={moves}")
     expect tab.has_text(css(".toast"), "That link can't be opened. {reason}")
     expect heading(tab) == ["Pasture 2 of 12", "Great and Little"] and score(tab)[0] == "1"
     expect all_saved(tab) == before and tab.address() == "/" and your_herds(tab) == []
   }
 
-  tab.visit("{link_a}&moves=g1.g2.g3")
-  wait(1s)
+  visit_link(tab, "{link_a}&moves=g1.g2.g3")
   expect tab.count(css(".toast")) == 0 and score(tab)[0] == "3"
   open_pasture(tab, 2)
   expect score(tab)[0] == "1"
@@ -119,8 +117,7 @@ test "a link with bad transfers is refused whole, with its reason, and changes n
 test "a game's link puts its herd first in the list, even one that's there already" {
   set_time_limit(120s)
   tab = open_link("{link_a}&moves=g1")
-  tab.visit("/?pasture=7&herd=g4.r10.l6.g11.r20&bells=4&moves=g5")
-  wait(1s)
+  visit_link(tab, "/?pasture=7&herd=g4.r10.l6.g11.r20&bells=4&moves=g5")
   expect your_herds(tab).map(tile => tile.0) == ["7. One Bell for All", "1. The Fork"]
   tab.visit("{link_a}&moves=g1")
   expect your_herds(tab).map(tile => tile.0) == ["1. The Fork", "7. One Bell for All"]
@@ -148,7 +145,7 @@ test "on any pasture, a friend has every cow and bell just where the sender had 
   pasture = each(1..=12)
   var rng = random.new(pasture), game = Game(levels[pasture - 1])
   tab = open_tab("/")
-  tab.click("Turn sound off")
+  mute(tab)
   open_pasture(tab, pasture)
   for _ in 1..game.level.par() {
     moves = legal_moves(game.herd)
@@ -166,12 +163,7 @@ test "a game on a dealt herd reaches a friend too" {
   open_pasture(tab, 12)
   tab.click("Fresh herd")
   wait(1s)
-  for _ in 0..3 {
-    tab.press("h")
-    tab.click(css(".cow:has(.suggestion)"))
-    wait(3s)
-  }
-
+  for _ in 0..3 { follow_hint(tab) }
   expect heading(tab).size == 3 and score(tab)[0] == "3"
   expect position(open_link(copied_game(tab), browser: "friend")) == position(tab)
 }
@@ -184,7 +176,6 @@ test "a link in capitals opens the same game, and the same herd" {
   expect copied_game(tab) == "{link_a}&moves=g1.g2"
 
   open_pasture(tab, 2)
-  tab.visit(link_a.replace("herd", "Herd"))
-  wait(1s)
+  visit_link(tab, link_a.replace("herd", "Herd"))
   expect copied_game(tab) == "{link_a}&moves=g1.g2" and your_herds(tab).size == 1
 }

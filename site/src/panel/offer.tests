@@ -1,18 +1,15 @@
 import random
 import test_tabs { BrowserTab, css, open_blank_tab, open_tab, wait }
 import ../helpers {
-  all_saved, copied_game, give, link_a, open_link, open_pasture, open_your_herd, prompt, score,
-  your_herds,
+  all_saved, copied_game, give, link_a, number_in, open_link, open_pasture, open_your_herd, prompt,
+  score, visit_link, your_herds,
 }
 
 with test_tabs
 
 fn offer(tab: BrowserTab) -> List<Text> { tab.texts(css(".offer p")) }
 
-fn send(tab: BrowserTab, moves: Str) {
-  tab.visit("{link_a}&moves={moves}")
-  wait(1s)
-}
+fn send(tab: BrowserTab, moves: Str) { visit_link(tab, "{link_a}&moves={moves}") }
 
 test "a game that a link replaces can be had back, after a move, a visit elsewhere and a reload" {
   set_time_limit(120s)
@@ -92,9 +89,7 @@ test "a link's game and the offer both work when nothing more can be saved" {
 }
 
 // How many transfers the offer says that its game has.
-fn offered(tab: BrowserTab) -> Int? {
-  (try offer(tab).first()).words().list().filter_map(word => word.to_int()).first()
-}
+fn offered(tab: BrowserTab) -> Int? { number_in(try offer(tab).first()) }
 
 // The game on show, as its link spells it.
 fn on_show(tab: BrowserTab) -> Text { copied_game(tab).replace("{link_a}&moves=", "") }
@@ -109,8 +104,7 @@ fn with_two_set_aside(pointer: Pointer) -> BrowserTab {
     tab.resize(360, 700)
   }
 
-  tab.visit(link_a)
-  wait(1s)
+  visit_link(tab, link_a)
   give(tab, [(:middle, 1)])
   send(tab, "g1.g2")
   give(tab, [(:great, 3)])

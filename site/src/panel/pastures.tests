@@ -1,6 +1,8 @@
 import random
 import test_tabs { css, open_tab, wait }
-import ../helpers { click_cow, open_pasture, prompt, score, transfer, win_first_pasture }
+import ../helpers {
+  click_cow, follow_hint, mute, open_pasture, prompt, score, transfer, win_first_pasture,
+}
 
 with test_tabs
 
@@ -81,7 +83,7 @@ test "however two tabs take turns, each stays on its pasture, and no move is los
   set_time_limit(5m)
   var rng = random.new(each(1, 2))
   var tabs = [open_tab("/"), open_tab("/")]
-  tabs[0].click("Turn sound off")
+  mute(tabs[0])
 
   // The pasture in each tab, the one that was saved last, and the moves made and erased on each.
   var showing = [0, 0], last = 0, made = [0, 0], erased = [0, 0]
@@ -107,8 +109,7 @@ test "however two tabs take turns, each stays on its pasture, and no move is los
       }
       // A third move could end the game.
       4..=7 if made[pasture] < 2 => {
-        tab.press("h")
-        tab.click(css(".cow:has(.suggestion)"))
+        follow_hint(tab)
         (made[pasture], erased[pasture], last) = (made[pasture] + 1, 0, pasture)
       }
       else => {

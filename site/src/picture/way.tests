@@ -1,7 +1,7 @@
 // Reads back the way that a preview draws for each cow.
 import random
 import test_tabs { BrowserTab, css, open_tab, wait }
-import ../helpers { click_cow, consider, open_pasture }
+import ../helpers { click_cow, consider, mute, open_pasture }
 import ../rules/bells { Bell }
 import ../rules/game { Game }
 import ../rules/herd { Collar, Herd }
@@ -54,7 +54,7 @@ test "in random games, each way runs from its cow to her tag, by the places that
   number = each(1..=levels.size)
   var rng = random.new(number), game = Game(levels[number - 1])
   tab = open_tab("/")
-  tab.click("Turn sound off")
+  mute(tab)
   open_pasture(tab, number)
   while game.moves.size < 6 and not game.herd.is_home() {
     moves = legal_moves(game.herd)
