@@ -1,8 +1,8 @@
 // Dealing a fresh herd.
 import test_tabs { BrowserTab, css, open_tab, wait }
 import ./helpers {
-  aim, click_cow, copied_link, follow_hint, follow_hints_home, give, heading, link_a, mute,
-  open_link, open_pasture, prompt, score, visit_link, win_first_pasture, your_herds,
+  aim, click_cow, copied_link, follow_hint, follow_hints_home, give, heading, link_a, link_one_bell,
+  link_own, mute, open_link, open_pasture, prompt, score, visit_link, win_first_pasture, your_herds,
 }
 
 with test_tabs
@@ -82,7 +82,7 @@ test "the finishing card deals by keyboard, and the finished game and its best a
   wait(1s)
   expect heading(tab).size == 3 and score(tab)[0] == "0" and tab.count(css(".homecoming")) == 0
 
-  tab.visit("/?pasture=1&herd=r5.r2.r7.g6.g8&bells=5.1")
+  tab.visit(link_own)
   expect score(tab) == ["3", "3", "5 of 5"]
   tab.click("Pastures")
   expect tab.texts(css("#pasture-1 small")) == ["Your best: 3"]
@@ -122,7 +122,7 @@ test "picking up a bell, or another tab's move, doesn't cancel a deal" {
 }
 
 test "dealing takes the place of a link that's being opened" {
-  tab = open_tab("/?pasture=7&herd=g4.r10.l6.g11.r20&bells=4")
+  tab = open_tab(link_one_bell)
   deal(tab)
   expect heading(tab) == ["Pasture 1 of 12", "The Fork", "Not the pasture's own herd"]
   expect tab.address() == "/"

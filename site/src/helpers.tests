@@ -2,6 +2,11 @@
 import test_tabs { BrowserTab, css, open_tab, wait }
 import ./rules/bells { Bell }
 import ./rules/herd { Collar, Herd }
+import ./rules/samples { query_a, query_one_bell, query_own }
+
+pub const link_own = "/?{query_own}"
+pub const link_a = "/?{query_a}"
+pub const link_one_bell = "/?{query_one_bell}"
 
 // The simulated browser has no sound, so a test that rings a bell moves to Chromium, which is
 // slower. Long tests turn the sound off to stay out of it. That holds for all the browser's tabs.
@@ -61,8 +66,6 @@ pub fn open_pasture(tab: BrowserTab, number: Int) {
 pub fn win_first_pasture(tab: BrowserTab) {
   for (from, to) in [(1, 2), (2, 3), (5, 1)] { transfer(tab, from, to) }
 }
-
-pub const link_a = "/?pasture=1&herd=g7.g11.r2.r5.r1&bells=2.4"
 
 // Opens a link in a new tab, and waits for its search.
 pub fn open_link(link: Str, browser: Str = "tab") -> BrowserTab {

@@ -9,6 +9,7 @@ import ./rules/advice { plan_for }
 import ./rules/game { Game }
 import ./rules/herd { Collar }
 import ./rules/levels { levels }
+import ./rules/samples { query_a }
 import ./rules/search { legal_moves }
 
 with test_tabs
@@ -83,7 +84,7 @@ test "a promised way that's been damaged is passed over, and no game is touched"
   tab.store(
     :local,
     "who-wears-the-bell.promises",
-    ways.replace("HERD", link_a[2..]).replace("REST", rest),
+    ways.replace("HERD", query_a).replace("REST", rest),
   )
   expect hint(tab) == 3 and tab.stored(:local, "who-wears-the-bell") == before
 }

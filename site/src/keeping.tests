@@ -3,16 +3,15 @@ import json
 import random
 import test_tabs { css, open_tab, wait }
 import ./helpers {
-  copied_link, follow_hint, give, heading, link_a, mute, open_link, open_pasture, open_your_herd,
-  score, visit_link, your_herds,
+  copied_link, follow_hint, give, heading, link_a, link_one_bell, link_own, mute, open_link,
+  open_pasture, open_your_herd, score, visit_link, your_herds,
 }
 import ./rules/deal { deal }
 import ./rules/herdbook { Herdbook }
 
 with test_tabs
 
-const link_b = "/?pasture=1&herd=g7.g11.r2.r5.r1&bells=4.2"
-const link_c = "/?pasture=7&herd=g4.r10.l6.g11.r20&bells=4"
+const link_b = link_a.replace("2.4", "4.2")
 
 test "a link resumes a finished game, and the list starts it again, as it does a pasture's" {
   set_time_limit(120s)
@@ -35,7 +34,7 @@ test "a link resumes a finished game, and the list starts it again, as it does a
 
 test "herds are listed by their latest transfer, even one that's been undone" {
   set_time_limit(120s)
-  (tab, other) = (open_link(link_a), open_link(link_c))
+  (tab, other) = (open_link(link_a), open_link(link_one_bell))
   fork: (Text, Int) = ("1. The Fork", 0)
   one_bell: (Text, Int) = ("7. One Bell for All", 0)
   give(tab, [(:great, 1)])
@@ -106,7 +105,7 @@ test "a linked herd can be played when nothing can be saved" {
 test "however two tabs take turns with three herds on one pasture, each herd keeps its own game" {
   set_time_limit(5m)
   var rng = random.new(each(1, 2, 3))
-  links = ["/?pasture=1&herd=r5.r2.r7.g6.g8&bells=5.1", link_a, link_b]
+  links = [link_own, link_a, link_b]
   var tabs = [open_tab("/"), open_tab("/")]
   mute(tabs[0])
 

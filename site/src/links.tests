@@ -1,8 +1,8 @@
 // Opening a herd by its link.
 import test_tabs { BrowserTab, css, open_tab, wait }
 import ./helpers {
-  aim, all_saved, cows_home, follow_hints_home, give, heading, link_a, open_link, open_pasture,
-  prompt, score, visit_link, your_herds,
+  aim, all_saved, cows_home, follow_hints_home, give, heading, link_a, link_one_bell, link_own,
+  open_link, open_pasture, prompt, score, visit_link, your_herds,
 }
 
 with test_tabs
@@ -37,7 +37,7 @@ test "a link opens its herd, which is played like any other" {
 
 test "one bell brings a linked herd home in seven, by hand or by hints" {
   set_time_limit(120s)
-  tab = open_link("/?pasture=7&herd=g4.r10.l6.g11.r20&bells=4")
+  tab = open_link(link_one_bell)
   expect aim(tab) == "Fewest possible"
   if each(false, true) {
     follow_hints_home(tab)
@@ -69,7 +69,7 @@ test "a herd that's too hard to settle has a best known, which hints match and a
 test "a link that spells out a pasture's own herd shares that pasture's game" {
   tab = open_tab("/")
   give(tab, [(:middle, 2)])
-  other = open_link("/?pasture=1&herd=r5.r2.r7.g6.g8&bells=5.1")
+  other = open_link(link_own)
   expect heading(other) == ["Pasture 1 of 12", "The Fork"] and score(other) == ["1", "3", "0 of 5"]
   give(other, [(:middle, 3)])
   expect score(tab) == ["2", "3", "2 of 5"] and score(other) == score(tab)

@@ -2,16 +2,14 @@
 import random
 import test_tabs { BrowserTab, css, open_tab, wait }
 import ./helpers {
-  aim, all_saved, copied_game, copied_link, cows_home, follow_hint, give, heading, link_a, mute,
-  open_link, open_pasture, prompt, score, visit_link, your_herds,
+  aim, all_saved, copied_game, copied_link, cows_home, follow_hint, give, heading, link_a,
+  link_one_bell, link_own, mute, open_link, open_pasture, prompt, score, visit_link, your_herds,
 }
 import ./rules/game { Game }
 import ./rules/levels { levels }
 import ./rules/search { legal_moves }
 
 with test_tabs
-
-const own_link = "/?pasture=1&herd=r5.r2.r7.g6.g8&bells=5.1"
 
 test "a link's transfers are already made, and count toward the score" {
   set_time_limit(120s)
@@ -54,7 +52,7 @@ test "a reload, a new tab and the herd's plain link all keep a link's transfers"
 }
 
 test "a game on a pasture's own herd isn't acted out, and counts for that pasture" {
-  tab = open_tab("{own_link}&moves=m2.m3")
+  tab = open_tab("{link_own}&moves=m2.m3")
   expect cows_home(tab) == [4, 5] and tab.count(css(".ringing")) == 0
   expect heading(tab) == ["Pasture 1 of 12", "The Fork"] and score(tab) == ["2", "3", "2 of 5"]
   expect your_herds(tab) == []
@@ -117,7 +115,7 @@ test "a link with bad transfers is refused whole, with its reason, and changes n
 test "a game's link puts its herd first in the list, even one that's there already" {
   set_time_limit(120s)
   tab = open_link("{link_a}&moves=g1")
-  visit_link(tab, "/?pasture=7&herd=g4.r10.l6.g11.r20&bells=4&moves=g5")
+  visit_link(tab, "{link_one_bell}&moves=g5")
   expect your_herds(tab).map(tile => tile.0) == ["7. One Bell for All", "1. The Fork"]
   tab.visit("{link_a}&moves=g1")
   expect your_herds(tab).map(tile => tile.0) == ["1. The Fork", "7. One Bell for All"]

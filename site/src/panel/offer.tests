@@ -1,8 +1,8 @@
 import random
 import test_tabs { BrowserTab, css, open_blank_tab, open_tab, wait }
 import ../helpers {
-  all_saved, copied_game, give, link_a, number_in, open_link, open_pasture, open_your_herd, prompt,
-  score, visit_link, your_herds,
+  all_saved, copied_game, give, link_a, link_one_bell, number_in, open_link, open_pasture,
+  open_your_herd, prompt, score, visit_link, your_herds,
 }
 
 with test_tabs
@@ -249,7 +249,7 @@ test "however two tabs mix links with single and double presses, only a named ga
 test "taking a game back cancels a link that's being opened" {
   tab = open_link("{link_a}&moves=m1")
   send(tab, "g1")
-  tab.visit("/?pasture=7&herd=g4.r10.l6.g11.r20&bells=4")
+  tab.visit(link_one_bell)
   expect prompt(tab) == "Opening the link…"
   tab.click("Back to my game")
   wait(1s)

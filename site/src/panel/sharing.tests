@@ -1,12 +1,12 @@
 import test_tabs { css, open_tab, wait }
-import ../helpers { click_cow, copied_game, copied_link, give, link_a, open_link, score }
+import ../helpers { click_cow, copied_game, copied_link, give, link_a, link_own, open_link, score }
 
 with test_tabs
 
 test "a pasture's link gives its own herd as it starts" {
   tab = open_tab("/")
   give(tab, [(:middle, 2)])
-  expect copied_link(tab) == "/?pasture=1&herd=r5.r2.r7.g6.g8&bells=5.1"
+  expect copied_link(tab) == link_own
   expect tab.has_text(css(".toast"), "Link copied.") and tab.count(css("dialog")) == 0
 }
 
@@ -35,7 +35,7 @@ test "a game on a pasture's own herd can be sent" {
   set_time_limit(120s)
   tab = open_tab("/")
   give(tab, [(:middle, 2), (:middle, 3)])
-  expect copied_game(tab) == "/?pasture=1&herd=r5.r2.r7.g6.g8&bells=5.1&moves=m2.m3"
+  expect copied_game(tab) == "{link_own}&moves=m2.m3"
 }
 
 test "a game that came by a link is sent on in the one spelling" {

@@ -1,6 +1,5 @@
 import random
-
-const a = "pasture=1&herd=g7.g11.r2.r5.r1&bells=2.4"
+import ./samples { query_a, query_own }
 
 fn herd_of(query: Str) -> Herd {
   link = Link.read(query)
@@ -8,13 +7,13 @@ fn herd_of(query: Str) -> Herd {
 }
 
 test "a link gives each cow's farm and place, and the wearers from the biggest bell" {
-  herd = herd_of(a)
+  herd = herd_of(query_a)
   expect herd.farms == [:gentian, :gentian, :rowan, :rowan, :rowan]
   expect herd.spots == [:out(6), :out(10), :out(1), :out(4), :out(0)]
   expect herd.collars == [Collar { bell: :great, cow: 1 }, Collar { bell: :middle, cow: 3 }]
 }
 
-expect Link.to(1, levels[0].chart().herd).query() == "pasture=1&herd=r5.r2.r7.g6.g8&bells=5.1"
+expect Link.to(1, levels[0].chart().herd).query() == query_own
 
 test "every pasture has its places in reading order, and its biggest bell first" {
   chart = levels[each(0..levels.size)].chart()
@@ -30,13 +29,13 @@ test "a link may be spelled in other ways" {
       "pasture=01&herd=G7.g011.R2.r5.r1&bells=02.4",
       "from=chat&pasture=1&herd=g7%2Eg11.r2.r5.r1&bells=2.4&",
     )
-  ) == herd_of(a)
+  ) == herd_of(query_a)
 }
 
-expect is_link(a) and is_link("bells") and not is_link("") and not is_link("from=pasture")
+expect is_link(query_a) and is_link("bells") and not is_link("") and not is_link("from=pasture")
 
 fn fault_with(before: Str, after: Str) -> Fault? {
-  _ = herd_of(a.replace(before, after)) catch fault { return fault }
+  _ = herd_of(query_a.replace(before, after)) catch fault { return fault }
   none
 }
 
@@ -102,17 +101,17 @@ test "a link with anything put into it is refused, or gives a herd that has a li
   at: u8,
   extra: Text,
 ) {
-  cut = Int(at) % (a.size + 1)
-  query = "{a[..cut]}{extra}{a[cut..]}"
+  cut = Int(at) % (query_a.size + 1)
+  query = "{query_a[..cut]}{extra}{query_a[cut..]}"
   herd = herd_of(query) catch _ { return }
   expect herd_of(Link.to(Link.read(query).pasture, herd).query()) == herd
 }
 
-expect read_transfers(a) is none and is_link("moves=g1")
+expect read_transfers(query_a) is none and is_link("moves=g1")
 
 test "transfers come back from a link's text, whatever their numbers" (transfers: List<Transfer>) {
-  query = Link.read(a).query_with(transfers)
-  expect Link.read(query) == Link.read(a)
+  query = Link.read(query_a).query_with(transfers)
+  expect Link.read(query) == Link.read(query_a)
   if transfers.is_empty() {
     expect read_transfers(query) fails Fault.unreadable(:moves)
   } else {
@@ -128,7 +127,7 @@ fn meaning_of(query: Str) -> (Bool, Link?, List<Transfer>?, Fault?) {
 }
 
 test "a link means the same whichever letters are capitals, even if it's refused" (seed: u32) {
-  var rng = random.new(seed), params = "{a}&moves=g1.m2".split('&').list()
+  var rng = random.new(seed), params = "{query_a}&moves=g1.m2".split('&').list()
   for _ in 0..rng.below(3) { _ = params.remove(rng.below(params.size)) }
   for _ in 0..rng.below(3) {
     extras = ["pasture=2", "herd=l3", "herd=x", "bells", "moves=l3", "moves=", "from=chat"]

@@ -1,9 +1,8 @@
 import ./levels { levels }
 import ./link { Link, read_transfers }
 import ./puzzle { Puzzle, known_level, link_to }
+import ./samples { query_a }
 import ./search { legal_moves }
-
-const a = "pasture=1&herd=g7.g11.r2.r5.r1&bells=2.4"
 
 fn level_of(query: Str) -> Level {
   link = Link.read(query)
@@ -15,14 +14,16 @@ fn game_of(query: Str) -> Game {
 }
 
 test "a link's transfers are made in order, however they're spelled" {
-  game = game_of(each("{a}&moves=m1.g4", "moves=M01.G4&{a}", "{a}&moves=m1%2Eg004&from=chat"))
+  game = game_of(
+    each("{query_a}&moves=m1.g4", "moves=M01.G4&{query_a}", "{query_a}&moves=m1%2Eg004&from=chat")
+  )
   expect game.moves == [Collar { bell: :middle, cow: 0 }, Collar { bell: :great, cow: 3 }]
-  expect link_to(game.level).query_with(transfers_of(game)) == "{a}&moves=m1.g4"
-  expect game.level.id == a
+  expect link_to(game.level).query_with(transfers_of(game)) == "{query_a}&moves=m1.g4"
+  expect game.level.id == query_a
 }
 
 fn fault_with(moves: Str) -> Fault? {
-  _ = game_of("{a}&moves={moves}") catch fault { return fault }
+  _ = game_of("{query_a}&moves={moves}") catch fault { return fault }
   none
 }
 
@@ -59,7 +60,7 @@ type Choices = List<u8> where it.size <= 30
 test "any unfinished game comes back from its link's text" (number: u8, choices: Choices) {
   set_time_limit(120s)
   at = Int(number) % (levels.size + 1)
-  var game = Game(levels.get(at) else level_of(a))
+  var game = Game(levels.get(at) else level_of(query_a))
   for choice in choices {
     moves = legal_moves(game.herd)
     game.play(moves[Int(choice) % moves.size])
