@@ -1,5 +1,5 @@
 import test_tabs { BoundingBox, css, open_tab }
-import ./helpers { open_pasture, row, transfer, win_first_pasture }
+import ./helpers { open_pasture, play_by_mouse, row, win_first_pasture }
 
 with test_tabs
 
@@ -92,7 +92,7 @@ test "in a window of any shape, each button is in sight when Tab reaches it, in 
   tab = open_tab("/")
   tab.resize(width, height)
   open_pasture(tab, 12)
-  transfer(tab, 12, 1)
+  play_by_mouse(tab, [(12, 1)])
 
   // This is the page's first button.
   tab.focus("Turn sound off")

@@ -1,8 +1,9 @@
 // Dealing a fresh herd.
 import test_tabs { BrowserTab, css, open_tab, wait }
 import ./helpers {
-  aim, click_cow, copied_link, follow_hint, follow_hints_home, give, heading, link_a, link_one_bell,
-  link_own, mute, open_link, open_pasture, prompt, score, visit_link, win_first_pasture, your_herds,
+  aim, click_cow, copied_link, follow_hint, follow_hints_home, heading, link_a, link_one_bell,
+  link_own, mute, open_link, open_pasture, play_by_keys, prompt, score, visit_link,
+  win_first_pasture, your_herds,
 }
 
 with test_tabs
@@ -56,7 +57,7 @@ test "five herds running on each pasture are settled, and open the same in anoth
 test "an unplayed deal outlasts a reload, and is listed once it's played" {
   set_time_limit(120s)
   tab = open_link(link_a)
-  give(tab, [(:great, 1)])
+  play_by_keys(tab, [(:great, 1)])
   open_pasture(tab, 2)
   tab.reload()
   expect heading(tab) == ["Pasture 2 of 12", "Great and Little"]
@@ -93,12 +94,12 @@ type Deed = transfer | undo | restart | visit_elsewhere
 test "moving or going elsewhere cancels a deal" {
   set_time_limit(120s)
   tab = open_tab("/")
-  give(tab, [(:middle, 2)])
+  play_by_keys(tab, [(:middle, 2)])
   tab.click("Fresh herd")
   expect prompt(tab) == "Dealing a fresh herd…"
   deed = Deed.all[each(0..Deed.all.size)]
   match deed {
-    :transfer => give(tab, [(:middle, 3)])
+    :transfer => play_by_keys(tab, [(:middle, 3)])
     :undo => tab.press("z")
     :restart => tab.press("r")
     :visit_elsewhere => open_pasture(tab, 2)

@@ -2,7 +2,7 @@
 import random
 import test_tabs { BrowserTab, css, open_tab, wait }
 import ./helpers {
-  give, link_a, mute, number_in, open_link, open_pasture, open_your_herd, prompt, score,
+  link_a, mute, number_in, open_link, open_pasture, open_your_herd, play_by_keys, prompt, score,
   take_suggestion,
 }
 import ./rules/advice { plan_for }
@@ -26,7 +26,7 @@ test "a promised way outlasts a reload, a visit elsewhere and a hint that finds 
   set_time_limit(10m)
   tab = open_link(crowded)
   mute(tab)
-  give(tab, [(:little, 2)])
+  play_by_keys(tab, [(:little, 2)])
   expect hint(tab) == 14 and prompt(tab).starts_with("Pick Gretl (7) for the middle bell.")
   take_suggestion(tab)
 
@@ -37,7 +37,7 @@ test "a promised way outlasts a reload, a visit elsewhere and a hint that finds 
   expect hint(tab) == 13
 
   tab.press("escape")
-  give(tab, [(:great, 1)])
+  play_by_keys(tab, [(:great, 1)])
   expect hint(tab) is none and prompt(tab).starts_with("No way home was found")
   tab.click("Undo")
   expect hint(tab) == 13
@@ -57,7 +57,7 @@ test "a promised way outlasts a reload, a visit elsewhere and a hint that finds 
 test "a promised way gives place to a shorter one, and to the number to aim at from the start" {
   set_time_limit(120s)
   tab = open_link(link_a)
-  give(tab, [(:middle, 1), (:great, 4)])
+  play_by_keys(tab, [(:middle, 1), (:great, 4)])
   expect hint(tab) == 3
   tab.click("Undo")
   expect hint(tab) == 3
@@ -70,7 +70,7 @@ test "a promised way outlasts an Undo when nothing can be saved" {
   tab = open_tab("/")
   open_pasture(tab, 7)
   tab.set_storage_full(true)
-  give(tab, [(:great, 4), (:great, 1)])
+  play_by_keys(tab, [(:great, 4), (:great, 1)])
   expect hint(tab) == 6
   tab.click("Undo")
   expect hint(tab) == 7
@@ -100,7 +100,7 @@ const deeds: List<Deed> = [
 const poor_start: List<Collar> = [Collar { bell: :great, cow: 3 }, Collar { bell: :great, cow: 0 }]
 
 fn make(tab: BrowserTab, edit game: Game, move: Collar) {
-  give(tab, [(move.bell, move.cow + 1)])
+  play_by_keys(tab, [(move.bell, move.cow + 1)])
   game.play(move)
 }
 

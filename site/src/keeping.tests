@@ -3,8 +3,8 @@ import json
 import random
 import test_tabs { css, open_tab, wait }
 import ./helpers {
-  copied_link, follow_hint, give, heading, link_a, link_one_bell, link_own, mute, open_link,
-  open_pasture, open_your_herd, score, visit_link, your_herds,
+  copied_link, follow_hint, heading, link_a, link_one_bell, link_own, mute, open_link, open_pasture,
+  open_your_herd, play_by_keys, score, visit_link, your_herds,
 }
 import ./rules/deal { deal }
 import ./rules/herdbook { Herdbook }
@@ -16,9 +16,9 @@ const link_b = link_a.replace("2.4", "4.2")
 test "a link resumes a finished game, and the list starts it again, as it does a pasture's" {
   set_time_limit(120s)
   tab = open_tab("/")
-  give(tab, [(:middle, 2)])
+  play_by_keys(tab, [(:middle, 2)])
   visit_link(tab, link_a)
-  give(tab, [(:middle, 1), (:great, 4), (:great, 2), (:great, 4), (:middle, 3)])
+  play_by_keys(tab, [(:middle, 1), (:great, 4), (:great, 2), (:great, 4), (:middle, 3)])
   expect score(tab) == ["5", "4", "5 of 5"] and tab.count(css(".homecoming .earned")) == 2
   expect your_herds(tab) == [("1. The Fork, Your best: 5", 2)]
 
@@ -37,20 +37,20 @@ test "herds are listed by their latest transfer, even one that's been undone" {
   (tab, other) = (open_link(link_a), open_link(link_one_bell))
   fork: (Text, Int) = ("1. The Fork", 0)
   one_bell: (Text, Int) = ("7. One Bell for All", 0)
-  give(tab, [(:great, 1)])
-  give(other, [(:great, 5)])
+  play_by_keys(tab, [(:great, 1)])
+  play_by_keys(other, [(:great, 5)])
   expect your_herds(tab) == [one_bell, fork]
 
   for key in ["r", "z", "z"] { tab.press(key) }
   open_your_herd(tab, 2)
   expect score(tab) == ["0", "4", "0 of 5"] and your_herds(tab) == [one_bell, fork]
-  give(tab, [(:great, 1)])
+  play_by_keys(tab, [(:great, 1)])
   expect your_herds(other) == [fork, one_bell]
 }
 
 test "a herd's tile shows its own cows, and is the only one that's marked as on show" {
   tab = open_link(link_a)
-  give(tab, [(:great, 1)])
+  play_by_keys(tab, [(:great, 1)])
   tab.click("Pastures")
   expect tab.count(css("[aria-current]")) == 1 and tab.count(css(".your-herds [aria-current]")) == 1
   for (farm, at) in [("rowan", "280,265"), ("gentian", "520,404"), ("gentian", "440,542")] {
@@ -83,7 +83,7 @@ test "today's save keeps all that it has while another herd is opened and played
     + `"best":{"fork":4},"erased":{"fork":[],"descent":[{"bell":"little","cow":0}]}}`
   tab.store(:local, "who-wears-the-bell", saved)
   visit_link(tab, link_a)
-  give(tab, [(:great, 1), (:great, 2)])
+  play_by_keys(tab, [(:great, 1), (:great, 2)])
 
   open_pasture(tab, 1)
   expect score(tab) == ["1", "3", "0 of 5"]
@@ -98,7 +98,7 @@ test "a linked herd can be played when nothing can be saved" {
   tab = open_tab(link_a)
   tab.set_storage_full(true)
   wait(1s)
-  give(tab, [(:great, 1), (:great, 2)])
+  play_by_keys(tab, [(:great, 1), (:great, 2)])
   expect score(tab) == ["2", "4", "3 of 5"]
 }
 

@@ -1,8 +1,8 @@
 // Opening a herd by its link.
 import test_tabs { BrowserTab, css, open_tab, wait }
 import ./helpers {
-  aim, all_saved, cows_home, follow_hints_home, give, heading, link_a, link_one_bell, link_own,
-  open_link, open_pasture, prompt, score, visit_link, your_herds,
+  aim, all_saved, cows_home, follow_hints_home, heading, link_a, link_one_bell, link_own, open_link,
+  open_pasture, play_by_keys, prompt, score, visit_link, your_herds,
 }
 
 with test_tabs
@@ -22,9 +22,9 @@ test "a link opens its herd, which is played like any other" {
   expect aim(tab) == "Fewest possible" and score(tab) == ["0", "4", "0 of 5"]
   expect your_herds(tab) == []
 
-  give(tab, [(:great, 1), (:great, 2)])
+  play_by_keys(tab, [(:great, 1), (:great, 2)])
   expect cows_home(tab) == [1, 2, 4]
-  give(tab, [(:great, 3), (:great, 1)])
+  play_by_keys(tab, [(:great, 3), (:great, 1)])
   expect card(tab)
     == ["A perfect descent", "Everyone is home in 4 transfers. It can't be done in fewer."]
   expect tab.count(css(".homecoming .earned")) == 3
@@ -42,7 +42,7 @@ test "one bell brings a linked herd home in seven, by hand or by hints" {
   if each(false, true) {
     follow_hints_home(tab)
   } else {
-    give(tab, [5, 3, 1, 4, 2, 5, 2].map(number => (:great, number)))
+    play_by_keys(tab, [5, 3, 1, 4, 2, 5, 2].map(number => (:great, number)))
   }
 
   expect score(tab) == ["7", "7", "5 of 5"]
@@ -58,7 +58,9 @@ test "a herd that's too hard to settle has a best known, which hints match and a
   expect tab.count(css(".homecoming .earned")) == 3
 
   tab.click("Play again")
-  give(tab, [(:little, 5), (:middle, 6), (:great, 9), (:great, 12), (:middle, 10), (:great, 11)])
+  play_by_keys(tab, [
+    (:little, 5), (:middle, 6), (:great, 9), (:great, 12), (:middle, 10), (:great, 11),
+  ])
   expect card(tab)[1] == "Everyone is home in 6 transfers. You beat the best known, which is 7."
   expect tab.count(css(".homecoming .earned")) == 3
   tab.reload()
@@ -68,10 +70,10 @@ test "a herd that's too hard to settle has a best known, which hints match and a
 
 test "a link that spells out a pasture's own herd shares that pasture's game" {
   tab = open_tab("/")
-  give(tab, [(:middle, 2)])
+  play_by_keys(tab, [(:middle, 2)])
   other = open_link(link_own)
   expect heading(other) == ["Pasture 1 of 12", "The Fork"] and score(other) == ["1", "3", "0 of 5"]
-  give(other, [(:middle, 3)])
+  play_by_keys(other, [(:middle, 3)])
   expect score(tab) == ["2", "3", "2 of 5"] and score(other) == score(tab)
   expect your_herds(other) == []
 }
@@ -113,7 +115,7 @@ test "a bad link is refused with its reason, and changes nothing" {
   set_time_limit(5m)
   tab = open_tab("/")
   open_pasture(tab, 2)
-  give(tab, [(:great, 2)])
+  play_by_keys(tab, [(:great, 2)])
   before = all_saved(tab)
   for (link, reason) in refusals {
     visit_link(tab, link)
@@ -139,7 +141,7 @@ test "a reload stays on a linked herd, and doesn't go back to it once it's been 
   tab.reload()
   expect heading(tab).size == 3 and score(tab) == ["0", "4", "0 of 5"]
 
-  give(tab, [(:great, 1)])
+  play_by_keys(tab, [(:great, 1)])
   expect score(open_tab("/")) == ["1", "4", "0 of 5"]
   open_pasture(tab, 2)
   tab.reload()
@@ -152,7 +154,7 @@ test "a move or a visit elsewhere cancels a link that's being opened" {
   tab = open_tab(link_a)
   expect prompt(tab) == "Opening the link…"
   is_moving = each(false, true)
-  if is_moving { give(tab, [(:middle, 2)]) } else { open_pasture(tab, 2) }
+  if is_moving { play_by_keys(tab, [(:middle, 2)]) } else { open_pasture(tab, 2) }
   for _ in 0..2 {
     wait(1s)
     expect heading(tab).size == 2 and prompt(tab) == "Pick a cow who wears a bell."
@@ -163,7 +165,7 @@ test "a move or a visit elsewhere cancels a link that's being opened" {
 
 test "a saved herd that's been damaged is passed over, and its link still opens its game" {
   tab = open_link(link_a)
-  give(tab, [(:great, 1)])
+  play_by_keys(tab, [(:great, 1)])
   key = "who-wears-the-bell.herds"
   tab.store(:local, key, (tab.stored(:local, key) else "").replace("great", "little"))
   expect score(open_tab("/")) == ["0", "3", "0 of 5"]

@@ -1,7 +1,7 @@
 // What has to be large enough on a phone that's 360 px wide.
 import json
 import test_tabs { BoundingBox, BrowserTab, css, open_tab, wait }
-import ./helpers { click_cow, give, link_a, open_pasture, transfer, visit_link }
+import ./helpers { click_cow, link_a, open_pasture, play_by_keys, play_by_mouse, visit_link }
 import ./rules/game { Game }
 import ./rules/levels { levels }
 import ./rules/progress { Progress }
@@ -16,7 +16,7 @@ const least_target = 24.0
 test "the queues on The Great Descent can be read without scrolling" {
   set_time_limit(120s)
   tab = open_phone(700, 12)
-  for (from, to) in [(12, 1), (9, 6), (8, 9)] { transfer(tab, from, to) }
+  play_by_mouse(tab, [(12, 1), (9, 6), (8, 9)])
   expect legible(tab, ".signpost .tag text, .queue li span", 700) == ["11", "2", "10"]
   expect legible(tab, ".queue[aria-label='Left bridge'] li span", 700) == ["11"]
   expect legible(tab, ".queue[aria-label='Right bridge'] li span", 700) == ["2", "10"]
@@ -33,7 +33,7 @@ test "a queue beside the map follows the preview, as its signpost does" {
 test "each cow in Larch's full barn has a target of her own" {
   set_time_limit(120s)
   tab = open_phone(700, 12)
-  for (from, to) in [(12, 1), (9, 6), (8, 9), (9, 12)] { transfer(tab, from, to) }
+  play_by_mouse(tab, [(12, 1), (9, 6), (8, 9), (9, 12)])
   expect tab.texts(css(".home.farm-larch .indoors .tag")) == ["1", "5", "6", "9"]
   expect_targets(tab.bounding_boxes(css(".home.farm-larch .indoors .target")), 4)
 }
@@ -86,7 +86,7 @@ test "a linked herd's card, its tile and a refusal all fit" {
   window = BoundingBox { x: 0.0, y: 0.0, width: 360.0, height: 512.0 }
   tab = open_phone(512, 1)
   visit_link(tab, link_a)
-  give(tab, [(:great, 1), (:great, 2), (:great, 3), (:great, 1)])
+  play_by_keys(tab, [(:great, 1), (:great, 2), (:great, 3), (:great, 1)])
   card = tab.bounding_box(css(".homecoming"))
   expect tab.bounding_boxes(css(".homecoming button")).count(box => is_inside(box, card)) == 3
   expect not tab.overflows_horizontally(css("html, .sharing button"))

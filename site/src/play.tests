@@ -1,5 +1,7 @@
 import test_tabs { css, open_tab, wait }
-import ./helpers { click_cow, number_in, open_pasture, prompt, score, take_suggestion, transfer }
+import ./helpers {
+  click_cow, number_in, open_pasture, play_by_mouse, prompt, score, take_suggestion,
+}
 
 with test_tabs
 
@@ -52,10 +54,10 @@ test "clicks do nothing while the herd is walking" {
 
 test "three transfers bring the first herd home" {
   tab = open_tab("/")
-  for (from, to) in [(1, 2), (2, 3)] { transfer(tab, from, to) }
+  play_by_mouse(tab, [(1, 2), (2, 3)])
   expect score(tab) == ["2", "3", "2 of 5"]
   expect tab.texts(css("#doing-5")) == ["is home with the great bell"]
-  transfer(tab, 5, 1)
+  play_by_mouse(tab, [(5, 1)])
   expect score(tab) == ["3", "3", "5 of 5"]
   expect prompt(tab) == "Everyone is home."
 }
@@ -65,13 +67,13 @@ test "Undo takes back one move, and Restart takes back all" {
   tab = open_tab("/")
   expect tab.is_disabled("Undo") and tab.is_disabled("Restart")
   at_start = tab.screen()
-  transfer(tab, 1, 2)
+  play_by_mouse(tab, [(1, 2)])
   after_one = tab.screen()
-  transfer(tab, 2, 3)
+  play_by_mouse(tab, [(2, 3)])
   if each(false, true) { tab.click("Undo") } else { tab.press("z") }
   wait(1s)
   expect tab.screen() == after_one
-  transfer(tab, 2, 3)
+  play_by_mouse(tab, [(2, 3)])
   tab.click("Restart")
   wait(1s)
   expect tab.screen() == at_start.replace("[Undo, disabled]", "[Undo]")
@@ -96,7 +98,7 @@ test "Escape puts the bell back" {
 
 test "a game survives a reload, even in the middle of a walk, and can still be undone" {
   tab = open_tab("/")
-  transfer(tab, 1, 2)
+  play_by_mouse(tab, [(1, 2)])
   for number in [2, 3] { click_cow(tab, number) }
   tab.reload()
   expect score(tab) == ["2", "3", "2 of 5"]
@@ -120,7 +122,7 @@ test "a save that makes no sense gives a fresh game" {
 test "the game goes on when nothing can be saved" {
   tab = open_tab("/")
   tab.set_storage_full(true)
-  for (from, to) in [(1, 2), (2, 3)] { transfer(tab, from, to) }
+  play_by_mouse(tab, [(1, 2), (2, 3)])
   expect score(tab) == ["2", "3", "2 of 5"]
 }
 
@@ -138,7 +140,7 @@ test "after a poor start, hints lead home in as many transfers as they promise" 
   set_time_limit(120s)
   tab = open_tab("/")
   open_pasture(tab, 3)
-  transfer(tab, 2, 6)
+  play_by_mouse(tab, [(2, 6)])
   tab.click("Hint")
   promised = number_in(prompt(tab)) else panic("there's no hint")
   for _ in 0..promised {
@@ -152,12 +154,12 @@ test "after a poor start, hints lead home in as many transfers as they promise" 
 test "a hint belongs to the game on show, though another pasture's began with the same move" {
   set_time_limit(120s)
   tab = open_tab("/")
-  transfer(tab, 5, 2)
+  play_by_mouse(tab, [(5, 2)])
   tab.click("Hint")
   expect prompt(tab).ends_with("for the great bell. All can be home in 3 more transfers.")
 
   open_pasture(tab, 2)
-  transfer(tab, 1, 2)
+  play_by_mouse(tab, [(1, 2)])
   tab.click("Hint")
   expect prompt(tab) == "Pick Cilli (3) for the little bell. All can be home in 4 more transfers."
 }
@@ -167,7 +169,7 @@ test "each hint that's followed promises one transfer fewer, and the last gets e
   set_time_limit(5m)
   tab = open_tab("/")
   open_pasture(tab, 12)
-  for (from, to) in [(9, 6), (6, 11)] { transfer(tab, from, to) }
+  play_by_mouse(tab, [(9, 6), (6, 11)])
 
   var hints = List<Text>()
   for left in reverse 1..=7 {
@@ -186,7 +188,7 @@ test "when the herd is jammed, the hint says to undo, and that helps" {
   set_time_limit(120s)
   tab = open_tab("/")
   open_pasture(tab, 12)
-  for (from, to) in [(12, 4), (4, 10), (8, 6), (10, 5)] { transfer(tab, from, to) }
+  play_by_mouse(tab, [(12, 4), (4, 10), (8, 6), (10, 5)])
   tab.click("Hint")
   expect prompt(tab) == "No way home was found from here. Try undoing a move."
   tab.click("Undo")

@@ -2,8 +2,8 @@
 import random
 import test_tabs { css, open_tab, wait }
 import ./helpers {
-  click_cow, cows_home, follow_hint, give, hold, link_a, mute, open_link, open_pasture, prompt,
-  score, transfer, win_first_pasture,
+  click_cow, cows_home, follow_hint, hold, link_a, mute, open_link, open_pasture, play_by_keys,
+  play_by_mouse, prompt, score, win_first_pasture,
 }
 
 with test_tabs
@@ -12,7 +12,7 @@ test "Undo gives back a game that R erased, even after a visit elsewhere and a r
   set_time_limit(120s)
   tab = open_tab("/")
   open_pasture(tab, 12)
-  for (from, to) in [(12, 1), (9, 6), (8, 9)] { transfer(tab, from, to) }
+  play_by_mouse(tab, [(12, 1), (9, 6), (8, 9)])
   expect score(tab) == ["3", "6", "4 of 12"]
   for _ in 0..2 { tab.press("r") }
   expect score(tab) == ["0", "6", "0 of 12"] and tab.is_enabled("Undo")
@@ -28,9 +28,9 @@ test "Undo gives back a game that R erased, even after a visit elsewhere and a r
 test "a transfer ends the erased game, and Play again can be undone as Restart can" {
   set_time_limit(120s)
   tab = open_tab("/")
-  for (from, to) in [(1, 2), (2, 3)] { transfer(tab, from, to) }
+  play_by_mouse(tab, [(1, 2), (2, 3)])
   tab.click("Restart")
-  transfer(tab, 5, 4)
+  play_by_mouse(tab, [(5, 4)])
   tab.click("Undo")
   expect score(tab)[0] == "0" and tab.is_disabled("Undo")
 
@@ -53,7 +53,7 @@ test "Restart with no moves made leaves even the bell that's held, and the save"
 test "Restart can be undone when nothing can be saved" {
   tab = open_tab("/")
   tab.set_storage_full(true)
-  for (from, to) in [(1, 2), (2, 3)] { transfer(tab, from, to) }
+  play_by_mouse(tab, [(1, 2), (2, 3)])
   for key in ["r", "z"] { tab.press(key) }
   expect score(tab) == ["2", "3", "2 of 5"]
 }
@@ -139,7 +139,7 @@ test "whatever two tabs do, a game that's erased can be had back until the next 
 test "a held Z is one Undo, though quick clicks on the button are one each" {
   set_time_limit(120s)
   tab = open_link(link_a)
-  give(tab, [(:great, 1), (:great, 2), (:great, 3)])
+  play_by_keys(tab, [(:great, 1), (:great, 2), (:great, 3)])
   tab.click("Restart")
   for left in ["3", "2"] {
     hold(tab, "z")

@@ -2,8 +2,8 @@
 import random
 import test_tabs { BrowserTab, css, open_tab, wait }
 import ./helpers {
-  aim, all_saved, copied_game, copied_link, cows_home, follow_hint, give, heading, link_a,
-  link_one_bell, link_own, mute, open_link, open_pasture, prompt, score, visit_link, your_herds,
+  aim, all_saved, copied_game, copied_link, cows_home, follow_hint, heading, link_a, link_one_bell,
+  link_own, mute, open_link, open_pasture, play_by_keys, prompt, score, visit_link, your_herds,
 }
 import ./rules/game { Game }
 import ./rules/levels { levels }
@@ -21,9 +21,9 @@ test "a link's transfers are already made, and count toward the score" {
     == ["is home with the great bell", "is home with the middle bell"]
   expect your_herds(tab) == [("1. The Fork", 0)]
 
-  give(tab, [(:great, 3)])
+  play_by_keys(tab, [(:great, 3)])
   expect prompt(tab) == "Pick a cow who wears a bell."
-  give(tab, [(:great, 1)])
+  play_by_keys(tab, [(:great, 1)])
   expect score(tab) == ["4", "4", "5 of 5"] and tab.count(css(".homecoming .earned")) == 3
   expect your_herds(tab) == [("1. The Fork, Your best: 4", 3)]
 }
@@ -56,7 +56,7 @@ test "a game on a pasture's own herd isn't acted out, and counts for that pastur
   expect cows_home(tab) == [4, 5] and tab.count(css(".ringing")) == 0
   expect heading(tab) == ["Pasture 1 of 12", "The Fork"] and score(tab) == ["2", "3", "2 of 5"]
   expect your_herds(tab) == []
-  give(tab, [(:great, 1)])
+  play_by_keys(tab, [(:great, 1)])
   tab.click("Pastures")
   expect tab.texts(css(".total")) == ["3 of 36 edelweiss"]
 }
@@ -97,7 +97,7 @@ test "a link with bad transfers is refused whole, with its reason, and changes n
   set_time_limit(5m)
   tab = open_tab("/")
   open_pasture(tab, 2)
-  give(tab, [(:great, 2)])
+  play_by_keys(tab, [(:great, 2)])
   before = all_saved(tab)
   for (moves, reason) in refusals {
     visit_link(tab, "{link_a}&moves={moves}")
@@ -124,7 +124,7 @@ test "a game's link puts its herd first in the list, even one that's there alrea
 test "a move cancels a game's link that's being opened, and none of it is kept" {
   tab = open_tab("{link_a}&moves=g1.g2")
   expect prompt(tab) == "Opening the link…"
-  give(tab, [(:middle, 2)])
+  play_by_keys(tab, [(:middle, 2)])
   expect score(tab) == ["1", "3", "0 of 5"] and your_herds(tab) == []
   expect score(open_link(link_a)) == ["0", "4", "0 of 5"]
 }
@@ -149,7 +149,7 @@ test "on any pasture, a friend has every cow and bell just where the sender had 
     moves = legal_moves(game.herd)
     move = moves[rng.below(moves.size)]
     game.play(move)
-    give(tab, [(move.bell, move.cow + 1)])
+    play_by_keys(tab, [(move.bell, move.cow + 1)])
   }
 
   expect position(open_link(copied_game(tab), browser: "friend")) == position(tab)

@@ -1,5 +1,5 @@
 import test_tabs { css, open_tab, wait }
-import ../helpers { click_cow, open_pasture, score, transfer, win_first_pasture }
+import ../helpers { click_cow, open_pasture, play_by_mouse, score, win_first_pasture }
 
 with test_tabs
 
@@ -15,7 +15,7 @@ test "a game in par earns three edelweiss, and leads on to the next pasture" {
 test "a longer game earns fewer, once the last cow has been seen home" {
   set_time_limit(120s)
   tab = open_tab("/")
-  for (from, to) in [(1, 2), (2, 3), (5, 4), (4, 2)] { transfer(tab, from, to) }
+  play_by_mouse(tab, [(1, 2), (2, 3), (5, 4), (4, 2)])
   for number in [3, 1] { click_cow(tab, number) }
   expect not tab.is_visible("Play again")
   wait(3s)
@@ -29,10 +29,7 @@ test "the last pasture leads back to the list" {
   set_time_limit(120s)
   tab = open_tab("/")
   open_pasture(tab, 12)
-  for (from, to) in [(12, 1), (9, 6), (8, 9), (9, 12), (6, 10), (12, 11)] {
-    transfer(tab, from, to)
-  }
-
+  play_by_mouse(tab, [(12, 1), (9, 6), (8, 9), (9, 12), (6, 10), (12, 11)])
   tab.click("See all pastures")
   expect tab.texts(css("#pasture-12 small")) == ["Your best: 6"]
 }

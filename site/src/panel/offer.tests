@@ -1,8 +1,8 @@
 import random
 import test_tabs { BrowserTab, css, open_blank_tab, open_tab, wait }
 import ../helpers {
-  all_saved, copied_game, give, link_a, link_one_bell, number_in, open_link, open_pasture,
-  open_your_herd, prompt, score, visit_link, your_herds,
+  all_saved, copied_game, link_a, link_one_bell, number_in, open_link, open_pasture, open_your_herd,
+  play_by_keys, prompt, score, visit_link, your_herds,
 }
 
 with test_tabs
@@ -14,12 +14,12 @@ fn send(tab: BrowserTab, moves: Str) { visit_link(tab, "{link_a}&moves={moves}")
 test "a game that a link replaces can be had back, after a move, a visit elsewhere and a reload" {
   set_time_limit(120s)
   tab = open_link(link_a)
-  give(tab, [(:middle, 1), (:great, 4), (:great, 2)])
+  play_by_keys(tab, [(:middle, 1), (:great, 4), (:great, 2)])
   send(tab, "g1.g2")
   expect prompt(tab) == "2 transfers came with the link. Your game was set aside."
   expect score(tab) == ["2", "4", "3 of 5"]
 
-  give(tab, [(:great, 3)])
+  play_by_keys(tab, [(:great, 3)])
   open_pasture(tab, 1)
   expect offer(tab) == []
   open_your_herd(tab, 1)
@@ -55,7 +55,7 @@ test "each of several links' games is offered in turn, and can be forgotten" {
 test "a finished game keeps its best, and is set aside even if it was erased" {
   set_time_limit(120s)
   tab = open_link("{link_a}&moves=g1.g2.g3")
-  give(tab, [(:great, 1)])
+  play_by_keys(tab, [(:great, 1)])
   if each(false, true) { tab.click("Play again") }
   send(tab, "m1")
   expect score(tab)[0] == "1" and your_herds(tab) == [("1. The Fork, Your best: 4", 3)]
@@ -105,9 +105,9 @@ fn with_two_set_aside(pointer: Pointer) -> BrowserTab {
   }
 
   visit_link(tab, link_a)
-  give(tab, [(:middle, 1)])
+  play_by_keys(tab, [(:middle, 1)])
   send(tab, "g1.g2")
-  give(tab, [(:great, 3)])
+  play_by_keys(tab, [(:great, 3)])
   send(tab, "g3")
   expect offered(tab) == 3
   tab
@@ -167,9 +167,9 @@ test "a double press forgets only the game that was named" {
 test "taking a game back sets aside the one on show, or the one that Restart erased" {
   set_time_limit(120s)
   tab = open_link(link_a)
-  give(tab, [(:middle, 1)])
+  play_by_keys(tab, [(:middle, 1)])
   send(tab, "g1")
-  give(tab, [(:great, 2), (:great, 3)])
+  play_by_keys(tab, [(:great, 2), (:great, 3)])
   if each(false, true) { tab.click("Restart") }
   tab.click("Back to my game")
   for _ in 0..2 {
@@ -179,14 +179,14 @@ test "taking a game back sets aside the one on show, or the one that Restart era
 
   tab.click("Back to my game")
   expect on_show(tab) == "g1.g2.g3"
-  give(tab, [(:great, 1)])
+  play_by_keys(tab, [(:great, 1)])
   expect score(tab) == ["4", "4", "5 of 5"]
 }
 
 test "taking back a game that goes on from the one on show sets nothing aside" {
   set_time_limit(120s)
   tab = open_link(link_a)
-  give(tab, [(:great, 1), (:great, 2)])
+  play_by_keys(tab, [(:great, 1), (:great, 2)])
   send(tab, "g1")
   tab.click("Back to my game")
   expect on_show(tab) == "g1.g2" and offered(tab) is none

@@ -1,14 +1,14 @@
 import random
 import test_tabs { css, open_tab, wait }
 import ../helpers {
-  click_cow, follow_hint, mute, open_pasture, prompt, score, transfer, win_first_pasture,
+  click_cow, follow_hint, mute, open_pasture, play_by_mouse, prompt, score, win_first_pasture,
 }
 
 with test_tabs
 
 test "each pasture keeps its own game" {
   tab = open_tab("/")
-  transfer(tab, 1, 2)
+  play_by_mouse(tab, [(1, 2)])
   open_pasture(tab, 12)
   tab.reload()
   expect tab.is_visible("The Great Descent") and score(tab) == ["0", "6", "0 of 12"]
@@ -31,9 +31,9 @@ test "a best score is listed, and outlasts another tab's moves" {
   (tab, other) = (open_tab("/"), open_tab("/"))
   open_pasture(other, 2)
   win_first_pasture(tab)
-  transfer(other, 1, 4)
+  play_by_mouse(other, [(1, 4)])
   open_pasture(other, 1)
-  transfer(other, 1, 4)
+  play_by_mouse(other, [(1, 4)])
   other.click("Pastures")
   expect other.texts(css(".total")) == ["3 of 36 edelweiss"]
   expect other.texts(css(".result small")) == ["Your best: 3"]
@@ -50,7 +50,7 @@ test "a finished pasture opens at its start" {
 test "Undo in a tab that was left open takes back one move, and not the other tab's whole game" {
   set_time_limit(120s)
   (tab, other) = (open_tab("/"), open_tab("/"))
-  for (from, to) in [(1, 2), (2, 3)] { transfer(tab, from, to) }
+  play_by_mouse(tab, [(1, 2), (2, 3)])
   other.press("z")
   tab.reload()
   expect score(tab) == ["1", "3", "0 of 5"]
@@ -60,12 +60,12 @@ test "a reloaded tab returns to its own pasture, and a new tab opens the one sav
   set_time_limit(120s)
   (tab, other) = (open_tab("/"), open_tab("/"))
   open_pasture(tab, 12)
-  transfer(other, 1, 2)
+  play_by_mouse(other, [(1, 2)])
   for reloaded in [tab, other] { reloaded.reload() }
   expect tab.is_visible("Pasture 12 of 12") and score(tab)[0] == "0"
   expect other.is_visible("Pasture 1 of 12") and score(other)[0] == "1"
 
-  transfer(other, 2, 3)
+  play_by_mouse(other, [(2, 3)])
   newest = open_tab("/")
   expect newest.is_visible("Pasture 1 of 12") and score(newest)[0] == "2"
 }

@@ -1,6 +1,6 @@
 import random
 import test_tabs { css, open_tab, wait }
-import ../helpers { click_cow, open_pasture, prompt, row, transfer }
+import ../helpers { click_cow, open_pasture, play_by_mouse, prompt, row }
 import ../rules/levels { levels }
 
 test "the signpost lists who is waiting, and the first of them crosses first" with test_tabs {
@@ -9,7 +9,7 @@ test "the signpost lists who is waiting, and the first of them crosses first" wi
 
   // Cows 5 and 6 start beside the bridge, but only 5's shortest way to the bell is over it.
   expect tab.texts(css(".signpost text")) == ["Lowest first", "5", "only for now"]
-  transfer(tab, 1, 2)
+  play_by_mouse(tab, [(1, 2)])
   expect tab.texts(css(".signpost .tag")) == ["6", "7"]
 
   for number in [7, 4] { click_cow(tab, number) }
@@ -64,7 +64,7 @@ test "every bridge has a signpost" with test_tabs {
 test "a signpost's queue reads from left to right" with test_tabs {
   tab = open_tab("/")
   open_pasture(tab, 4)
-  transfer(tab, 1, 2)
+  play_by_mouse(tab, [(1, 2)])
   first = tab.bounding_box(css(".signpost .tag", text: "6"))
   second = tab.bounding_box(css(".signpost .tag", text: "7"))
   expect first.x + first.width <= second.x
