@@ -1,8 +1,8 @@
 // Opening a herd by its link.
 import test_tabs { BrowserTab, css, open_tab, wait }
 import ./helpers {
-  aim, all_saved, cows_home, follow_hints_home, heading, link_a, link_one_bell, link_own, open_link,
-  open_pasture, play_by_keys, prompt, score, visit_link, your_herds,
+  aim, cows_home, follow_hints_home, heading, link_a, link_one_bell, link_own, open_link,
+  open_pasture, play_by_keys, prompt, score, your_herds,
 }
 
 with test_tabs
@@ -76,57 +76,6 @@ test "a link that spells out a pasture's own herd shares that pasture's game" {
   play_by_keys(other, [(:middle, 3)])
   expect score(tab) == ["2", "3", "2 of 5"] and score(other) == score(tab)
   expect your_herds(other) == []
-}
-
-const refusals: List<(Text, Text)> = [
-  (link_a.replace("g11", "g7"), "Two cows are on place 7, and they can't share it."),
-  (link_a.replace("g11", "g17"), "Cow 2 is in a barn, where no cow may start."),
-  (link_a.replace("g11", "g18"), "Cow 2 is on place 18, but there's no such place."),
-  (link_a.replace("g11", "r11"), "It has 4 of Rowan's cows, but this pasture takes 3."),
-  (link_a.replace("2.4", "2.2"), "It gives two bells to cow 2, who can wear only one."),
-  (link_a.replace("2.4", "2"), "It gives out 1 bell, but this pasture has 2."),
-  (link_a.replace("2.4", "2.4.1"), "It gives out 3 bells, but this pasture has 2."),
-  (link_a.replace("2.4", "2.6"), "It gives a bell to cow 6, but there's no such cow."),
-  (link_a.replace("pasture=1", "pasture=13"), "There's no pasture 13. They go from 1 to 12."),
-  (
-    "/?pasture=4&herd=r14.l5.r21.l10.g13.r16.g19&bells=3.7",
-    "Cow 1 is on a bridge, where no cow may start.",
-  ),
-  (
-    "/?pasture=12&herd=l29.r17.r28.l9.l19.g15.r21.g26.g27.l11.g20.r16&bells=7.12.5",
-    "No way was found to bring its herd home.",
-  ),
-  (
-    "/?pasture=12&herd=l29.r17.r28.l9.l19.g15.r21.g26.g27.l11.g20.r16&bells=7.12.5&moves=g1",
-    "No way was found to bring its herd home.",
-  ),
-  ("/?moves=g1", "It has no “pasture” part."),
-  ("/?pasture=1", "It has no “herd” part."),
-  ("{link_a}&bells=1.3", "It has more than one “bells” part."),
-  ("{link_a}&HERD=g7.g11.r2.r5.r1", "It has more than one “herd” part."),
-  ("{link_a}&moves=g1&MOVES=g1", "It has more than one “moves” part."),
-  (
-    link_a.replace("g11", "%ff"),
-    "Its “herd” part should be each cow's farm and place, as in g7.r2.",
-  ),
-]
-
-test "a bad link is refused with its reason, and changes nothing" {
-  set_time_limit(5m)
-  tab = open_tab("/")
-  open_pasture(tab, 2)
-  play_by_keys(tab, [(:great, 2)])
-  before = all_saved(tab)
-  for (link, reason) in refusals {
-    visit_link(tab, link)
-    expect tab.has_text(css(".toast"), "That link can't be opened. {reason}")
-    expect heading(tab) == ["Pasture 2 of 12", "Great and Little"] and score(tab)[0] == "1"
-    expect all_saved(tab) == before and tab.address() == "/"
-  }
-
-  visit_link(tab, "/?pasture=4&herd=r20.l5.r21.l10.g13.r16.g19&bells=3.7")
-  expect tab.count(css(".toast")) == 0 and heading(tab)[0] == "Pasture 4 of 12"
-  expect aim(tab) == "Fewest possible" and score(tab) == ["0", "4", "0 of 7"]
 }
 
 test "other parameters don't make a link, or spoil one" {

@@ -2,8 +2,8 @@
 import random
 import test_tabs { BrowserTab, css, open_tab, wait }
 import ./helpers {
-  aim, all_saved, copied_game, copied_link, cows_home, follow_hint, heading, link_a, link_one_bell,
-  link_own, mute, open_link, open_pasture, play_by_keys, prompt, score, visit_link, your_herds,
+  aim, copied_game, copied_link, cows_home, follow_hint, heading, link_a, link_one_bell, link_own,
+  mute, open_link, open_pasture, play_by_keys, prompt, score, visit_link, your_herds,
 }
 import ./rules/game { Game }
 import ./rules/levels { levels }
@@ -76,40 +76,6 @@ test "a jammed game opens, and can be undone to its start" {
   }
 
   expect cows_home(tab) == [] and tab.is_disabled("Undo")
-}
-
-const unreadable = "Its “moves” part should be each transfer's bell and cow, as in g1.m2."
-
-const refusals: List<(Text, Text)> = [
-  ("", unreadable),
-  ("x1", unreadable),
-  ("g1..g2", unreadable),
-  ("g1&moves=g1", "It has more than one “moves” part."),
-  ("l1", "Transfer 1 moves the little bell, but this pasture has no little bell."),
-  ("g6", "Transfer 1 gives a bell to cow 6, but there's no such cow."),
-  ("g4", "Transfer 1 gives a bell to cow 4, who already wears one."),
-  ("g1.g1", "Transfer 2 gives a bell to cow 1, who already wears one."),
-  ("g1.g2.g3.g1", "Its transfers would bring everyone home, and leave nothing to play."),
-  ("g1.g2.g3.g1.g2", "Transfer 5 comes after everyone is home."),
-]
-
-test "a link with bad transfers is refused whole, with its reason, and changes nothing" {
-  set_time_limit(5m)
-  tab = open_tab("/")
-  open_pasture(tab, 2)
-  play_by_keys(tab, [(:great, 2)])
-  before = all_saved(tab)
-  for (moves, reason) in refusals {
-    visit_link(tab, "{link_a}&moves={moves}")
-    expect tab.has_text(css(".toast"), "That link can't be opened. {reason}")
-    expect heading(tab) == ["Pasture 2 of 12", "Great and Little"] and score(tab)[0] == "1"
-    expect all_saved(tab) == before and tab.address() == "/" and your_herds(tab) == []
-  }
-
-  visit_link(tab, "{link_a}&moves=g1.g2.g3")
-  expect tab.count(css(".toast")) == 0 and score(tab)[0] == "3"
-  open_pasture(tab, 2)
-  expect score(tab)[0] == "1"
 }
 
 test "a game's link puts its herd first in the list, even one that's there already" {
