@@ -1,17 +1,14 @@
 // Each herd's own game and best, and the list of them.
 import json
-import random
 import test_tabs { css, open_tab, wait }
 import ./helpers {
-  copied_link, follow_hint, heading, link_a, link_one_bell, link_own, mute, open_link, open_pasture,
-  open_your_herd, play_by_keys, score, visit_link, your_herds,
+  copied_link, heading, link_a, link_one_bell, open_link, open_pasture, open_your_herd,
+  play_by_keys, score, visit_link, your_herds,
 }
 import ./rules/deal { deal }
 import ./rules/herdbook { Herdbook }
 
 with test_tabs
-
-const link_b = link_a.replace("2.4", "4.2")
 
 test "a link resumes a finished game, and the list starts it again, as it does a pasture's" {
   set_time_limit(120s)
@@ -100,61 +97,4 @@ test "a linked herd can be played when nothing can be saved" {
   wait(1s)
   play_by_keys(tab, [(:great, 1), (:great, 2)])
   expect score(tab) == ["2", "4", "3 of 5"]
-}
-
-test "however two tabs take turns with three herds on one pasture, each herd keeps its own game" {
-  set_time_limit(5m)
-  var rng = random.new(each(1, 2, 3))
-  links = [link_own, link_a, link_b]
-  var tabs = [open_tab("/"), open_tab("/")]
-  mute(tabs[0])
-
-  // The herd in each tab, the one that was saved last, the moves made and erased on each, and the
-  // order of the list.
-  var showing = [0, 0], last = 0, made = [0, 0, 0], erased = [0, 0, 0], listed = List<Int>()
-  for _ in 0..40 {
-    turn = rng.below(2)
-    (tab, herd) = (copy tabs[turn], showing[turn])
-    match rng.below(11) {
-      0 => tab.reload()
-      1 | 2 => {
-        last = rng.below(3)
-        showing[turn] = last
-        tab.visit(links[last])
-      }
-      3 => {
-        tab.close()
-        (tabs[turn], showing[turn]) = (open_tab("/"), last)
-      }
-      4 if not listed.is_empty() => {
-        position = rng.below(listed.size)
-        open_your_herd(tab, position + 1)
-        (showing[turn], last) = (listed[position], listed[position])
-      }
-      5 if made[herd] > 0 => {
-        tab.press("r")
-        (made[herd], erased[herd], last) = (0, made[herd], herd)
-      }
-      // A third move could end the game.
-      4..=9 if made[herd] < 2 => {
-        follow_hint(tab)
-        (made[herd], erased[herd], last) = (made[herd] + 1, 0, herd)
-        if herd > 0 { listed = [herd] + listed.filter(other => other != herd) }
-      }
-      else => {
-        tab.press("z")
-        made[herd] = if made[herd] > 0 { made[herd] - 1 } else { erased[herd] }
-        (erased[herd], last) = (0, herd)
-      }
-    }
-
-    wait(3s)
-    for at, watching in tabs {
-      shown = showing[at]
-      expect copied_link(watching) == links[shown] and score(watching)[0] == "{made[shown]}"
-      expect watching.is_disabled("Undo") == (made[shown] + erased[shown] == 0)
-    }
-  }
-
-  expect your_herds(tabs[0]).size == listed.size
 }

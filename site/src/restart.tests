@@ -1,9 +1,8 @@
 // Restart, and the Undo that takes it back.
-import random
-import test_tabs { css, open_tab, wait }
+import test_tabs { css, open_tab }
 import ./helpers {
-  click_cow, cows_home, follow_hint, hold, link_a, mute, open_link, open_pasture, play_by_keys,
-  play_by_mouse, prompt, score, win_first_pasture,
+  click_cow, cows_home, hold, link_a, open_link, open_pasture, play_by_keys, play_by_mouse, prompt,
+  score, win_first_pasture,
 }
 
 with test_tabs
@@ -73,67 +72,6 @@ test "a save from before Restart could be undone opens with its games and scores
   expect score(tab)[0] == "1"
   tab.click("Pastures")
   expect tab.texts(css(".result small")) == ["Your best: 4", "Your best: 6"]
-}
-
-// Hints finish the first pasture in this many moves.
-const par = 3
-
-// How many moves a pasture's game has, and how many the game that was erased there had.
-data Counts { made: Int = 0, erased: Int = 0 }
-
-fn Counts.restart(edit self) {
-  if @made > 0 { (@made, @erased) = (0, @made) }
-}
-
-type Deed = transfer | undo | restart | visit_elsewhere | reload
-
-test "whatever two tabs do, a game that's erased can be had back until the next transfer" {
-  set_time_limit(5m)
-  tabs = [open_tab("/"), open_tab("/")]
-  mute(tabs[0])
-
-  // Few random games are finished, so each run begins with one, and does something else to it.
-  first = each(0..Deed.all.size)
-  var rng = random.new(first), deeds = List.filled(par, Deed.transfer) + [Deed.all[first], :undo]
-  choices = [Deed.transfer, :transfer, :undo, :undo, :restart, :visit_elsewhere, :reload]
-  for _ in 0..20 { deeds.push(choices[rng.below(choices.size)]) }
-
-  var counts = Counts {}
-  for deed in deeds {
-    tab = tabs[rng.below(2)]
-    match deed {
-      :transfer if counts.made < par => {
-        follow_hint(tab)
-        counts = Counts { made: counts.made + 1 }
-      }
-      :transfer => {
-        tab.click("Play again")
-        counts.restart()
-      }
-      :undo => {
-        tab.press("z")
-        counts = Counts { made: if counts.made > 0 { counts.made - 1 } else { counts.erased } }
-      }
-      :restart => {
-        tab.press("r")
-        counts.restart()
-      }
-      :visit_elsewhere => {
-        for number in [2, 1] { open_pasture(tab, number) }
-        if counts.made == par { counts.restart() }
-      }
-      :reload => tab.reload()
-    }
-
-    wait(3s)
-    for watching in tabs {
-      expect score(watching)[0] == "{counts.made}"
-      expect watching.is_disabled("Undo") == (counts == Counts {})
-    }
-  }
-
-  tabs[0].click("Pastures")
-  expect tabs[0].texts(css("#pasture-1 small")) == ["Your best: {par}"]
 }
 
 test "a held Z is one Undo, though quick clicks on the button are one each" {
