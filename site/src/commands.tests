@@ -1,5 +1,6 @@
+// Keys that are held down.
 import test_tabs
-import ./helpers { all_saved, hold, link_a, open_link, score }
+import ./helpers { all_saved, hold, link_a, open_link, play_by_keys, score }
 
 with test_tabs
 
@@ -18,4 +19,18 @@ test "a key that's held on the Undo button is one Undo" {
   tab.focus("Undo")
   hold(tab, each("enter", "space"))
   expect score(tab)[0] == "2"
+}
+
+test "a held Z is one Undo, though quick clicks on the button are one each" {
+  set_time_limit(120s)
+  tab = open_link(link_a)
+  play_by_keys(tab, [(:great, 1), (:great, 2), (:great, 3)])
+  tab.click("Restart")
+  for left in ["3", "2"] {
+    hold(tab, "z")
+    expect score(tab)[0] == left
+  }
+
+  tab.double_click("Undo")
+  expect score(tab)[0] == "0"
 }

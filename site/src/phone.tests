@@ -1,7 +1,7 @@
-// What has to be large enough on a phone that's 360 px wide.
+// What has to fit, and be large enough, on a phone or in a small window. Most are 360 px wide.
 import json
 import test_tabs { BoundingBox, BrowserTab, css, open_tab, wait }
-import ./helpers { click_cow, link_a, open_pasture, play_by_keys, play_by_mouse, visit_link }
+import ./helpers { click_cow, link_a, open_pasture, play_by_keys, play_by_mouse, row, visit_link }
 import ./rules/game { Game }
 import ./rules/levels { levels }
 import ./rules/progress { Progress }
@@ -12,6 +12,59 @@ with test_tabs
 // A line of 12 px writing is this high in common fonts.
 const least_line_height = 14.0
 const least_target = 24.0
+
+fn open_phone(height: Int, pasture: Int) -> BrowserTab {
+  tab = open_tab("/")
+  tab.resize(360, height)
+  open_pasture(tab, pasture)
+  tab
+}
+
+// The page takes this as another tab's play, which is quicker than making each move.
+fn load(tab: BrowserTab, game: Game) {
+  var progress = Progress {}
+  progress.record(game)
+  tab.store(:local, "who-wears-the-bell", json.encode(progress))
+  wait(1s)
+}
+
+fn is_inside(box: BoundingBox, outer: BoundingBox) -> Bool {
+  outer.x <= box.x
+    and box.x + box.width <= outer.x + outer.width
+    and outer.y <= box.y
+    and box.y + box.height <= outer.y + outer.height
+}
+
+// The texts that are large enough to read, and wholly in the window.
+fn legible(tab: BrowserTab, selector: Str, height: Int) -> List<Text> {
+  texts = tab.texts(css(selector))
+  if texts.is_empty() { return [] }
+
+  var found = List<Text>()
+  for at, box in tab.bounding_boxes(css(selector)) {
+    is_in_sight = is_inside(box, BoundingBox { x: 0.0, y: 0.0, width: 360.0, height: F64(height) })
+    if is_in_sight and box.height >= least_line_height { found.push(texts[at]) }
+  }
+
+  found
+}
+
+fn expect_targets(targets: [BoundingBox], count: Int) {
+  expect targets.size == count
+  for at, target in targets {
+    expect target.width >= least_target and target.height >= least_target
+    expect not targets[..at].any(other => other.overlaps(target))
+  }
+}
+
+test "the widest pasture fits a phone" {
+  tab = open_tab("/")
+  tab.resize(360, 700)
+  open_pasture(tab, 12)
+  expect not tab.overflows_horizontally(css("html"))
+  expect tab.bounding_boxes(css(".cow, .barn"))
+    .all(box => box.x >= 0.0 and box.x + box.width <= 360.0)
+}
 
 test "the queues on The Great Descent can be read without scrolling" {
   set_time_limit(120s)
@@ -121,46 +174,45 @@ test "a sent game's prompt, its offer and the buttons that copy fit, and Tab rea
   expect tab.bounding_box("Copy my game").y == tab.bounding_box("Copy link").y
 }
 
-// The page takes this as another tab's play, which is quicker than making each move.
-fn load(tab: BrowserTab, game: Game) {
-  var progress = Progress {}
-  progress.record(game)
-  tab.store(:local, "who-wears-the-bell", json.encode(progress))
-  wait(1s)
-}
-
-fn open_phone(height: Int, pasture: Int) -> BrowserTab {
+test "the prompt keeps clear of the cows on a phone that's held sideways" {
   tab = open_tab("/")
-  tab.resize(360, height)
-  open_pasture(tab, pasture)
-  tab
+  tab.resize(740, 360)
+  open_pasture(tab, 12)
+  tab.press("h")
+  prompt = tab.bounding_box(css(".prompt"))
+  expect tab.bounding_boxes(css(".cow")).all(cow => not cow.overlaps(prompt))
 }
 
-// The texts that are large enough to read, and wholly in the window.
-fn legible(tab: BrowserTab, selector: Str, height: Int) -> List<Text> {
-  texts = tab.texts(css(selector))
-  if texts.is_empty() { return [] }
-
-  var found = List<Text>()
-  for at, box in tab.bounding_boxes(css(selector)) {
-    is_in_sight = is_inside(box, BoundingBox { x: 0.0, y: 0.0, width: 360.0, height: F64(height) })
-    if is_in_sight and box.height >= least_line_height { found.push(texts[at]) }
-  }
-
-  found
+test "in an upright window, tabbing back up the list doesn't go behind the mountain" {
+  set_time_limit(120s)
+  tab = open_tab("/")
+  tab.resize(700, 900)
+  open_pasture(tab, 12)
+  tab.focus(row(12))
+  for _ in 1..12 { tab.press("shift+tab") }
+  expect tab.is_focused(row(1))
+  expect not tab.bounding_box(row(1)).overlaps(tab.bounding_box(css(".stage")))
 }
 
-fn is_inside(box: BoundingBox, outer: BoundingBox) -> Bool {
-  outer.x <= box.x
-    and box.x + box.width <= outer.x + outer.width
-    and outer.y <= box.y
-    and box.y + box.height <= outer.y + outer.height
-}
+test "in a window of any shape, each button is in sight when Tab reaches it, in either direction" {
+  set_time_limit(5m)
+  (width, height) = each((360, 640), (400, 900), (700, 900), (740, 360), (1280, 600))
+  tab = open_tab("/")
+  tab.resize(width, height)
+  open_pasture(tab, 12)
+  play_by_mouse(tab, [(12, 1)])
 
-fn expect_targets(targets: [BoundingBox], count: Int) {
-  expect targets.size == count
-  for at, target in targets {
-    expect target.width >= least_target and target.height >= least_target
-    expect not targets[..at].any(other => other.overlaps(target))
+  // This is the page's first button.
+  tab.focus("Turn sound off")
+  for key in ["tab", "shift+tab"] {
+    for _ in 1..tab.count(css("button")) {
+      tab.press(key)
+      focused = tab.bounding_box(css("button:focus"))
+
+      // Scrolling goes by whole pixels, and the layout doesn't.
+      inside = BoundingBox { ..focused, y: focused.y + 1.0, height: focused.height - 2.0 }
+      expect inside.y >= 0.0 and inside.y + inside.height <= F64(height)
+      expect not inside.overlaps(tab.bounding_box(css(".stage")))
+    }
   }
 }

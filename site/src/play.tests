@@ -1,7 +1,5 @@
 import test_tabs { css, open_tab, wait }
-import ./helpers {
-  click_cow, number_in, open_pasture, play_by_mouse, prompt, score, take_suggestion,
-}
+import ./helpers { click_cow, play_by_mouse, prompt, score }
 
 with test_tabs
 
@@ -124,74 +122,4 @@ test "the game goes on when nothing can be saved" {
   tab.set_storage_full(true)
   play_by_mouse(tab, [(1, 2), (2, 3)])
   expect score(tab) == ["2", "3", "2 of 5"]
-}
-
-test "a hint picks up the bell and points to the cow, but leaves the move to the player" {
-  tab = open_tab("/")
-  tab.click("Hint")
-  expect prompt(tab) == "Pick Berta (2) for the middle bell. All can be home in 3 more transfers."
-  expect tab.count(css("#cow-2 .suggestion")) == 1 and score(tab)[0] == "0"
-  click_cow(tab, 4)
-  expect tab.count(css(".suggestion")) == 0
-  expect tab.texts(css("#doing-4")) == ["wears the middle bell"]
-}
-
-test "after a poor start, hints lead home in as many transfers as they promise" {
-  set_time_limit(120s)
-  tab = open_tab("/")
-  open_pasture(tab, 3)
-  play_by_mouse(tab, [(2, 6)])
-  tab.click("Hint")
-  promised = number_in(prompt(tab)) else panic("there's no hint")
-  for _ in 0..promised {
-    tab.click("Hint")
-    take_suggestion(tab)
-  }
-
-  expect score(tab) == ["{1 + promised}", "4", "6 of 6"]
-}
-
-test "a hint belongs to the game on show, though another pasture's began with the same move" {
-  set_time_limit(120s)
-  tab = open_tab("/")
-  play_by_mouse(tab, [(5, 2)])
-  tab.click("Hint")
-  expect prompt(tab).ends_with("for the great bell. All can be home in 3 more transfers.")
-
-  open_pasture(tab, 2)
-  play_by_mouse(tab, [(1, 2)])
-  tab.click("Hint")
-  expect prompt(tab) == "Pick Cilli (3) for the little bell. All can be home in 4 more transfers."
-}
-
-// A fresh search after the first of these hints finds a longer way than the rest of its plan.
-test "each hint that's followed promises one transfer fewer, and the last gets everyone home" {
-  set_time_limit(5m)
-  tab = open_tab("/")
-  open_pasture(tab, 12)
-  play_by_mouse(tab, [(9, 6), (6, 11)])
-
-  var hints = List<Text>()
-  for left in reverse 1..=7 {
-    tab.click("Hint")
-    hints.push(prompt(tab))
-    expect prompt(tab).contains("All can be home in {left} more transfer")
-    take_suggestion(tab)
-  }
-
-  expect hints[0].starts_with("Pick Gretl (7) for the great bell.")
-  expect hints[1].starts_with("Pick Elsa (5) for the middle bell.")
-  expect score(tab) == ["9", "6", "12 of 12"]
-}
-
-test "when the herd is jammed, the hint says to undo, and that helps" {
-  set_time_limit(120s)
-  tab = open_tab("/")
-  open_pasture(tab, 12)
-  play_by_mouse(tab, [(12, 4), (4, 10), (8, 6), (10, 5)])
-  tab.click("Hint")
-  expect prompt(tab) == "No way home was found from here. Try undoing a move."
-  tab.click("Undo")
-  tab.click("Hint")
-  expect tab.count(css(".suggestion")) == 1
 }

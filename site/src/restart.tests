@@ -1,8 +1,7 @@
 // Restart, and the Undo that takes it back.
 import test_tabs { css, open_tab }
 import ./helpers {
-  click_cow, cows_home, hold, link_a, open_link, open_pasture, play_by_keys, play_by_mouse, prompt,
-  score, win_first_pasture,
+  click_cow, cows_home, open_pasture, play_by_mouse, prompt, score, win_first_pasture,
 }
 
 with test_tabs
@@ -72,18 +71,4 @@ test "a save from before Restart could be undone opens with its games and scores
   expect score(tab)[0] == "1"
   tab.click("Pastures")
   expect tab.texts(css(".result small")) == ["Your best: 4", "Your best: 6"]
-}
-
-test "a held Z is one Undo, though quick clicks on the button are one each" {
-  set_time_limit(120s)
-  tab = open_link(link_a)
-  play_by_keys(tab, [(:great, 1), (:great, 2), (:great, 3)])
-  tab.click("Restart")
-  for left in ["3", "2"] {
-    hold(tab, "z")
-    expect score(tab)[0] == left
-  }
-
-  tab.double_click("Undo")
-  expect score(tab)[0] == "0"
 }

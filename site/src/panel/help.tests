@@ -58,3 +58,14 @@ test "the help mentions fresh herds, their links and their list" {
 test "the help mentions sending a game" {
   expect help_text().contains("“Copy my game” adds your transfers so far")
 }
+
+test "the help gives each bell's reach, and keeps the game's keys while it's open" {
+  tab = open_tab("/")
+  tab.click("How to play")
+  expect tab.texts(css(".reaches li")) == ["Great, 5 paces", "Middle, 4 paces", "Little, 3 paces"]
+  tab.press("h")
+  tab.press("escape")
+  expect tab.count(css("dialog")) == 0 and tab.count(css(".suggestion")) == 0
+  tab.press("h")
+  expect tab.count(css(".suggestion")) == 1
+}
