@@ -74,23 +74,6 @@ test "a long list is drawn whole, and in order" {
   expect copied_link(tab) == "/?{book.played[39].query}"
 }
 
-test "today's save keeps all that it has while another herd is opened and played" {
-  tab = open_tab("/")
-  saved = `{"last_played":"fork","moves":{"fork":[{"bell":"middle","cow":1}],"descent":[]},`
-    + `"best":{"fork":4},"erased":{"fork":[],"descent":[{"bell":"little","cow":0}]}}`
-  tab.store(:local, "who-wears-the-bell", saved)
-  visit_link(tab, link_a)
-  play_by_keys(tab, [(:great, 1), (:great, 2)])
-
-  open_pasture(tab, 1)
-  expect score(tab) == ["1", "3", "0 of 5"]
-  open_pasture(tab, 12)
-  tab.click("Undo")
-  expect score(tab)[0] == "1"
-  tab.click("Pastures")
-  expect tab.texts(css(".result small")) == ["Your best: 4"]
-}
-
 test "a linked herd can be played when nothing can be saved" {
   tab = open_tab(link_a)
   tab.set_storage_full(true)

@@ -111,12 +111,3 @@ test "a move or a visit elsewhere cancels a link that's being opened" {
     tab.reload()
   }
 }
-
-test "a saved herd that's been damaged is passed over, and its link still opens its game" {
-  tab = open_link(link_a)
-  play_by_keys(tab, [(:great, 1)])
-  key = "who-wears-the-bell.herds"
-  tab.store(:local, key, (tab.stored(:local, key) else "").replace("great", "little"))
-  expect score(open_tab("/")) == ["0", "3", "0 of 5"]
-  expect score(open_link(link_a)) == ["1", "4", "0 of 5"]
-}

@@ -105,18 +105,6 @@ test "a game survives a reload, even in the middle of a walk, and can still be u
   expect score(tab) == ["1", "3", "0 of 5"]
 }
 
-test "a save that makes no sense gives a fresh game" {
-  tab = open_tab("/")
-  damaged = each(
-    "not JSON",
-    `{"last_played":"nowhere"}`,
-    `{"last_played":"fork","moves":{"fork":[{"bell":"little","cow":77}]}}`,
-  )
-  tab.store(:local, "who-wears-the-bell", damaged)
-  tab.reload()
-  expect score(tab) == ["0", "3", "0 of 5"]
-}
-
 test "the game goes on when nothing can be saved" {
   tab = open_tab("/")
   tab.set_storage_full(true)

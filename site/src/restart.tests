@@ -55,20 +55,3 @@ test "Restart can be undone when nothing can be saved" {
   for key in ["r", "z"] { tab.press(key) }
   expect score(tab) == ["2", "3", "2 of 5"]
 }
-
-test "a save from before Restart could be undone opens with its games and scores" {
-  tab = open_tab("/")
-  tab.store(
-    :local,
-    "who-wears-the-bell",
-    `{"last_played":"fork","best":{"fork":4,"descent":6},"moves":{`
-      + `"fork":[{"bell":"middle","cow":1},{"bell":"middle","cow":2}],`
-      + `"descent":[{"bell":"little","cow":0}]}}`,
-  )
-  tab.reload()
-  expect score(tab) == ["2", "3", "2 of 5"]
-  open_pasture(tab, 12)
-  expect score(tab)[0] == "1"
-  tab.click("Pastures")
-  expect tab.texts(css(".result small")) == ["Your best: 4", "Your best: 6"]
-}

@@ -9,7 +9,59 @@ with test_tabs
 
 fn offer(tab: BrowserTab) -> List<Text> { tab.texts(css(".offer p")) }
 
+// How many transfers the offer says that its game has.
+fn offered(tab: BrowserTab) -> Int? { number_in(try offer(tab).first()) }
+
+// The game on show, as its link spells it.
+fn moves_shown(tab: BrowserTab) -> Text { copied_game(tab).replace("{link_a}&moves=", "") }
+
 fn send(tab: BrowserTab, moves: Str) { visit_link(tab, "{link_a}&moves={moves}") }
+
+type Pointer = mouse | finger
+
+fn press_once(tab: BrowserTab, pointer: Pointer, button: Str) {
+  match pointer {
+    :mouse => tab.click(button)
+    :finger => tab.tap(button)
+  }
+
+  wait(1s)
+}
+
+fn press_twice(tab: BrowserTab, pointer: Pointer, button: Str) {
+  match pointer {
+    :mouse => tab.double_click(button)
+    :finger => {
+      // The second tap lands on whatever is there by then.
+      tab.focus(button)
+      (box, page) = (tab.bounding_box(button), tab.bounding_box(css("main")))
+      for _ in 0..2 {
+        tab.finger_down(css("main"), box.x - page.x + 20.0, box.y - page.y + 20.0)
+        tab.finger_up()
+        wait(100ms)
+      }
+    }
+  }
+
+  wait(1s)
+}
+
+// Shows g3, with g1.g2.g3 on offer and m1 behind it.
+fn with_two_set_aside(pointer: Pointer) -> BrowserTab {
+  tab = open_blank_tab()
+  if pointer == :finger {
+    tab.add_touch_screen()
+    tab.resize(360, 700)
+  }
+
+  visit_link(tab, link_a)
+  play_by_keys(tab, [(:middle, 1)])
+  send(tab, "g1.g2")
+  play_by_keys(tab, [(:great, 3)])
+  send(tab, "g3")
+  expect offered(tab) == 3
+  tab
+}
 
 test "a game that a link replaces can be had back, after a move, a visit elsewhere and a reload" {
   set_time_limit(120s)
@@ -88,67 +140,15 @@ test "a link's game and the offer both work when nothing more can be saved" {
   expect copied_game(tab) == "{link_a}&moves=g1.g2" and offered(tab) == 1
 }
 
-// How many transfers the offer says that its game has.
-fn offered(tab: BrowserTab) -> Int? { number_in(try offer(tab).first()) }
-
-// The game on show, as its link spells it.
-fn on_show(tab: BrowserTab) -> Text { copied_game(tab).replace("{link_a}&moves=", "") }
-
-type Pointer = mouse | finger
-
-// Shows g3, with g1.g2.g3 on offer and m1 behind it.
-fn with_two_set_aside(pointer: Pointer) -> BrowserTab {
-  tab = open_blank_tab()
-  if pointer == :finger {
-    tab.add_touch_screen()
-    tab.resize(360, 700)
-  }
-
-  visit_link(tab, link_a)
-  play_by_keys(tab, [(:middle, 1)])
-  send(tab, "g1.g2")
-  play_by_keys(tab, [(:great, 3)])
-  send(tab, "g3")
-  expect offered(tab) == 3
-  tab
-}
-
-fn press_twice(tab: BrowserTab, pointer: Pointer, button: Str) {
-  match pointer {
-    :mouse => tab.double_click(button)
-    :finger => {
-      // The second tap lands on whatever is there by then.
-      tab.focus(button)
-      (box, page) = (tab.bounding_box(button), tab.bounding_box(css("main")))
-      for _ in 0..2 {
-        tab.finger_down(css("main"), box.x - page.x + 20.0, box.y - page.y + 20.0)
-        tab.finger_up()
-        wait(100ms)
-      }
-    }
-  }
-
-  wait(1s)
-}
-
-fn press_once(tab: BrowserTab, pointer: Pointer, button: Str) {
-  match pointer {
-    :mouse => tab.click(button)
-    :finger => tab.tap(button)
-  }
-
-  wait(1s)
-}
-
 test "a double press takes back one game, and separate presses go round them all" {
   set_time_limit(120s)
   pointer = each(Pointer.mouse, :finger)
   tab = with_two_set_aside(pointer)
   press_twice(tab, pointer, "Back to my game")
-  expect on_show(tab) == "g1.g2.g3" and offered(tab) == 1
+  expect moves_shown(tab) == "g1.g2.g3" and offered(tab) == 1
   for moves in ["m1", "g3", "g1.g2.g3"] {
     press_once(tab, pointer, "Back to my game")
-    expect on_show(tab) == moves
+    expect moves_shown(tab) == moves
   }
 }
 
@@ -157,11 +157,11 @@ test "a double press forgets only the game that was named" {
   pointer = each(Pointer.mouse, :finger)
   tab = with_two_set_aside(pointer)
   press_twice(tab, pointer, "Forget it")
-  expect on_show(tab) == "g3" and offered(tab) == 1
+  expect moves_shown(tab) == "g3" and offered(tab) == 1
   press_once(tab, pointer, "Back to my game")
-  expect on_show(tab) == "m1" and offered(tab) == 1
+  expect moves_shown(tab) == "m1" and offered(tab) == 1
   press_once(tab, pointer, "Forget it")
-  expect on_show(tab) == "m1" and offered(tab) is none
+  expect moves_shown(tab) == "m1" and offered(tab) is none
 }
 
 test "taking a game back sets aside the one on show, or the one that Restart erased" {
@@ -173,12 +173,12 @@ test "taking a game back sets aside the one on show, or the one that Restart era
   if each(false, true) { tab.click("Restart") }
   tab.click("Back to my game")
   for _ in 0..2 {
-    expect on_show(tab) == "m1" and offered(tab) == 3
+    expect moves_shown(tab) == "m1" and offered(tab) == 3
     tab.reload()
   }
 
   tab.click("Back to my game")
-  expect on_show(tab) == "g1.g2.g3"
+  expect moves_shown(tab) == "g1.g2.g3"
   play_by_keys(tab, [(:great, 1)])
   expect score(tab) == ["4", "4", "5 of 5"]
 }
@@ -189,10 +189,12 @@ test "taking back a game that goes on from the one on show sets nothing aside" {
   play_by_keys(tab, [(:great, 1), (:great, 2)])
   send(tab, "g1")
   tab.click("Back to my game")
-  expect on_show(tab) == "g1.g2" and offered(tab) is none
+  expect moves_shown(tab) == "g1.g2" and offered(tab) is none
 }
 
-// A herd's games, as the ticket describes them. The one on offer is the first that's waiting.
+// A model of one herd's games, each spelled as in a link. `shown` is the one on show, or the one
+// that Restart erased if `is_erased`. `waiting` has those that are set aside, and its first is on
+// offer. A game that's displaced waits in front if a link came, and behind if one was taken back.
 data Games { shown: Text, is_erased: Bool = false, waiting: List<Text> = [] }
 
 fn begins_with(game: Str, other: Str) -> Bool { "{game}.".starts_with("{other}.") }
@@ -240,7 +242,7 @@ test "however two tabs mix links with single and double presses, only a named ga
       if games.is_erased {
         expect score(watching)[0] == "0"
       } else {
-        expect on_show(watching) == games.shown
+        expect moves_shown(watching) == games.shown
       }
     }
   }
@@ -253,5 +255,5 @@ test "taking a game back cancels a link that's being opened" {
   expect prompt(tab) == "Opening the link…"
   tab.click("Back to my game")
   wait(1s)
-  expect on_show(tab) == "m1" and tab.address() == "/"
+  expect moves_shown(tab) == "m1" and tab.address() == "/"
 }
