@@ -90,53 +90,11 @@ class Tab:
         self.browser.wait()
 
 
-def check(tab, site):
-    tab.call("Page.navigate", url=site)
-    tab.expect("The Fork")
-    for link, words in [(JAMMED, "No way was found"), (TOO_HARD, "Best known7")]:
-        tab.call("Page.navigate", url=site + link)
-        tab.expect(words, MOST_SECONDS)
-
-    # The page couldn't be seen to say that it's dealing if the search held it up.
-    for _ in range(5):
-        assert "Dealing a fresh herd" in tab.click(".sharing button")
-        tab.expect("Pick a cow who wears a bell", MOST_SECONDS)
-        tab.expect("Fewest possible", 0)
-
-    # A reload stays on a page that Back has brought back from a link.
+def open_pasture(tab, number):
     tab.click(".heading button")
     tab.expect("Your herds")
-    tab.click("#pasture-2")
-    tab.expect("Pasture 2 of 12")
-    tab.call("Page.navigate", url=site + LINK_A)
-    tab.expect("The ForkNot the pasture's own herd")
-    tab.run("history.back()")
-    time.sleep(2)
-    heading = tab.run("document.querySelector('hgroup').textContent")
-    tab.call("Page.reload")
-    time.sleep(2)
-    tab.expect(heading)
-
-    # The cows don't glide to where a game's link puts them, even if their herd was the one on show.
-    tab.call("Page.navigate", url=site + OWN_1)
-    tab.expect("The ForkPastures")
-    tab.call("Page.enable")
-    watch = "addEventListener('transitionrun', it => glided ||= !!it.target.closest('.scene'))"
-    tab.call("Page.addScriptToEvaluateOnNewDocument", source=f"var glided = false; {watch}")
-    tab.call("Page.navigate", url=site + OWN_1 + "&moves=m2.m3")
-    tab.expect("2 transfers came with the link")
-    time.sleep(1)
-    assert tab.run("glided") is False
-
-    # They do after an Undo, so the watch would have seen it.
-    tab.click(".tools button")
-    time.sleep(1)
-    assert tab.run("glided") is True
-
-    tab.call("Page.navigate", url=site + LONG_GAME)
-    tab.expect("20,004 transfers came with the link", MOST_SECONDS)
-    tab.click(".tools button")
-    tab.expect("Transfers20003", MOST_SECONDS)
+    tab.click(f"#pasture-{number}")
+    tab.expect(f"Pasture {number} of 12")
 
 
 def open_without_solver(tab, site, missing=".wasm"):
@@ -153,7 +111,67 @@ def give_middle_to_2(tab):
     tab.click(".roster li:nth-child(2) button")
 
 
-def check_offline(tab, site):
+def check_hardest_links_are_quick(tab, site):
+    tab.call("Page.navigate", url=site)
+    tab.expect("The Fork")
+    for link, words in [(JAMMED, "No way was found"), (TOO_HARD, "Best known7")]:
+        tab.call("Page.navigate", url=site + link)
+        tab.expect(words, MOST_SECONDS)
+
+
+def check_hardest_deals_are_quick(tab, site):
+    tab.load("Page.navigate", url=site)
+    open_pasture(tab, 12)
+
+    # The page couldn't be seen to say that it's dealing if the search held it up.
+    for _ in range(5):
+        assert "Dealing a fresh herd" in tab.click(".sharing button")
+        tab.expect("Pick a cow who wears a bell", MOST_SECONDS)
+        tab.expect("Not the pasture's own herd", 0)
+        tab.expect("Fewest possible", 0)
+
+
+def check_long_game_is_quick(tab, site):
+    tab.load("Page.navigate", url=site)
+    tab.call("Page.navigate", url=site + LONG_GAME)
+    tab.expect("20,004 transfers came with the link", MOST_SECONDS)
+    tab.click(".tools button")
+    tab.expect("Transfers20003", MOST_SECONDS)
+
+
+# A reload stays on a page that Back has brought back from a link.
+def check_reload_after_back(tab, site):
+    tab.load("Page.navigate", url=site)
+    open_pasture(tab, 2)
+    tab.call("Page.navigate", url=site + LINK_A)
+    tab.expect("The ForkNot the pasture's own herd")
+    tab.run("history.back()")
+    time.sleep(2)
+    heading = tab.run("document.querySelector('hgroup').textContent")
+    tab.call("Page.reload")
+    time.sleep(2)
+    tab.expect(heading)
+
+
+# The cows don't glide to where a game's link puts them, even if their herd was the one on show.
+def check_sent_game_does_not_glide(tab, site):
+    tab.call("Page.navigate", url=site + OWN_1)
+    tab.expect("The ForkPastures")
+    tab.call("Page.enable")
+    watch = "addEventListener('transitionrun', it => glided ||= !!it.target.closest('.scene'))"
+    tab.call("Page.addScriptToEvaluateOnNewDocument", source=f"var glided = false; {watch}")
+    tab.call("Page.navigate", url=site + OWN_1 + "&moves=m2.m3")
+    tab.expect("2 transfers came with the link")
+    time.sleep(1)
+    assert tab.run("glided") is False
+
+    # They do after an Undo, so the watch would have seen it.
+    tab.click(".tools button")
+    time.sleep(1)
+    assert tab.run("glided") is True
+
+
+def check_reload_tries_waiting_link(tab, site):
     open_without_solver(tab, site)
     give_middle_to_2(tab)
     assert tab.query() == ""
@@ -171,7 +189,7 @@ def check_offline(tab, site):
 
 
 # Whatever the player does next, the link is in the address until they've moved on from it.
-def check_address(tab, site):
+def check_what_drops_waiting_link(tab, site):
     def button(label):
         labeled = f"it => it.textContent == '{label}'"
         tab.run(f"[...document.querySelectorAll('button')].find({labeled}).click()")
@@ -197,8 +215,7 @@ def check_address(tab, site):
         assert tab.query() == "", f"{label} left the link in"
 
     open_without_solver(tab, site)
-    button("Pastures")
-    tab.click("#pasture-2")
+    open_pasture(tab, 2)
     assert tab.query() == ""
 
     # Trying these again wouldn't help.
@@ -217,10 +234,20 @@ if not chromium:
 serve_site = functools.partial(Site, directory=os.environ["SITE"])
 server = http.server.ThreadingHTTPServer(("127.0.0.1", 0), serve_site)
 threading.Thread(target=server.serve_forever, daemon=True).start()
-for checks in [check, check_offline, check_address]:
+
+# Each starts in a browser of its own, with nothing saved.
+for check in [
+    check_hardest_links_are_quick,
+    check_hardest_deals_are_quick,
+    check_long_game_is_quick,
+    check_reload_after_back,
+    check_sent_game_does_not_glide,
+    check_reload_tries_waiting_link,
+    check_what_drops_waiting_link,
+]:
     with tempfile.TemporaryDirectory(ignore_cleanup_errors=True) as profile:
         tab = Tab(chromium, profile)
         try:
-            checks(tab, f"http://127.0.0.1:{server.server_port}/")
+            check(tab, f"http://127.0.0.1:{server.server_port}/")
         finally:
             tab.close()
