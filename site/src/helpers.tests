@@ -116,6 +116,21 @@ pub fn cows_home(tab: BrowserTab) -> List<Int> {
   List.filled_by(12, cow => cow + 1).filter(number => tab.count(css("#cow-{number}.home")) == 1)
 }
 
+// The best score on a pasture's tile.
+pub fn best_of(tab: BrowserTab, pasture: Int) -> Int? {
+  number_in(listed(tab, "#pasture-{pasture} small"))
+}
+
+// The edelweiss that have been earned on all the pastures.
+pub fn total_of(tab: BrowserTab) -> Text { listed(tab, ".total") }
+
+fn listed(tab: BrowserTab, selector: Str) -> Text {
+  tab.click("Pastures")
+  text = tab.texts(css(selector)).join("")
+  tab.press("escape")
+  text
+}
+
 // Each tile under "Your herds", as its words and its edelweiss.
 pub fn your_herds(tab: BrowserTab) -> List<(Text, Int)> {
   tab.click("Pastures")

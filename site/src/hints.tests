@@ -92,6 +92,29 @@ test "when the herd is jammed, the hint says to undo, and that helps" {
   expect tab.count(css(".suggestion")) == 1
 }
 
+test "hints that are followed aren't searched for again, so a reload can find a shorter way" {
+  set_time_limit(120s)
+  (is_reloading, second_promise, total) = each((false, 10, "12"), (true, 6, "8"))
+  tab = open_tab("/")
+  mute(tab)
+  open_pasture(tab, 7)
+  play_by_keys(tab, [(:great, 4)])
+
+  var hints = List<Text>()
+  while tab.count(css(".homecoming")) == 0 {
+    if is_reloading { tab.reload() }
+    tab.press("h")
+    hints.push(prompt(tab))
+    take_suggestion(tab)
+  }
+
+  expect hints[..2] == [
+    "Pick Alma (1) for the great bell. All can be home in 11 more transfers.",
+    "Pick Dora (4) for the great bell. All can be home in {second_promise} more transfers.",
+  ]
+  expect score(tab)[0] == total
+}
+
 test "a promised way outlasts a reload, a visit elsewhere and a hint that finds nothing" {
   set_time_limit(10m)
   tab = open_link(crowded)

@@ -1,8 +1,8 @@
 // Opening a herd by its link.
 import test_tabs { BrowserTab, css, open_tab, wait }
 import ./helpers {
-  aim, cows_home, follow_hints_home, heading, link_a, link_one_bell, link_own, open_link,
-  open_pasture, play_by_keys, prompt, score, your_herds,
+  aim, copied_link, cows_home, follow_hints_home, heading, link_a, link_one_bell, link_own,
+  open_link, open_pasture, play_by_keys, prompt, score, your_herds,
 }
 
 with test_tabs
@@ -109,5 +109,17 @@ test "a move or a visit elsewhere cancels a link that's being opened" {
     expect heading(tab).size == 2 and prompt(tab) == "Pick a cow who wears a bell."
     expect score(tab) == if is_moving { ["1", "3", "0 of 5"] } else { ["0", "4", "0 of 6"] }
     tab.reload()
+  }
+}
+
+test "Undo or Restart cancels a link that's being opened, unless there's nothing to restart" {
+  tab = open_tab("/")
+  play_by_keys(tab, [(:middle, 2)])
+  for (key, link) in [(each("r", "z"), link_own), ("r", link_a)] {
+    tab.visit(link_a)
+    expect prompt(tab) == "Opening the link…"
+    tab.press(key)
+    wait(1s)
+    expect copied_link(tab) == link and score(tab)[0] == "0" and tab.address() == "/"
   }
 }

@@ -86,3 +86,19 @@ test "a link with bad transfers is refused whole, with its reason, and changes n
   open_pasture(tab, 2)
   expect score(tab)[0] == "1"
 }
+
+test "of several faults, a link is refused for its form, pasture, places, bells and then transfers" {
+  set_time_limit(120s)
+  tab = open_busy_tab()
+  var link = "/?pasture=13&herd=g7.g7.r2.r5.r1&bells=2.2&moves=x1"
+  expect_refusal(tab, link, unreadable)
+  for (fault, mended, reason) in [
+    ("x1", "g9", "There's no pasture 13."),
+    ("13", "1", "Two cows are on place 7"),
+    ("g7.g7", "g7.g11", "It gives two bells to cow 2"),
+    ("2.2", "2.4", "Transfer 1 gives a bell to cow 9"),
+  ] {
+    link = link.replace(fault, mended)
+    expect_refusal(tab, link, reason)
+  }
+}

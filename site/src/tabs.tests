@@ -2,8 +2,8 @@
 import random
 import test_tabs { BrowserTab, css, open_tab, wait }
 import ./helpers {
-  copied_link, follow_hint, link_a, link_own, mute, open_pasture, open_your_herd, play_by_mouse,
-  score, win_first_pasture, your_herds,
+  click_cow, copied_link, follow_hint, link_a, link_own, mute, open_pasture, open_your_herd,
+  play_by_keys, play_by_mouse, prompt, score, win_first_pasture, your_herds,
 }
 
 with test_tabs
@@ -71,6 +71,20 @@ test "a tab that has only been looked at returns to its own pasture too" {
   open_pasture(other, 1)
   tab.reload()
   expect tab.is_visible("Pasture 12 of 12")
+}
+
+test "a bell stays held until another tab changes the game on show" {
+  set_time_limit(120s)
+  (tab, other) = (open_tab("/"), open_tab("/"))
+  click_cow(tab, 1)
+  other.click("Hint")
+  open_pasture(other, 2)
+  play_by_keys(other, [(:little, 4)])
+  open_pasture(other, 1)
+  expect prompt(tab) == "Who wears the middle bell next? Pick a cow without one."
+
+  play_by_keys(other, [(:great, 4)])
+  expect score(tab)[0] == "1" and prompt(tab) == "Pick a cow who wears a bell."
 }
 
 // Hints finish the first pasture in this many moves.

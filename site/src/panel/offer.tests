@@ -1,8 +1,8 @@
 import random
 import test_tabs { BrowserTab, css, open_blank_tab, open_tab, wait }
 import ../helpers {
-  all_saved, copied_game, link_a, link_one_bell, number_in, open_link, open_pasture, open_your_herd,
-  play_by_keys, prompt, score, visit_link, your_herds,
+  all_saved, copied_game, copied_link, heading, link_a, link_one_bell, number_in, open_link,
+  open_pasture, open_your_herd, play_by_keys, prompt, score, visit_link, your_herds,
 }
 
 with test_tabs
@@ -256,4 +256,20 @@ test "taking a game back cancels a link that's being opened" {
   tab.click("Back to my game")
   wait(1s)
   expect moves_shown(tab) == "m1" and tab.address() == "/"
+}
+
+test "taking a game back cancels a deal, and forgetting one doesn't" {
+  tab = open_link("{link_a}&moves=m1")
+  send(tab, "g1.g2")
+  tab.click("Fresh herd")
+  expect prompt(tab) == "Dealing a fresh herd…"
+  press_once(tab, :mouse, "Back to my game")
+  expect moves_shown(tab) == "m1" and offered(tab) == 2
+
+  tab.click("Fresh herd")
+  expect prompt(tab) == "Dealing a fresh herd…"
+  press_once(tab, :mouse, "Forget it")
+  expect heading(tab).size == 3 and copied_link(tab) != link_a and score(tab)[0] == "0"
+  visit_link(tab, link_a)
+  expect moves_shown(tab) == "m1" and offered(tab) is none
 }
