@@ -86,14 +86,8 @@ pub fn Link.read(query: Str) -> Link {
   params = params_of(query)
   Link {
     pasture: read_number(part_of(params, :pasture)) else fail Fault.unreadable(:pasture),
-    cows: part_of(params, :herd)
-      .split('.')
-      .list()
-      .map(text => { read_cow(text) else fail Fault.unreadable(:herd) }),
-    wearers: part_of(params, :bells)
-      .split('.')
-      .list()
-      .map(text => { read_number(text) else fail Fault.unreadable(:bells) }),
+    cows: read_pieces(params, :herd, read_cow),
+    wearers: read_pieces(params, :bells, read_number),
   }
 }
 
@@ -102,10 +96,7 @@ pub fn read_transfers(query: Str) -> List<Transfer>? {
   params = params_of(query)
   if not params.any(param => param.name == Part.moves.name) { return none }
 
-  part_of(params, :moves)
-    .split('.')
-    .list()
-    .map(text => { read_transfer(text) else fail Fault.unreadable(:moves) })
+  read_pieces(params, :moves, read_transfer)
 }
 
 // Capitals make no difference anywhere in a link, even where they're written as escapes.
@@ -122,24 +113,28 @@ fn part_of(params: [url.Param], part: Part) -> Text {
   }
 }
 
-fn read_cow(text: Str) -> Cow? {
-  for farm in Farm.all {
-    if text.strip_prefix(farm.name[..1]) is some(rest) {
-      return Cow { farm, place: try read_number(rest) }
-    }
-  }
+// Reads a part whose pieces have dots between them.
+fn read_pieces<T: Owned>(params: [url.Param], part: Part, read_piece: fn(Str) -> T?) -> List<T> {
+  part_of(params, part)
+    .split('.')
+    .list()
+    .map(text => { read_piece(text) else fail Fault.unreadable(part) })
+}
 
-  none
+fn read_cow(text: Str) -> Cow? {
+  (farm, place) = try read_initial_and_number(text, Farm.all, it => it.name)
+  Cow { farm, place }
 }
 
 fn read_transfer(text: Str) -> Transfer? {
-  for bell in Bell.all {
-    if text.strip_prefix(bell.name[..1]) is some(rest) {
-      return Transfer { bell, cow: try read_number(rest) }
-    }
-  }
+  (bell, cow) = try read_initial_and_number(text, Bell.all, it => it.name)
+  Transfer { bell, cow }
+}
 
-  none
+// Reads a piece such as `g7`, whose letter is the initial of one of the choices.
+fn read_initial_and_number<T: Copy>(text: Str, choices: [T], name_of: fn(T) -> Str) -> (T, Size)? {
+  choice = try choices.first_where(it => text.starts_with(name_of(it)[..1]))
+  (choice, try read_number(text[1..]))
 }
 
 fn read_number(text: Str) -> Size? { Size.of(try text.parse_digits(10)) }
