@@ -4,7 +4,8 @@ import ./herd { Collar }
 import ./replay { brings_home, can_go_on }
 import ./search { find_route }
 
-// These keep a search short enough for someone to wait for.
+// These keep a search short enough for someone to wait for. They needn't agree with the limits in
+// fewest.stet, since a hint from a herd's start gives the route that was found there, unsearched.
 const most_moves = 20
 const search_width = 40
 
@@ -13,9 +14,7 @@ const search_width = 40
 pub fn plan_for(game: Game, earlier: [Collar]) -> List<Collar>? {
   spec start = game.chart.herd
   spec mountain = game.chart.mountain
-  claim if result is some(plan) {
-    plan.size >= game.moves.size and plan[..game.moves.size] == game.moves
-  }
+  claim if result is some(plan) { game.moves.is_prefix_of(plan) }
 
   // The level's own route is only tested, and an earlier plan is taken on trust.
   claim if result is some(plan) {
@@ -36,5 +35,5 @@ pub fn plan_for(game: Game, earlier: [Collar]) -> List<Collar>? {
 }
 
 fn continues(plan: [Collar], game: Game) -> Bool {
-  plan.size > game.moves.size and plan[..game.moves.size] == game.moves
+  plan.size > game.moves.size and plan.starts_with(game.moves)
 }

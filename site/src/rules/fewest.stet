@@ -21,7 +21,8 @@ pub spec fn Target.is_true_of(self, herd: Herd, mountain: Mountain) -> Bool {
     and (not @is_fewest or needs_more_than(herd, mountain, @route.size - 1))
 }
 
-// README.md gives these limits. Changing one can change the number that a link shows.
+// README.md gives these limits. Changing one can change the number that a link shows. The first two
+// happen to match those for a hint, in advice.stet, but either pair can be changed by itself.
 const most_moves = 20
 const narrow_width = 40
 const wide_tries_a_move = 5_000

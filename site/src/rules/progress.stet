@@ -76,7 +76,7 @@ pub fn Progress.receive(edit self, sent: Game) {
 fn Progress.displaced_by(self, next: Game) -> List<List<Collar>> {
   id = next.level.id
   games: List<List<Collar>> = [@moves.get(id) else [], @erased.get(id) else []]
-  games.filter(own => next.moves.strip_prefix(own) is none)
+  games.filter(own => not next.moves.starts_with(own))
 }
 
 // Whether the player can get back to these moves, by Undo or from the games that were set aside.

@@ -56,7 +56,7 @@ spec fn is_along(game: Game, way: [Collar]) -> Bool {
 fn can_finish(game: Game, way: [Collar]) -> Bool {
   claim result == is_along(game, way)
 
-  if way.strip_prefix(game.moves) is none { return false }
+  if not way.starts_with(game.moves) { return false }
 
   var played = game
   for at in game.moves.size..way.size {
