@@ -5,7 +5,7 @@ import ./helpers {
   click_cow, link_a, mute, number_in, open_link, open_pasture, open_your_herd, play_by_keys,
   play_by_mouse, prompt, score, take_suggestion,
 }
-import ./rules/advice { plan_for }
+import ./rules/advice { route_for }
 import ./rules/game { Game }
 import ./rules/herd { Collar }
 import ./rules/levels { levels }
@@ -60,7 +60,7 @@ test "a hint belongs to the game on show, though another pasture's began with th
   expect prompt(tab) == "Pick Cilli (3) for the little bell. All can be home in 4 more transfers."
 }
 
-// A fresh search after the first of these hints finds a longer way than the rest of its plan.
+// After the first of these hints, a fresh search finds a longer route than the one promised.
 test "each hint that's followed promises one transfer fewer, and the last gets everyone home" {
   set_time_limit(5m)
   tab = open_tab("/")
@@ -92,7 +92,7 @@ test "when the herd is jammed, the hint says to undo, and that helps" {
   expect tab.count(css(".suggestion")) == 1
 }
 
-test "hints that are followed aren't searched for again, so a reload can find a shorter way" {
+test "hints that are followed aren't searched for again, so a reload can find a shorter route" {
   set_time_limit(120s)
   (is_reloading, second_promise, total) = each((false, 10, "12"), (true, 6, "8"))
   tab = open_tab("/")
@@ -115,7 +115,7 @@ test "hints that are followed aren't searched for again, so a reload can find a 
   expect score(tab)[0] == total
 }
 
-test "a promised way outlasts a reload, a visit elsewhere and a hint that finds nothing" {
+test "a promised route outlasts a reload, a visit elsewhere and a hint that finds nothing" {
   set_time_limit(10m)
   tab = open_link(crowded)
   mute(tab)
@@ -138,7 +138,7 @@ test "a promised way outlasts a reload, a visit elsewhere and a hint that finds 
   var promised = 13
   while promised > 0 {
     tab.reload()
-    left = hint(tab) else panic("the way was forgotten")
+    left = hint(tab) else panic("the route was forgotten")
     expect left <= promised
     take_suggestion(tab)
     promised = left - 1
@@ -147,7 +147,7 @@ test "a promised way outlasts a reload, a visit elsewhere and a hint that finds 
   expect score(tab)[2] == "12 of 12" and (score(tab)[0].to_int() else 99) <= 15
 }
 
-test "a promised way gives place to a shorter one, and to the number to aim at from the start" {
+test "a promised route gives place to a shorter one, and to the number to aim at from the start" {
   set_time_limit(120s)
   tab = open_link(link_a)
   play_by_keys(tab, [(:middle, 1), (:great, 4)])
@@ -158,7 +158,7 @@ test "a promised way gives place to a shorter one, and to the number to aim at f
   expect hint(tab) == 4
 }
 
-test "a promised way outlasts an Undo when nothing can be saved" {
+test "a promised route outlasts an Undo when nothing can be saved" {
   set_time_limit(120s)
   tab = open_tab("/")
   open_pasture(tab, 7)
@@ -169,7 +169,7 @@ test "a promised way outlasts an Undo when nothing can be saved" {
   expect hint(tab) == 7
 }
 
-test "a promised way that's been damaged is passed over, and no game is touched" {
+test "a promised route that's been damaged is passed over, and no game is touched" {
   tab = open_link("{link_a}&moves=m1")
   before = tab.stored(:local, "who-wears-the-bell")
   rest = each("", `,{"bell":"great","cow":3}`, `,{"bell":"little","cow":77}`, "not JSON")
@@ -188,7 +188,7 @@ const deeds: List<Deed> = [
   :follow, :follow, :follow, :undo, :undo, :undo, :stray, :restart, :reload, :visit_elsewhere,
 ]
 
-// After these transfers on pasture 7, a search finds a way of 8 in all. One transfer earlier, it
+// After these transfers on pasture 7, a search finds a route of 8 in all. One transfer earlier, it
 // finds only one of 12.
 const poor_start: List<Collar> = [Collar { bell: :great, cow: 3 }, Collar { bell: :great, cow: 0 }]
 
@@ -205,14 +205,14 @@ test "whatever two tabs do, no hint is longer than the latest promise, or than a
   for tab in tabs { open_pasture(tab, 7) }
   for move in poor_start { make(tabs[0], edit game, move) }
 
-  // As much of the latest promised way as has been seen, and its whole length.
-  var way = List<Collar>(), promised = 0
+  // As much of the latest promised route as has been seen, and its whole length.
+  var route = List<Collar>(), promised = 0
   for turn in 0..20 {
     tab = tabs[rng.below(2)]
     deed = if turn == 0 { Deed.reload } else { deeds[rng.below(deeds.size)] }
     moves = legal_moves(game.herd)
     match deed {
-      :follow => make(tab, edit game, way[game.moves.size])
+      :follow => make(tab, edit game, route[game.moves.size])
       :stray => make(tab, edit game, moves[rng.below(moves.size)])
       :undo => {
         tab.press("z")
@@ -239,16 +239,16 @@ test "whatever two tabs do, no hint is longer than the latest promise, or than a
     total = game.moves.size + (hint(tab) else panic("there's no hint"))
     if game.moves.is_empty() {
       expect total == game.level.par()
-    } else if way.starts_with(game.moves) {
+    } else if route.starts_with(game.moves) {
       expect total <= promised
     }
 
     // A hint that's followed is kept to without a search.
-    if deed != :follow { expect total <= (plan_for(game, [])?.size else total) }
+    if deed != :follow { expect total <= (route_for(game, [])?.size else total) }
 
     suggested = legal_moves(game.herd)
       .first_where(move => tab.count(css("#cow-{move.cow + 1} .suggestion")) == 1)
-    (way, promised) = (game.moves + [suggested else panic("no cow is suggested")], total)
+    (route, promised) = (game.moves + [suggested else panic("no cow is suggested")], total)
     tab.press("escape")
   }
 }

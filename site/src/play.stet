@@ -1,7 +1,7 @@
 // The game that's being played, and the move that's being chosen.
 import storage
 import ./guests
-import ./rules/advice { plan_for }
+import ./rules/advice { route_for }
 import ./rules/bells { Bell }
 import ./rules/game { Game }
 import ./rules/herd { Collar, Herd }
@@ -71,12 +71,12 @@ pub var tapped: Size? = none
 // move that was on show when the last press began.
 var seen: Collar? = none
 
-pub type Hint = suggested(move: Collar, transfers_left: Int) | no_way_found
+pub type Hint = suggested(move: Collar, transfers_left: Int) | no_route
 
 pub var hint: Hint? = none
 
 // The whole game that was worked out for the last hint, which saves a search while it's followed.
-var plan: List<Collar> = []
+var last_found: List<Collar> = []
 
 data Step { from: Herd, to: Herd }
 
@@ -152,15 +152,15 @@ pub fn ask_for_hint() {
   if not @can_move { return }
 
   put_back()
-  (game, found) = (@current, plan_for(@current, @plan))
-  @plan = found else []
-  way = @promises.change(it => it.advise(game, found)) else []
+  (game, found) = (@current, route_for(@current, @last_found))
+  @last_found = found else []
+  route = @promises.change(it => it.advise(game, found)) else []
   made = game.moves.size
-  if way.get(made) is some(move) {
+  if route.get(made) is some(move) {
     pick_up(move.bell)
-    @hint = :suggested(move, way.size - made)
+    @hint = :suggested(move, route.size - made)
   } else {
-    @hint = :no_way_found
+    @hint = :no_route
   }
 }
 
@@ -258,7 +258,7 @@ fn show(take other: Game) {
   act_out.stop()
   @walking = none
   put_back()
-  @plan = []
+  @last_found = []
   @is_as_sent = false
   @current = other
 }

@@ -87,7 +87,7 @@ test "a link with bad transfers is refused whole, with its reason, and changes n
   expect score(tab)[0] == "1"
 }
 
-test "of several faults, a link is refused for its form, pasture, places, bells and then transfers" {
+test "a link is checked for its form, pasture, places, bells and transfers, in that order" {
   set_time_limit(120s)
   tab = open_busy_tab()
   var link = "/?pasture=13&herd=g7.g7.r2.r5.r1&bells=2.2&moves=x1"

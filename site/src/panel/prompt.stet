@@ -18,7 +18,7 @@ live message = if guests.is_dealing {
 } else if play.hint is some(:suggested(move, left)) and play.considered == move {
   "Pick {name_and_number(move.cow)} for the {move.bell.name} bell. "
     + "All can be home in {left.with_noun("more transfer", "more transfers")}."
-} else if play.hint == :no_way_found {
+} else if play.hint == :no_route {
   "No way home was found from here. Try undoing a move."
 } else if play.considered is some(move) {
   "If {name_and_number(move.cow)} takes the {move.bell.name} bell, each cow stops at her tag."

@@ -9,16 +9,16 @@ import ./search { find_route }
 const most_moves = 20
 const search_width = 40
 
-// A whole game that starts with the moves made so far, and ends with everyone home. It keeps to the
-// `earlier` plan if the player has, so that following hint after hint can't go round in circles.
-pub fn plan_for(game: Game, earlier: [Collar]) -> List<Collar>? {
+// A route that starts with the moves made so far. It keeps to the `earlier` one if the player has,
+// so that following hint after hint can't go round in circles.
+pub fn route_for(game: Game, earlier: [Collar]) -> List<Collar>? {
   spec start = game.chart.herd
   spec mountain = game.chart.mountain
-  claim if result is some(plan) { game.moves.is_prefix_of(plan) }
+  claim if result is some(route) { game.moves.is_prefix_of(route) }
 
-  // The level's own route is only tested, and an earlier plan is taken on trust.
-  claim if result is some(plan) {
-    plan == game.level.route() or plan == earlier or brings_home(start, mountain, plan)
+  // The level's own route is only tested, and an earlier route is taken on trust.
+  claim if result is some(route) {
+    route == game.level.route() or route == earlier or brings_home(start, mountain, route)
   }
 
   // Hints that are followed from the start keep to the level's route, and so take just its par.
@@ -34,6 +34,6 @@ pub fn plan_for(game: Game, earlier: [Collar]) -> List<Collar>? {
   game.moves + rest
 }
 
-fn continues(plan: [Collar], game: Game) -> Bool {
-  plan.size > game.moves.size and plan.starts_with(game.moves)
+fn continues(route: [Collar], game: Game) -> Bool {
+  route.size > game.moves.size and route.starts_with(game.moves)
 }

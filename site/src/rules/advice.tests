@@ -3,25 +3,25 @@ import ./bells { Bell }
 import ./levels { levels }
 import ./search { legal_moves }
 
-test "after any first move, there's a plan that brings everyone home" {
+test "after any first move, there's a route that brings everyone home" {
   set_time_limit(120s)
   level = levels[each(0..levels.size)]
   for first in legal_moves(level.chart().herd) {
-    plan = plan_for(Game(level, moves: [first]), []) else []
-    finished = Game(level, moves: plan)
-    expect plan.first() == first and finished.moves == plan and finished.herd.is_home()
+    route = route_for(Game(level, moves: [first]), []) else []
+    finished = Game(level, moves: route)
+    expect route.first() == first and finished.moves == route and finished.herd.is_home()
   }
 }
 
-test "a plan is dropped once the player leaves it" {
+test "a route is dropped once the player leaves it" {
   game = Game(levels[0], moves: [Collar { bell: :great, cow: 3 }])
-  expect plan_for(game, levels[0].route()) == plan_for(game, [])
+  expect route_for(game, levels[0].route()) == route_for(game, [])
 }
 
 test "there's a hint when the bridges are crowded, but can be cleared" {
   moves = [(Bell.little, 4), (:middle, 1), (:great, 9), (:great, 8)]
   game = Game(levels[11], moves: moves.map(((bell, cow)) => Collar { bell, cow }))
-  expect plan_for(game, []) is not none
+  expect route_for(game, []) is not none
 }
 
 // A limited search can't always pass this, so the games are the same on every run.
@@ -40,6 +40,6 @@ test "with every bridge taken, a hint gives up only where a far wider search doe
     if not mountain.bridges.all(bridge => game.herd.spots.has(:out(bridge))) { continue }
 
     asked += 1
-    expect plan_for(game, []) is not none or find_route(game.herd, mountain, 20, 300) is none
+    expect route_for(game, []) is not none or find_route(game.herd, mountain, 20, 300) is none
   }
 }

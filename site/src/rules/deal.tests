@@ -1,4 +1,4 @@
-import ./advice { plan_for }
+import ./advice { route_for }
 import ./game { Game }
 import ./puzzle { pasture_number }
 
@@ -41,7 +41,7 @@ test "five herds running on each pasture keep the rules for a deal" {
 
     least = [3, 3, 3, 4, 4, 4, 5, 4, 4, 5, 5, 5][pasture - 1]
     expect level.is_par_fewest() and level.par() >= least
-    expect plan_for(Game(level), [])?.size == level.par()
+    expect route_for(Game(level), [])?.size == level.par()
     expect Puzzle.solve(Link.read(puzzle.query)) == puzzle
     earlier.push(puzzle.query)
   }

@@ -3,7 +3,7 @@ import ./chart { Chart }
 import ./levels { levels }
 import ./replay { moved }
 
-fn is_way_home(herd: Herd, mountain: Mountain, route: [Collar]) -> Bool {
+fn leads_home(herd: Herd, mountain: Mountain, route: [Collar]) -> Bool {
   var walking = copy herd
   for move in route { walking = moved(walking, mountain, move) else return false }
   walking.is_home()
@@ -15,13 +15,13 @@ test "each pasture's own herd is settled at its par" {
   chart = level.chart()
   target = settle(chart.herd, chart.mountain) else panic("no route")
   expect target.is_fewest and target.route.size == level.par()
-  expect is_way_home(chart.herd, chart.mountain, target.route)
+  expect leads_home(chart.herd, chart.mountain, target.route)
 }
 
 test "with too few tries, the route is only the best known" {
   chart = levels[3].chart()
   target = settle(chart.herd, chart.mountain, tries: each(0, 100)) else panic("no route")
-  expect not target.is_fewest and is_way_home(chart.herd, chart.mountain, target.route)
+  expect not target.is_fewest and leads_home(chart.herd, chart.mountain, target.route)
 }
 
 test "a herd that's one move from home is settled" {
@@ -66,10 +66,10 @@ test "wherever the cows stand, the fewest is what a slow model finds" (seed: u32
   target = settle(herd, mountain) else panic("no route")
   fewest = model_fewest(herd, mountain)
   expect target.is_fewest and target.route.size == fewest
-  expect is_way_home(herd, mountain, target.route)
+  expect leads_home(herd, mountain, target.route)
 
   // The first route is seldom beaten, so the sweep is also made to find one by itself.
   var sweep = Sweep { tries_left: most_tries }
   expect sweep.look(herd, mountain, fewest - 1) == :ruled_out
-  expect sweep.look(herd, mountain, fewest) is :found(route) and is_way_home(herd, mountain, route)
+  expect sweep.look(herd, mountain, fewest) is :found(route) and leads_home(herd, mountain, route)
 }

@@ -3,14 +3,14 @@ import ./chart { Chart }
 import ./fewest { Target }
 import ./herd { Collar, Herd }
 
-// `id` names the level in saved games. `wearers` and `shortest` name cows by the numbers they wear,
-// and are about the herd in the drawing. A `guest` takes that herd's place.
+// `id` names the level in saved games. `wearers` and `own_route` name cows by the numbers they
+// wear, and are about the herd in the drawing. A `guest` takes that herd's place.
 pub data Level {
   key id: Text,
   title: Text,
   story: Text,
   wearers: List<(Bell, Size)>,
-  shortest: List<(Bell, Size)>,
+  own_route: List<(Bell, Size)>,
   drawing: Text,
   guest: Guest? = none,
 }
@@ -31,5 +31,5 @@ pub fn Level.is_par_fewest(self) -> Bool { @guest?.target.is_fewest else true }
 
 pub fn Level.route(self) -> List<Collar> {
   if @guest is some(guest) { return guest.target.route }
-  @shortest.map(((bell, number)) => Collar { bell, cow: number - 1 })
+  @own_route.map(((bell, number)) => Collar { bell, cow: number - 1 })
 }

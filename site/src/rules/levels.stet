@@ -7,7 +7,7 @@ pub const levels: List<Level> = [
     title: "The Fork",
     story: "A cow with a bell heads for her own barn, and the rest follow the loudest bell they hear. Sort them out before the trail divides.",
     wearers: [(:great, 5), (:middle, 1)],
-    shortest: [(:middle, 2), (:middle, 3), (:great, 1)],
+    own_route: [(:middle, 2), (:middle, 3), (:great, 1)],
     drawing: `
 
 
@@ -31,7 +31,7 @@ pub const levels: List<Level> = [
     title: "Great and Little",
     story: "The great bell carries five paces and the little one only three. Close by, the little one can still win.",
     wearers: [(:great, 1), (:little, 6)],
-    shortest: [(:little, 4), (:great, 5), (:great, 6), (:little, 1)],
+    own_route: [(:little, 4), (:great, 5), (:great, 6), (:little, 1)],
     drawing: `
                       r2--g4--o
                      /         \
@@ -55,7 +55,7 @@ pub const levels: List<Level> = [
     title: "Behind the Ridge",
     story: "Three farms, and only two bells. No sound crosses the ridge, so it can keep two processions apart.",
     wearers: [(:great, 2), (:middle, 1)],
-    shortest: [(:middle, 5), (:middle, 1), (:middle, 4), (:great, 5)],
+    own_route: [(:middle, 5), (:middle, 1), (:middle, 4), (:great, 5)],
     drawing: `
               o---o---o---r2--g5--l3--o
                      /         \
@@ -81,7 +81,7 @@ pub const levels: List<Level> = [
     title: "The Narrow Bridge",
     story: "The bridge takes one cow at a time, lowest number first. Its signpost shows who is waiting, and in what order.",
     wearers: [(:great, 1), (:little, 7)],
-    shortest: [(:great, 2), (:little, 4), (:great, 3), (:great, 5), (:little, 3)],
+    own_route: [(:great, 2), (:little, 4), (:great, 3), (:great, 5), (:little, 3)],
     drawing: `
                       ^   ^   ^
 
@@ -105,7 +105,7 @@ pub const levels: List<Level> = [
     title: "The Switchback",
     story: "The trail doubles back under the crags. A leader who rounds the bend too soon leaves her followers in silence.",
     wearers: [(:great, 5), (:middle, 6)],
-    shortest: [(:great, 1), (:great, 2), (:great, 4), (:middle, 1), (:middle, 7)],
+    own_route: [(:great, 1), (:great, 2), (:great, 4), (:middle, 1), (:middle, 7)],
     drawing: `
           o---o---o---g4--g3--r7
                                \
@@ -129,7 +129,7 @@ pub const levels: List<Level> = [
     title: "Across the Gorge",
     story: "Some cows spent the summer on the wrong bank. Two who meet on a bridge can't pass, so one has to be called back.",
     wearers: [(:great, 1), (:middle, 7)],
-    shortest: [(:great, 2), (:great, 1), (:middle, 5), (:great, 4), (:great, 7)],
+    own_route: [(:great, 2), (:great, 1), (:middle, 5), (:great, 4), (:great, 7)],
     drawing: `
           o       r8      ~       g4      o
            \       \             /       /
@@ -155,7 +155,7 @@ pub const levels: List<Level> = [
     title: "One Bell for All",
     story: "Three farms share a single bell. It still rings from inside a barn, and a cow at home can wear it again.",
     wearers: [(:great, 5)],
-    shortest: [(:great, 2), (:great, 4), (:great, 1), (:great, 3), (:great, 5), (:great, 3)],
+    own_route: [(:great, 2), (:great, 4), (:great, 1), (:great, 3), (:great, 5), (:great, 3)],
     drawing: `
 
 
@@ -181,7 +181,7 @@ pub const levels: List<Level> = [
     title: "Round the Horn",
     story: "At last there's a bell for every farm. The Horn stands between them, and every move takes one from its wearer.",
     wearers: [(:great, 6), (:middle, 1), (:little, 2)],
-    shortest: [(:great, 7), (:middle, 4), (:little, 3), (:great, 6), (:little, 5)],
+    own_route: [(:great, 7), (:middle, 4), (:little, 3), (:great, 6), (:little, 5)],
     drawing: `
                       g3--o---r1
                      /         \
@@ -205,7 +205,7 @@ pub const levels: List<Level> = [
     title: "The Twin Crags",
     story: "Two crags cut the pasture into three rooms. What's sorted up here can still be muddled where the trails meet.",
     wearers: [(:great, 9), (:middle, 3), (:little, 5)],
-    shortest: [(:little, 7), (:great, 6), (:great, 2), (:middle, 5), (:middle, 4)],
+    own_route: [(:little, 7), (:great, 6), (:great, 2), (:middle, 5), (:middle, 4)],
     drawing: `
                       ^   ^   ^
 
@@ -229,7 +229,7 @@ pub const levels: List<Level> = [
     title: "Three Valleys",
     story: "Each valley is deaf to the next, and two bells can't be everywhere. Don't leave the farthest cows for last.",
     wearers: [(:great, 7), (:middle, 1)],
-    shortest: [(:great, 5), (:middle, 3), (:great, 1), (:middle, 5), (:great, 9), (:middle, 7)],
+    own_route: [(:great, 5), (:middle, 3), (:great, 1), (:middle, 5), (:great, 9), (:middle, 7)],
     drawing: `
           g1      ^       g7      ^       r5
            \               \             /
@@ -253,7 +253,7 @@ pub const levels: List<Level> = [
     title: "The Quiet Side",
     story: "The great bell is away at the smith's. Keep the processions close, or the stragglers will drop out of earshot.",
     wearers: [(:middle, 1), (:little, 8)],
-    shortest: [(:little, 9), (:middle, 5), (:middle, 4), (:little, 7), (:middle, 9), (:little, 3)],
+    own_route: [(:little, 9), (:middle, 5), (:middle, 4), (:little, 7), (:middle, 9), (:little, 3)],
     drawing: `
           r3--l4--g2--r7      o---o---o---o
              /         \     /         \
@@ -277,7 +277,7 @@ pub const levels: List<Level> = [
     title: "The Great Descent",
     story: "Twelve cows, three bells and two bridges, and snow on the way. Keep them moving, or the crossing will jam for good.",
     wearers: [(:great, 8), (:middle, 9), (:little, 12)],
-    shortest: [(:little, 1), (:middle, 6), (:great, 9), (:great, 12), (:middle, 10), (:great, 11)],
+    own_route: [(:little, 1), (:middle, 6), (:great, 9), (:great, 12), (:middle, 10), (:great, 11)],
     drawing: `
           g2--l9--g11 ^   ^   ^   l6--o---r7
            \       \             /       /

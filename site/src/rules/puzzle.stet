@@ -19,7 +19,7 @@ pub spec fn Puzzle.is_true(self) -> Bool {
   read_herd(@query) returns (own, herd) and @target.is_true_of(herd, own.chart().mountain)
 }
 
-// This is none if no way home is found. It solves the herd that the query spells out, since that's
+// This is none if no route is found. It solves the herd that the query spells out, since that's
 // the one that will be played.
 pub fn Puzzle.solve(link: Link) -> Puzzle? {
   claim if succeeds and result is some(puzzle) { puzzle.query == link.query() and puzzle.is_true() }

@@ -1,10 +1,10 @@
-import ./advice { plan_for }
+import ./advice { route_for }
 import ./bells { Bell }
 import ./herd { Collar }
 import ./link { Fault }
 import ./samples { query_a, query_one_bell }
 
-fn solved(query: Str) -> Puzzle { Puzzle.solve(Link.read(query)) else panic("no way home") }
+fn solved(query: Str) -> Puzzle { Puzzle.solve(Link.read(query)) else panic("no route") }
 
 fn level_of(query: Str) -> Level { solved(query).level() else panic("a damaged puzzle") }
 
@@ -18,7 +18,7 @@ test "a link's herd stands on its pasture, with its own number to aim at" {
   expect level.par() == par and level.is_par_fewest()
   expect pasture_number(level) == pasture and level.title == levels[pasture - 1].title
   expect link_to(level).query() == query and Puzzle.from(level) == solved(query)
-  expect plan_for(Game(level), [])?.size == par
+  expect route_for(Game(level), [])?.size == par
 }
 
 test "a herd has one id, however its link is spelled" {

@@ -1,4 +1,4 @@
-// Looks for a short way to bring everyone home.
+// Looks for a short route, which is a list of moves that brings everyone home.
 import ./herd { Collar, Herd }
 import ./mountain { Mountain }
 import ./replay { brings_home, moved, replayed }

@@ -6,7 +6,7 @@ import ./search { legal_moves }
 
 fn level_of(query: Str) -> Level {
   link = Link.read(query)
-  known_level(link, []) else Puzzle.solve(link)?.level() else panic("no way home")
+  known_level(link, []) else Puzzle.solve(link)?.level() else panic("no route")
 }
 
 fn game_of(query: Str) -> Game {
