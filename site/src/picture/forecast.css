@@ -5,9 +5,9 @@ polyline { fill: none; }
 .edge { stroke-width: 4.5; }
 .line { stroke: var(--color); stroke-width: 3; }
 
-.route { --color: var(--bell); stroke: white; stroke-width: 1.5; }
-.route .edge { stroke-width: 8.5; }
-.route .line { stroke-width: 6; stroke-dasharray: 6 9; animation: march 600ms linear infinite; }
+.belled { --color: var(--bell); stroke: white; stroke-width: 1.5; }
+.belled .edge { stroke-width: 8.5; }
+.belled .line { stroke-width: 6; stroke-dasharray: 6 9; animation: march 600ms linear infinite; }
 
 .departure { scale: var(--facing, 1) 1; }
 .faces-left { --facing: -1; }

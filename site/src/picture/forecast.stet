@@ -5,13 +5,13 @@ import ../rules/mountain { Farm, Mountain }
 import ./cattle { at_cow, faces_left }
 import ./figures { Blanket, Tag }
 import ./layout { Xy }
-import ./way { at_tag, strides_of, way_of }
+import ./way { at_tag, strides_of, line_of }
 
 pub view Forecast(stages: [Herd], mountain: Mountain) {
   start = stages.first() else return
   strides = strides_of(stages, mountain)
 
-  // The bells' routes are wide, so they go underneath, where they hide no other way.
+  // A belled cow's line is wide, so it goes underneath, where it hides no other.
   walkers = List<Size>
     .filled_by(start.spots.size, cow => cow)
     .filter(cow => strides.any(stride => stride.cow == cow))
@@ -19,7 +19,7 @@ pub view Forecast(stages: [Herd], mountain: Mountain) {
 
   <g class="forecast">
     for cow in walkers {
-      <Way cow={cow} herd={start} points={way_of(cow, strides, stages, mountain)}/>
+      <WayLine cow={cow} herd={start} points={line_of(cow, strides, stages, mountain)}/>
     }
     for cow in walkers {
       <Departure cow={cow} herd={start} mountain={mountain}/>
@@ -35,8 +35,8 @@ pub view Forecast(stages: [Herd], mountain: Mountain) {
   </g>
 }
 
-// A way has the color of its cow's blanket, unless it's a bell's route.
-view Way(cow: Size, herd: Herd, points: [Xy]) {
+// The line that shows a cow's way. It has her bell's color, or else her blanket's.
+view WayLine(cow: Size, herd: Herd, points: [Xy]) {
   (bell, farm) = (herd.bell_on(cow), herd.farms[cow])
   line = points.map(point => point.pair()).join(" ")
   (before, end) = (points[points.size - 2], points[points.size - 1])
@@ -44,7 +44,7 @@ view Way(cow: Size, herd: Herd, points: [Xy]) {
 
   <g
     id="way-{cow + 1}"
-    class={if bell is some(worn) { "way route bell-{worn.name}" } else { "way farm-{farm.name}" }}
+    class={if bell is some(worn) { "way belled bell-{worn.name}" } else { "way farm-{farm.name}" }}
   >
     <polyline class="edge" points={line}/>
     <polyline class="line" points={line}/>
@@ -56,7 +56,7 @@ view Way(cow: Size, herd: Herd, points: [Xy]) {
   </g>
 }
 
-// Her blanket is drawn again on top of the ways, so that none of them hides her number.
+// Her blanket is drawn again on top of the lines, so that none of them hides her number.
 view Departure(cow: Size, herd: Herd, mountain: Mountain) {
   <g transform="translate({at_cow(herd, mountain, cow).pair()})">
     <g

@@ -9,14 +9,14 @@ test "pointing at a cow shows the move without making it" {
   click_cow(tab, 1)
   tab.hover(css("#cow-2"))
 
-  // Alma takes the last trail too, so there the route is half a lane to the right.
-  expect tab.attribute(css(".route.bell-middle .line"), "points")
+  // Alma takes the last trail too, so there the line is half a lane to the right.
+  expect tab.attribute(css(".belled.bell-middle .line"), "points")
     == "360,260 384,265 408,265 464,265 488,265 544,265 568,265 608,288 620,309 640,352"
   expect tab.count(css(".earshot circle[cx='360']")) == 4
   expect score(tab) == ["0", "3", "0 of 5"]
 
   tab.hover(css("h1"))
-  expect tab.count(css(".route")) == 0
+  expect tab.count(css(".belled")) == 0
   expect tab.texts(css("#doing-1")) == ["wears the middle bell"]
 }
 

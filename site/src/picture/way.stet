@@ -1,4 +1,4 @@
-// The line that leads from a cow to her tag in a preview. `stages` are the herd after each step.
+// The line that shows a cow's way to her tag in a preview. `stages` are the herd after each step.
 import ../rules/herd { Herd }
 import ../rules/mountain { Mountain }
 import ../rules/walk { place_of }
@@ -24,7 +24,7 @@ pub fn strides_of(stages: [Herd], mountain: Mountain) -> List<Stride> {
 }
 
 // It starts at her blanket, and has a lane of its own on each trail.
-pub fn way_of(cow: Size, strides: [Stride], stages: [Herd], mountain: Mountain) -> List<Xy> {
+pub fn line_of(cow: Size, strides: [Stride], stages: [Herd], mountain: Mountain) -> List<Xy> {
   var points: List<Xy> = [at_cow(stages[0], mountain, cow).plus(0.0, -5.0)]
   for stride in strides.filter(it => it.cow == cow) {
     (from, to) = (at_place(mountain, stride.from), at_place(mountain, stride.to))
@@ -38,7 +38,7 @@ pub fn way_of(cow: Size, strides: [Stride], stages: [Herd], mountain: Mountain) 
 }
 
 // How many lanes to the right of the trail's middle this stride is drawn. Cows keep to the right of
-// those who come the other way, and in order of their numbers, so that few ways cross.
+// those who come the other way, and in order of their numbers, so that few lines cross.
 fn lane_of(stride: Stride, strides: [Stride]) -> F64 {
   oncoming = strides.count(other => other.from == stride.to and other.to == stride.from)
   alongside = strides.filter(other => other.from == stride.from and other.to == stride.to)

@@ -27,9 +27,9 @@ test "a crowded preview draws each walking cow's way, and marks those who stay" 
   expect tab.texts(css(".arrival.staying")) == ["5 stays", "6 stays", "7 stays", "10 stays"]
 
   chart = levels[11].chart()
-  expect places_along(drawn_way(tab, 11), chart.mountain).map(place => Spot.out(place))
+  expect places_along(drawn_line(tab, 11), chart.mountain).map(place => Spot.out(place))
     == [11, 9, 2].map(number => chart.herd.spots[number - 1])
-  expect places_along(drawn_way(tab, 12), chart.mountain).last() == chart.mountain.bridges[0]
+  expect places_along(drawn_line(tab, 12), chart.mountain).last() == chart.mountain.bridges[0]
 }
 
 test "a cow who would walk off and come back has a way, and isn't said to stay" {
@@ -79,13 +79,13 @@ fn expect_ways(tab: BrowserTab, stages: [Herd], mountain: Mountain) {
     expect tab.is_visible(css("#arrival-{number}.staying")) == (not is_walking and spot != :home)
     if not is_walking { continue }
 
-    line = drawn_way(tab, number)
+    line = drawn_line(tab, number)
     expect places_along(line, mountain) == walked
     expect line[0].distance_to(at_cow(stages[0], mountain, cow)) < 12.0
     expect tab.attribute(css("#arrival-{number}"), "transform")
       == "translate({line[line.size - 1].pair()})"
     for bell in Bell.all {
-      expect tab.is_visible(css("#way-{number}.route.bell-{bell.name}"))
+      expect tab.is_visible(css("#way-{number}.belled.bell-{bell.name}"))
         == (stages[0].bell_on(cow) == bell)
     }
 
@@ -99,7 +99,7 @@ fn expect_ways(tab: BrowserTab, stages: [Herd], mountain: Mountain) {
   }
 }
 
-fn drawn_way(tab: BrowserTab, number: Int) -> List<Xy> {
+fn drawn_line(tab: BrowserTab, number: Int) -> List<Xy> {
   points = tab.attribute(css("#way-{number} .line"), "points") else panic("it has no points")
   points.words().list().map(pair => {
     [x, y] = pair.split(',').list().filter_map(it => it.to_float()) else panic("it isn't a point")

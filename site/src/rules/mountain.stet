@@ -1,6 +1,6 @@
 // The mountainside: its places, the trails between them, and how far sound has to travel.
 import ./geometry { Point, Ridge, paces_between }
-import ./ways { Way, are_shortest, are_two_way, find_ways }
+import ./ways { Waymark, are_shortest, are_two_way, find_waymarks }
 
 pub table Farm | label: Str {
   rowan        | "Rowan"
@@ -21,7 +21,7 @@ pub type Mountain {
   pub readonly ridges: List<Ridge>,
   pub readonly bridges: List<Size>,
   barns: List<Size?>,
-  ways_to: List<List<Way>>,
+  waymarks_to: List<List<Waymark>>,
   sound_paths: List<List<Size?>>,
 }
   // The bridges and the barns are just where the ground has them.
@@ -32,8 +32,8 @@ pub type Mountain {
   claim every farm: Farm {
     @barns[Int(farm)] == @places.find_where(place => place.ground == :barn(farm))
   }
-  claim @ways_to.size == @places.size
-  claim every goal, toward in @ways_to { are_shortest(toward, @places, goal) }
+  claim @waymarks_to.size == @places.size
+  claim every goal, toward in @waymarks_to { are_shortest(toward, @places, goal) }
   claim @sound_paths.size == @places.size
   claim every row in @sound_paths { row.size == @places.size }
   claim every from in 0..@places.size {
@@ -53,7 +53,7 @@ pub fn Mountain.new(places: [Place], ridges: [Ridge]) -> Mountain {
     ridges,
     bridges: all.filter(place => places[place].ground == :bridge),
     barns: Farm.all.map(farm => places.find_where(place => place.ground == :barn(farm))),
-    ways_to: all.map(goal => find_ways(places, goal)),
+    waymarks_to: all.map(goal => find_waymarks(places, goal)),
     sound_paths: places.map(from => places.map(to => sound_path(from.point, to.point, ridges))),
   }
 }
@@ -79,7 +79,7 @@ pub fn Mountain.steps_between(self, from: Size, to: Size) -> Size {
   require from < @places.size and to < @places.size
   claim (result == 0) == (from == to)
 
-  @ways_to[to][from].steps
+  @waymarks_to[to][from].steps
 }
 
 pub fn Mountain.next_toward(self, from: Size, to: Size) -> Size {
@@ -100,7 +100,7 @@ pub fn Mountain.next_toward(self, from: Size, to: Size) -> Size {
     }
   }
 
-  @ways_to[to][from].next
+  @waymarks_to[to][from].next
 }
 
 // No walk along the trails gets from its first place to its last in fewer steps than a cow's way

@@ -1,8 +1,8 @@
-// The shortest ways along the trails.
+// The shortest ways along the trails. A way is where a cow walks, and she finds it by waymarks.
 import ./mountain { Place }
 
-// How many steps it is to somewhere, and which place comes next on the way.
-pub data Way { steps: Size, next: Size }
+// How many steps it is from one place to somewhere, and which place comes next on the way.
+pub data Waymark { steps: Size, next: Size }
 
 pub data CutOff {}
 
@@ -24,35 +24,35 @@ pub spec fn run_both_ways(places: [Place]) -> Bool {
   }
 }
 
-// Each way goes along a trail to a place that's one step nearer, and no neighbor is nearer than
+// Each mark points along a trail to a place that's one step nearer, and no neighbor is nearer than
 // that. Where two ways are equally short, the one that starts higher up wins, and then the one on
 // the left.
-pub spec fn are_shortest(ways: [Way], places: [Place], goal: Int) -> Bool {
-  if ways.size != places.size { return false }
+pub spec fn are_shortest(marks: [Waymark], places: [Place], goal: Int) -> Bool {
+  if marks.size != places.size { return false }
 
-  every from, way in ways {
+  every from, mark in marks {
     if from == goal {
-      way.steps == 0 and way.next == goal
+      mark.steps == 0 and mark.next == goal
     } else {
-      is_best(way, places[from].neighbors, ways, places)
+      is_best(mark, places[from].neighbors, marks, places)
     }
   }
 }
 
-spec fn is_best(way: Way, neighbors: [Size], ways: [Way], places: [Place]) -> Bool {
-  require ways.size == places.size
+spec fn is_best(mark: Waymark, neighbors: [Size], marks: [Waymark], places: [Place]) -> Bool {
+  require marks.size == places.size
 
-  if way.next >= ways.size or not neighbors.has(way.next) { return false }
-  chosen = places[way.next].point
-  way.steps == ways[way.next].steps + 1 and every other in neighbors {
-    other < ways.size
-      and (ways[way.next].steps, chosen.y, chosen.x)
-        <= (ways[other].steps, places[other].point.y, places[other].point.x)
+  if mark.next >= marks.size or not neighbors.has(mark.next) { return false }
+  chosen = places[mark.next].point
+  mark.steps == marks[mark.next].steps + 1 and every other in neighbors {
+    other < marks.size
+      and (marks[mark.next].steps, chosen.y, chosen.x)
+        <= (marks[other].steps, places[other].point.y, places[other].point.x)
   }
 }
 
 // Fails if the goal can't be reached from some place.
-pub fn find_ways(places: [Place], goal: Size) -> List<Way> {
+pub fn find_waymarks(places: [Place], goal: Size) -> List<Waymark> {
   proved require goal < places.size and run_both_ways(places)
   claim if succeeds { are_shortest(result, places, goal) }
 
@@ -60,7 +60,7 @@ pub fn find_ways(places: [Place], goal: Size) -> List<Way> {
   List.filled_by(places.size, place => {
     nearer = places[place].neighbors.filter(neighbor => steps[neighbor] < steps[place])
     next = nearer.min_by(neighbor => (places[neighbor].point.y, places[neighbor].point.x))
-    Way { steps: steps[place], next: next else goal }
+    Waymark { steps: steps[place], next: next else goal }
   })
 }
 
