@@ -16,7 +16,7 @@ import ./panel/sharing { BrowserCopier, Copier, Sharing }
 import ./panel/tools { Tools }
 import ./picture/scene { Scene }
 import ./play
-import ./rules/levels { levels }
+import ./rules/maps { pasture_count }
 import ./sound
 
 const config = site.Config { wasm: ["site/src/solver"] }
@@ -58,15 +58,15 @@ view Panel(on.choose) {
   <section class="panel" aria-label="This pasture">
     <div class="heading">
       <hgroup>
-        <p>"Pasture {play.level_number} of {levels.size}"</p>
-        <h2>{play.current.level.title}</h2>
+        <p>"Pasture {play.pasture_number} of {pasture_count}"</p>
+        <h2>{play.current.level.pasture.title}</h2>
         if play.current.level.guest is not none {
           <p class="guest">"Not the pasture's own herd"</p>
         }
       </hgroup>
       <button class="small" on.click={on.choose()}><Icon name={icons.map}/>"Pastures"</button>
     </div>
-    <p class="story">{play.current.level.story}</p>
+    <p class="story">{play.current.level.pasture.story}</p>
     <Score/>
     <Tools/>
     <Offer/>

@@ -34,7 +34,7 @@ pub action deal() {
   skip if running
 
   stop_opening()
-  pasture = play.level_number
+  pasture = play.pasture_number
   barred = play.herdbook.played.map(puzzle => puzzle.query) + [play.current.level.id]
   seed = Random.below(Int.max_value())
   match await worker.run(() => solver.deal_on(pasture, barred, seed)) {

@@ -8,7 +8,7 @@ import ./helpers {
 import ./rules/advice { route_for }
 import ./rules/game { Game }
 import ./rules/herd { Collar }
-import ./rules/levels { levels }
+import ./rules/maps { own_levels }
 import ./rules/samples { query_a }
 import ./rules/search { legal_moves }
 
@@ -199,7 +199,7 @@ fn make(tab: BrowserTab, edit game: Game, move: Collar) {
 
 test "whatever two tabs do, no hint is longer than the latest promise, or than a fresh search" {
   set_time_limit(5m)
-  var rng = random.new(each(1..=4)), game = Game(levels[6])
+  var rng = random.new(each(1..=4)), game = Game(own_levels[6])
   mute(open_tab("/"))
   tabs = [open_tab("/"), open_tab("/")]
   for tab in tabs { open_pasture(tab, 7) }

@@ -3,7 +3,7 @@ import json
 import test_tabs { BoundingBox, BrowserTab, css, open_tab, wait }
 import ./helpers { click_cow, link_a, open_pasture, play_by_keys, play_by_mouse, row, visit_link }
 import ./rules/game { Game }
-import ./rules/levels { levels }
+import ./rules/maps { own_levels }
 import ./rules/progress { Progress }
 import ./rules/walk { queue_for }
 
@@ -95,7 +95,7 @@ test "each cow in Larch's full barn has a target of her own" {
 test "on every pasture, each cow at home has a target that holds her head and no other cow's" {
   set_time_limit(5m)
   tab = open_phone(each(512, 700), 1)
-  for at, level in levels {
+  for at, level in own_levels {
     open_pasture(tab, at + 1)
     game = Game(level, moves: level.route())
     load(tab, game)
@@ -113,7 +113,7 @@ test "all through a game, each bridge's queue can be read, and hides no cow" {
   set_time_limit(5m)
   height = each(512, 700)
   tab = open_phone(height, 1)
-  for at, level in levels {
+  for at, level in own_levels {
     mountain = level.chart().mountain
     if mountain.bridges.is_empty() { continue }
 

@@ -7,10 +7,10 @@ import ./rules/game { Game }
 import ./rules/herd { Collar, Herd }
 import ./rules/herdbook { Herdbook }
 import ./rules/level { Level }
-import ./rules/levels { levels }
+import ./rules/maps { own_levels }
 import ./rules/progress { Progress }
 import ./rules/promises { Promises }
-import ./rules/puzzle { Puzzle, pasture_number }
+import ./rules/puzzle { Puzzle }
 import ./rules/walk { stretch }
 import ./sound
 
@@ -27,27 +27,27 @@ pub live herdbook = @herd_store.value
 live promises = storage.slot("who-wears-the-bell.promises", Promises {}, shows_notice: false)
 
 // The id of this tab's level. No game is lost if it can't be saved, so that needs no notice.
-live own_pasture =
+live tab_level_id =
   storage.slot<Text?>("who-wears-the-bell.pasture", none, area: :tab, shows_notice: false)
 
 // This tab's herd, if it's a guest. Until it's been played, it may be saved nowhere else.
-live own_guest =
+live tab_puzzle =
   storage.slot<Puzzle?>("who-wears-the-bell.guest", none, area: :tab, shows_notice: false)
 
 // Tabs can show different herds, but those on the same one share its game.
 pub var current = @saved.resume_tab(
-  levels + [@own_guest.value, @herdbook.latest].filter_map(puzzle => (try puzzle).level()),
-  @own_pasture.value,
+  own_levels + [@tab_puzzle.value, @herdbook.latest].filter_map(puzzle => (try puzzle).level()),
+  @tab_level_id.value,
 )
 
 // This also runs as the page opens, since a tab may be reloaded before it has saved anything. It
 // runs again if Back revives the page from the browser's cache, after a link took the tab
 // elsewhere.
-task remember_pasture {
-  restart on @current.level.id, @own_pasture.value
+task remember_level {
+  restart on @current.level.id, @tab_level_id.value
 
-  @own_pasture.set(@current.level.id)
-  @own_guest.set(Puzzle.from(@current.level))
+  @tab_level_id.set(@current.level.id)
+  @tab_puzzle.set(Puzzle.from(@current.level))
 }
 
 // Whether the game on show is still just as it came by a link.
@@ -83,7 +83,7 @@ data Step { from: Herd, to: Herd }
 // A move is made at once, and then acted out. This is the step that's being shown.
 var walking: Step? = none
 
-pub live level_number = pasture_number(@current.level)
+pub live pasture_number = maps.pasture_number(@current.level)
 pub live mountain = @current.chart.mountain
 pub live is_walking = @walking is not none
 pub live is_won = @current.herd.is_home() and not @is_walking

@@ -6,7 +6,7 @@ import ./helpers {
   mute, open_link, open_pasture, play_by_keys, prompt, score, visit_link, your_herds,
 }
 import ./rules/game { Game }
-import ./rules/levels { levels }
+import ./rules/maps { own_levels }
 import ./rules/search { legal_moves }
 
 with test_tabs
@@ -107,7 +107,7 @@ fn position(tab: BrowserTab) -> List<Text?> {
 test "on any pasture, a friend has every cow and bell just where the sender had them" {
   set_time_limit(5m)
   pasture = each(1..=12)
-  var rng = random.new(pasture), game = Game(levels[pasture - 1])
+  var rng = random.new(pasture), game = Game(own_levels[pasture - 1])
   tab = open_tab("/")
   mute(tab)
   open_pasture(tab, pasture)

@@ -1,7 +1,7 @@
 // How the page speaks of cows, bells and links.
 import ./rules/herd { Herd }
-import ./rules/levels { levels }
 import ./rules/link { Fault, Part }
+import ./rules/maps { pasture_count }
 import ./rules/mountain { Mountain }
 import ./rules/walk { intent_of }
 
@@ -44,7 +44,7 @@ pub fn reason_for(fault: Fault) -> Text {
     :missing(part) => "It has no “{part.name}” part."
     :repeated(part) => "It has more than one “{part.name}” part."
     :unreadable(part) => "Its “{part.name}” part should be {form_of(part)}."
-    :no_such_pasture(number) => "There's no pasture {number}. They go from 1 to {levels.size}."
+    :no_such_pasture(number) => "There's no pasture {number}. They go from 1 to {pasture_count}."
     :wrong_count(farm, given, needed) =>
       "It has {given} of {farm.label}'s cows, but this pasture takes {needed}."
     :no_such_place(cow, place) => "Cow {cow} is on place {place}, but there's no such place."

@@ -1,7 +1,7 @@
-import ./rules/levels { levels }
+import ./rules/maps { own_levels }
 
 test "each bridge is named by where it lies" {
-  names_by_pasture = levels.map(level => {
+  names_by_pasture = own_levels.map(level => {
     mountain = level.chart().mountain
     mountain.bridges.map(bridge => bridge_name(mountain, bridge)).join(", ")
   })

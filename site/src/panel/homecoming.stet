@@ -1,6 +1,6 @@
 // The card that's shown once everyone is home.
 import ../play
-import ../rules/levels { levels }
+import ../rules/maps { own_levels }
 import ../rules/progress { flowers_for }
 import ./edelweiss { Edelweiss }
 import ./sharing { FreshHerd }
@@ -30,7 +30,7 @@ pub view Homecoming(on.choose) {
     <div class="choices">
       <button on.click={play.restart()}>"Play again"</button>
       <FreshHerd/>
-      if levels.get(play.level_number) is some(next) {
+      if own_levels.get(play.pasture_number) is some(next) {
         <button class="primary" autofocus on.click={play.open(next)}>"Next pasture"</button>
       } else {
         <button class="primary" autofocus on.click={on.choose()}>"See all pastures"</button>

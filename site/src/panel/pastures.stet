@@ -5,22 +5,22 @@ import ../picture/terrain { Terrain }
 import ../play
 import ../rules/chart { Chart }
 import ../rules/level { Level }
-import ../rules/levels { levels }
+import ../rules/maps { own_levels, pasture_count, pasture_number }
 import ../rules/progress { most_flowers }
-import ../rules/puzzle { Puzzle, pasture_number }
+import ../rules/puzzle { Puzzle }
 import ./edelweiss { Edelweiss }
 
 pub view Pastures(on.close) {
-  earned = levels.sum(level => play.saved.flowers(level))
+  earned = own_levels.sum(level => play.saved.flowers(level))
 
   <Dialog class="paper pastures" aria-label="Pastures" on.close={on.close()}>
     <header>
       <h2>"Pastures"</h2>
-      <p class="total">"{earned} of {levels.size * most_flowers} edelweiss"</p>
+      <p class="total">"{earned} of {pasture_count * most_flowers} edelweiss"</p>
       <button on.click={on.close()}>"Close"</button>
     </header>
     <ol>
-      for level in levels { <li><Choice level={level} on.chosen={on.close()}/></li> }
+      for level in own_levels { <li><Choice level={level} on.chosen={on.close()}/></li> }
     </ol>
     <YourHerds on.chosen={on.close()}/>
   </Dialog>
@@ -79,7 +79,7 @@ view Choice(level: Level, on.chosen) {
     on.click={choose()}
   >
     <Thumbnail chart={level.chart()}/>
-    <b>"{number}. {level.title}"</b>
+    <b>"{number}. {level.pasture.title}"</b>
     <span class="result">
       <Edelweiss count={play.saved.flowers(level)}/>
       if play.saved.best.get(level.id) is some(best) { <small>"Your best: {best}"</small> }

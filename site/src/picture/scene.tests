@@ -3,7 +3,7 @@ import test_tabs { BrowserTab, css, open_tab, wait }
 import ../helpers { consider, open_pasture }
 import ../rules/game { Game }
 import ../rules/herd { Herd }
-import ../rules/levels { levels }
+import ../rules/maps { own_levels }
 import ../rules/mountain { Mountain }
 import ../rules/walk { intent_of, queue_for, stretch }
 import ./cattle { at_cow }
@@ -17,7 +17,7 @@ test "a move is previewed and then acted out as the rules have it, step by step"
   tab = open_tab("/")
   open_pasture(tab, number)
 
-  var game = Game(levels[number - 1])
+  var game = Game(own_levels[number - 1])
   for move in game.level.route() {
     stages = stretch(game.herd, game.chart.mountain, move)
     consider(tab, game.herd, move)
@@ -41,7 +41,7 @@ test "a reload, and each Undo after it, puts every cow and bell back" {
   tab = open_tab("/")
   open_pasture(tab, 10)
 
-  var game = Game(levels[9]), earlier = List<Herd>()
+  var game = Game(own_levels[9]), earlier = List<Herd>()
   for move in game.level.route()[..5] {
     earlier.push(game.herd)
     consider(tab, game.herd, move)

@@ -1,7 +1,7 @@
 import random
 import test_tabs { css, open_tab, wait }
 import ../helpers { click_cow, open_pasture, play_by_mouse, prompt, row }
-import ../rules/levels { levels }
+import ../rules/maps { own_levels }
 
 test "the signpost lists who is waiting, and the first of them crosses first" with test_tabs {
   tab = open_tab("/")
@@ -55,9 +55,9 @@ test "whatever is picked or pointed at, a queue is for now just when no move is 
 test "every bridge has a signpost" with test_tabs {
   set_time_limit(120s)
   tab = open_tab("/")
-  for at, level in levels {
+  for at, level in own_levels {
     open_pasture(tab, at + 1)
-    expect tab.count(css(".signpost")) == level.drawing.bytes.count(mark => mark == '=')
+    expect tab.count(css(".signpost")) == level.pasture.drawing.bytes.count(mark => mark == '=')
   }
 }
 

@@ -20,7 +20,7 @@ view Trails(mountain: Mountain) {
     <path d={trail_lines(mountain)} stroke="#8d8a4a" stroke-width="22" opacity="0.35"/>
     <path class="trails" d={trail_lines(mountain)} stroke="#eddfb6" stroke-width="17"/>
   </g>
-  for i, place in mountain.places if place.ground == :pasture key i {
+  for i, place in mountain.places if place.ground == :grass key i {
     center = at_point(place.point)
     <ellipse cx={center.x} cy={center.y} rx="27" ry="19" fill="#eddfb6"/>
   }

@@ -5,7 +5,7 @@ import ../helpers { click_cow, consider, mute, open_pasture }
 import ../rules/bells { Bell }
 import ../rules/game { Game }
 import ../rules/herd { Collar, Herd }
-import ../rules/levels { levels }
+import ../rules/maps { own_levels }
 import ../rules/mountain { Mountain }
 import ../rules/search { legal_moves }
 import ../rules/traffic { Spot }
@@ -26,7 +26,7 @@ test "a crowded preview draws each walking cow's way, and marks those who stay" 
     == [1, 2, 3, 4, 8, 9, 11, 12]
   expect tab.texts(css(".arrival.staying")) == ["5 stays", "6 stays", "7 stays", "10 stays"]
 
-  chart = levels[11].chart()
+  chart = own_levels[11].chart()
   expect places_along(drawn_line(tab, 11), chart.mountain).map(place => Spot.out(place))
     == [11, 9, 2].map(number => chart.herd.spots[number - 1])
   expect places_along(drawn_line(tab, 12), chart.mountain).last() == chart.mountain.bridges[0]
@@ -36,7 +36,7 @@ test "a cow who would walk off and come back has a way, and isn't said to stay" 
   set_time_limit(120s)
   tab = open_tab("/")
   open_pasture(tab, 12)
-  game = Game(levels[11])
+  game = Game(own_levels[11])
   move = Collar { bell: :great, cow: 0 }
   stages = stretch(game.herd, game.chart.mountain, move)
   expect List<Size>.filled_by(12, cow => cow).any(cow => {
@@ -51,8 +51,8 @@ test "a cow who would walk off and come back has a way, and isn't said to stay" 
 // scene.tests checks that the page then acts out these same stages.
 test "in random games, each way runs from its cow to her tag, by the places that she then walks" {
   set_time_limit(5m)
-  number = each(1..=levels.size)
-  var rng = random.new(number), game = Game(levels[number - 1])
+  number = each(1..=own_levels.size)
+  var rng = random.new(number), game = Game(own_levels[number - 1])
   tab = open_tab("/")
   mute(tab)
   open_pasture(tab, number)

@@ -1,11 +1,11 @@
 import random
 import ./bells { Bell }
-import ./levels { levels }
+import ./maps { own_levels }
 import ./search { legal_moves }
 
 test "after any first move, there's a route that brings everyone home" {
   set_time_limit(120s)
-  level = levels[each(0..levels.size)]
+  level = own_levels[each(0..own_levels.size)]
   for first in legal_moves(level.chart().herd) {
     route = route_for(Game(level, moves: [first]), []) else []
     finished = Game(level, moves: route)
@@ -14,20 +14,20 @@ test "after any first move, there's a route that brings everyone home" {
 }
 
 test "a route is dropped once the player leaves it" {
-  game = Game(levels[0], moves: [Collar { bell: :great, cow: 3 }])
-  expect route_for(game, levels[0].route()) == route_for(game, [])
+  game = Game(own_levels[0], moves: [Collar { bell: :great, cow: 3 }])
+  expect route_for(game, own_levels[0].route()) == route_for(game, [])
 }
 
 test "there's a hint when the bridges are crowded, but can be cleared" {
   moves = [(Bell.little, 4), (:middle, 1), (:great, 9), (:great, 8)]
-  game = Game(levels[11], moves: moves.map(((bell, cow)) => Collar { bell, cow }))
+  game = Game(own_levels[11], moves: moves.map(((bell, cow)) => Collar { bell, cow }))
   expect route_for(game, []) is not none
 }
 
 // A limited search can't always pass this, so the games are the same on every run.
 test "with every bridge taken, a hint gives up only where a far wider search does" {
   set_time_limit(5m)
-  level = levels[each(3, 5, 9, 11)]
+  level = own_levels[each(3, 5, 9, 11)]
   var rng = random.new(1), asked = 0
   while asked < 40 {
     var game = Game(level)

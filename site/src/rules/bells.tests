@@ -6,7 +6,7 @@ fn straight_trail(ridges: [Ridge] = []) -> Mountain {
   places = List.filled_by(9, at => {
     Place {
       point: Point { x: 2 * at, y: 2 },
-      ground: :pasture,
+      ground: :grass,
       neighbors: [max(at - 1, 0), min(at + 1, 8)],
     }
   })

@@ -76,7 +76,7 @@ fn read_place(stop: Mark, stops: [Mark], lines: [Str]) -> Place {
 
 fn read_ground(text: Str) -> Ground {
   if text == "=" { return :bridge }
-  if text == "o" or read_cow(text) is not none { return :pasture }
+  if text == "o" or read_cow(text) is not none { return :grass }
 
   :barn(Farm.all.first_where(farm => farm.label[..1] == text) else fail Mistake.unknown_mark(text))
 }

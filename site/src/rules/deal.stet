@@ -2,8 +2,8 @@
 import random { Rng }
 import ./chart { Chart }
 import ./fewest { looks_easy }
-import ./levels { levels }
 import ./link { Cow, Link }
+import ./maps { own_levels }
 import ./mountain { Farm, Mountain }
 import ./puzzle { Puzzle }
 
@@ -19,13 +19,13 @@ pub fn deal(pasture: Size, barred: [Text], seed: Int) -> Puzzle? {
   claim if result is some(dealt) {
     dealt.target.is_fewest
       and dealt.target.route.size >= 3
-      and dealt.target.route.size >= levels[pasture - 1].par() - 1
+      and dealt.target.route.size >= own_levels[pasture - 1].par() - 1
       and not barred.has(dealt.query)
   }
 
   claim if result is some(dealt) { dealt.is_true() }
 
-  level = levels[pasture - 1]
+  level = own_levels[pasture - 1]
   own = level.chart()
   var rng = random.new(seed)
   for _ in 0..most_draws {
@@ -57,7 +57,7 @@ fn draw(pasture: Size, own: Chart, edit rng: Rng) -> Link {
 fn starting_places(mountain: Mountain) -> List<Size> {
   barns = Farm.all.filter(farm => mountain.has_barn(farm)).map(farm => mountain.barn(farm))
   List<Size>.filled_by(mountain.places.size, place => place).filter(place => {
-    mountain.places[place].ground == :pasture
+    mountain.places[place].ground == :grass
       and barns.all(barn => mountain.steps_between(place, barn) >= least_steps_from_barns)
   })
 }

@@ -1,6 +1,6 @@
 import ./advice { route_for }
 import ./game { Game }
-import ./puzzle { pasture_number }
+import ./maps { pasture_number }
 
 fn dealt(pasture: Size, seed: Int, barred: [Text] = []) -> Puzzle {
   deal(pasture, barred, seed) else panic("nothing was dealt")
@@ -25,7 +25,7 @@ fn within_three_steps_of_a_barn(mountain: Mountain) -> Set<Size> {
 test "five herds running on each pasture keep the rules for a deal" {
   set_time_limit(5m)
   pasture = each(1..=12)
-  own = levels[pasture - 1].chart()
+  own = own_levels[pasture - 1].chart()
   near = within_three_steps_of_a_barn(own.mountain)
   var earlier = List<Text>()
   for seed in 0..5 {
@@ -54,7 +54,7 @@ test "a barred herd isn't dealt, though the same draws come up" {
 
 test "any cow may be drawn for either farm, any starting place and either bell" {
   var rng = random.new(1), cows = Set<(Size, Cow)>(), wearers = Set<List<Size>>()
-  own = levels[0].chart()
+  own = own_levels[0].chart()
   for _ in 0..1000 {
     link = draw(1, own, edit rng)
     wearers.add(link.wearers)

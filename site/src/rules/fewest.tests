@@ -1,6 +1,6 @@
 import random
 import ./chart { Chart }
-import ./levels { levels }
+import ./maps { own_levels }
 import ./replay { moved }
 
 fn leads_home(herd: Herd, mountain: Mountain, route: [Collar]) -> Bool {
@@ -11,7 +11,7 @@ fn leads_home(herd: Herd, mountain: Mountain, route: [Collar]) -> Bool {
 
 test "each pasture's own herd is settled at its par" {
   set_time_limit(120s)
-  level = levels[each(0..levels.size)]
+  level = own_levels[each(0..own_levels.size)]
   chart = level.chart()
   target = settle(chart.herd, chart.mountain) else panic("no route")
   expect target.is_fewest and target.route.size == level.par()
@@ -19,7 +19,7 @@ test "each pasture's own herd is settled at its par" {
 }
 
 test "with too few tries, the route is only the best known" {
-  chart = levels[3].chart()
+  chart = own_levels[3].chart()
   target = settle(chart.herd, chart.mountain, tries: each(0, 100)) else panic("no route")
   expect not target.is_fewest and leads_home(chart.herd, chart.mountain, target.route)
 }
@@ -57,10 +57,10 @@ fn model_fewest(start: Herd, mountain: Mountain) -> Int {
 test "wherever the cows stand, the fewest is what a slow model finds" (seed: u32) {
   set_time_limit(120s)
   var rng = random.new(seed)
-  chart = levels[[0, 1, 6][rng.below(3)]].chart()
+  chart = own_levels[[0, 1, 6][rng.below(3)]].chart()
   (own, mountain) = (chart.herd, chart.mountain)
   all = List<Size>.filled_by(mountain.places.size, place => place)
-  places = rng.sample(all.filter(at => mountain.places[at].ground == :pasture), own.spots.size)
+  places = rng.sample(all.filter(at => mountain.places[at].ground == :grass), own.spots.size)
   herd = Herd(List.filled_by(places.size, cow => (own.farms[cow], :out(places[cow]))), own.collars)
 
   target = settle(herd, mountain) else panic("no route")

@@ -5,7 +5,7 @@ import ./bells { Bell }
 import ./chart { Chart }
 import ./herd { Collar, Herd }
 import ./level { Level }
-import ./levels { levels }
+import ./maps { own_levels }
 import ./mountain { Farm }
 import ./traffic { Spot }
 
@@ -149,7 +149,7 @@ pub fn Link.herd(self, own: Chart) -> Herd {
   }
 
   claim if succeeds {
-    every cow in @cows { own.mountain.places.get(cow.place - 1)?.ground == :pasture }
+    every cow in @cows { own.mountain.places.get(cow.place - 1)?.ground == :grass }
   }
 
   for farm in Farm.all {
@@ -186,5 +186,5 @@ pub proof fn link_gives_its_herd(pasture: Size, herd: Herd, own: Chart) {
 
 // The link's pasture, with its own herd.
 pub fn Link.own_level(self) -> Level {
-  levels.get(@pasture - 1) else fail Fault.no_such_pasture(@pasture)
+  own_levels.get(@pasture - 1) else fail Fault.no_such_pasture(@pasture)
 }

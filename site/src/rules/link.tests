@@ -13,10 +13,10 @@ test "a link gives each cow's farm and place, and the wearers from the biggest b
   expect herd.collars == [Collar { bell: :great, cow: 1 }, Collar { bell: :middle, cow: 3 }]
 }
 
-expect Link.to(1, levels[0].chart().herd).query() == query_own
+expect Link.to(1, own_levels[0].chart().herd).query() == query_own
 
 test "every pasture has its places in reading order, and its biggest bell first" {
-  chart = levels[each(0..levels.size)].chart()
+  chart = own_levels[each(0..own_levels.size)].chart()
   places = chart.mountain.places
   expect places == places.sorted_by(place => (place.point.y, place.point.x))
   expect chart.herd.collars == chart.herd.collars.sorted_by(collar => -collar.bell.reach)
@@ -72,11 +72,11 @@ expect herd_of("pasture=4&herd=r14.l5.r21.l10.g13.r16.g19&bells=3.7") fails Faul
 
 test "any herd that keeps the rules comes back from its link" (seed: u32) {
   var rng = random.new(seed)
-  for at, level in levels {
+  for at, level in own_levels {
     own = level.chart()
     all = List<Size>.filled_by(own.mountain.places.size, place => place)
     count = own.herd.spots.size
-    places = rng.sample(all.filter(it => own.mountain.places[it].ground == :pasture), count)
+    places = rng.sample(all.filter(it => own.mountain.places[it].ground == :grass), count)
     farms = rng.sample(own.herd.farms, count)
     wearers = rng.sample(all[..count], count)
     herd = Herd(

@@ -1,16 +1,16 @@
-// Plays random games on the real levels, beside a slow model that's written from the rules. The
+// Plays random games on the real pastures, beside a slow model that's written from the rules. The
 // model measures with floats and searches the trails afresh, so it shares none of the game's
 // tables.
 import ./geometry { Point, Ridge }
 import ./herd { Herd }
-import ./levels { levels }
+import ./maps { own_levels }
 import ./mountain { Mountain }
 import ./search { legal_moves }
 import ./traffic { Spot }
 import ./walk { stretch }
 
 test "the herd walks as the model does" (level: u8, choices: [u8]) {
-  chart = levels[Int(level) % levels.size].chart()
+  chart = own_levels[Int(level) % own_levels.size].chart()
   var herd = chart.herd
   for choice in choices {
     moves = legal_moves(herd)
@@ -25,7 +25,7 @@ test "the herd walks as the model does" (level: u8, choices: [u8]) {
 }
 
 test "sound travels as the model says between every two places" {
-  mountain = levels[each(0..levels.size)].chart().mountain
+  mountain = own_levels[each(0..own_levels.size)].chart().mountain
   for from in 0..mountain.places.size {
     for to in 0..mountain.places.size {
       expect (mountain.sound_paces(from, to) else 99) == model_paces(mountain, from, to)

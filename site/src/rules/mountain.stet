@@ -8,7 +8,7 @@ pub table Farm | label: Str {
   larch        | "Larch"
 }
 
-pub type Ground = pasture | bridge | barn(Farm)
+pub type Ground = grass | bridge | barn(Farm)
 
 // A place is known by its position in the mountain's list. `neighbors` are one step along a trail.
 pub data Place { point: Point, ground: Ground, neighbors: List<Size> = [] }

@@ -1,6 +1,6 @@
 import ./ways { CutOff }
 
-fn place(x: Int, y: Int, neighbors: [Size], ground: Ground = :pasture) -> Place {
+fn place(x: Int, y: Int, neighbors: [Size], ground: Ground = :grass) -> Place {
   Place { point: Point { x, y }, ground, neighbors }
 }
 

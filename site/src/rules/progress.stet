@@ -139,9 +139,9 @@ fn Progress.resume_last(self, levels: [Level]) -> Game {
   @resume(levels.first_where(level => level.id == @last_played) else levels[0])
 }
 
-// The game that a tab opens with. `own` is the id of the level that it was on, unless it's new.
-pub fn Progress.resume_tab(self, levels: [Level], own: Text?) -> Game {
-  @resume(levels.first_where(level => level.id == own) else return @resume_last(levels))
+// The game that a tab opens with. `id` is that of the level that it was on, unless it's new.
+pub fn Progress.resume_tab(self, levels: [Level], id: Text?) -> Game {
+  @resume(levels.first_where(level => level.id == id) else return @resume_last(levels))
 }
 
 // A save that's older than `erased` has no entry there.
@@ -153,7 +153,7 @@ spec fn Progress.is_playing(self, game: Game) -> Bool {
   @last_played == game.level.id and @holds(game)
 }
 
-// Going back to a pasture gives back its whole game, whatever has been played on the others.
+// Going back to a level gives back its whole game, whatever has been played on the others.
 pub proof fn resuming_restores(progress: Progress, game: Game) {
   require progress.holds(game)
   claim if progress.resume(game.level) returns resumed { resumed == game }

@@ -1,12 +1,12 @@
-// A herd that isn't its pasture's own, in the form that's saved, and the level that it makes.
+// A guest's level in the form that's saved. level.stet says how the two are related.
 import json { Json }
 import ./distance { needs_more_than }
 import ./fewest { Target, settle }
 import ./game { Game }
 import ./herd { Herd }
 import ./level { Guest, Level }
-import ./levels { levels }
 import ./link { Link }
+import ./maps { pasture_number }
 import ./replay { brings_home }
 
 // `query` is its link's, as `Link.query` spells it. That's also its level's id, so a herd has the
@@ -48,13 +48,13 @@ pub fn Puzzle.level(self) -> Level? {
   }
 
   (own, herd) = read_herd(@query) catch _ { return none }
-  level = Level { ..own, id: @query, guest: Guest { herd, target: @target } }
+  level = Level { id: @query, pasture: own.pasture, guest: Guest { herd, target: @target } }
   game = Game(level, moves: @target.route)
   if game.moves != @target.route or not game.herd.is_home() { return none }
   level
 }
 
-// A query's herd, and the level of the pasture that it's on.
+// The own level of a query's pasture, and the query's herd.
 fn read_herd(query: Str) -> (Level, Herd) {
   link = Link.read(query)
   own = link.own_level()
@@ -69,10 +69,6 @@ pub fn known_level(link: Link, known: [Puzzle]) -> Level? {
 
   query = link.query()
   (try known.first_where(puzzle => puzzle.query == query)).level()
-}
-
-pub fn pasture_number(level: Level) -> Size {
-  1 + (levels.find_where(own => own.drawing == level.drawing) else panic("an unknown pasture"))
 }
 
 pub fn link_to(level: Level) -> Link { Link.to(pasture_number(level), level.chart().herd) }

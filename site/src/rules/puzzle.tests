@@ -2,6 +2,7 @@ import ./advice { route_for }
 import ./bells { Bell }
 import ./herd { Collar }
 import ./link { Fault }
+import ./maps { own_levels }
 import ./samples { query_a, query_one_bell }
 
 fn solved(query: Str) -> Puzzle { Puzzle.solve(Link.read(query)) else panic("no route") }
@@ -16,7 +17,8 @@ test "a link's herd stands on its pasture, with its own number to aim at" {
   )
   level = level_of(query)
   expect level.par() == par and level.is_par_fewest()
-  expect pasture_number(level) == pasture and level.title == levels[pasture - 1].title
+  expect pasture_number(level) == pasture
+    and level.pasture.title == own_levels[pasture - 1].pasture.title
   expect link_to(level).query() == query and Puzzle.from(level) == solved(query)
   expect route_for(Game(level), [])?.size == par
 }
@@ -26,7 +28,7 @@ test "a herd has one id, however its link is spelled" {
 }
 
 test "a link that spells out a pasture's own herd gives that pasture" {
-  level = levels[each(0..levels.size)]
+  level = own_levels[each(0..own_levels.size)]
   expect known_level(Link.read(link_to(level).query()), []) == level
   expect Puzzle.from(level) is none
 }

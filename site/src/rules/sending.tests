@@ -1,5 +1,5 @@
-import ./levels { levels }
 import ./link { Link, read_transfers }
+import ./maps { own_levels }
 import ./puzzle { Puzzle, known_level, link_to }
 import ./samples { query_a }
 import ./search { legal_moves }
@@ -59,8 +59,8 @@ type Choices = List<u8> where it.size <= 30
 
 test "any unfinished game comes back from its link's text" (number: u8, choices: Choices) {
   set_time_limit(120s)
-  at = Int(number) % (levels.size + 1)
-  var game = Game(levels.get(at) else level_of(query_a))
+  at = Int(number) % (own_levels.size + 1)
+  var game = Game(own_levels.get(at) else level_of(query_a))
   for choice in choices {
     moves = legal_moves(game.herd)
     game.play(moves[Int(choice) % moves.size])

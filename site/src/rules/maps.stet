@@ -1,8 +1,18 @@
 // The twelve pastures, in the order they're played. rules/chart.stet explains the drawings.
-import ./level { Level }
+import ./level { Level, Pasture }
 
-pub const levels: List<Level> = [
-  Level {
+pub const pasture_count = pastures.size
+
+// Each pasture with its own herd.
+pub const own_levels: List<Level> = pastures.map(pasture => Level { id: pasture.id, pasture })
+
+// Pastures count from 1.
+pub fn pasture_number(level: Level) -> Size {
+  1 + (own_levels.find_where(own => own.id == level.pasture.id) else panic("an unknown pasture"))
+}
+
+const pastures: List<Pasture> = [
+  Pasture {
     id: "fork",
     title: "The Fork",
     story: "A cow with a bell heads for her own barn, and the rest follow the loudest bell they hear. Sort them out before the trail divides.",
@@ -26,7 +36,7 @@ pub const levels: List<Level> = [
                 R                   G       ~
       `,
   },
-  Level {
+  Pasture {
     id: "great-and-little",
     title: "Great and Little",
     story: "The great bell carries five paces and the little one only three. Close by, the little one can still win.",
@@ -50,7 +60,7 @@ pub const levels: List<Level> = [
             R                           G
       `,
   },
-  Level {
+  Pasture {
     id: "ridge",
     title: "Behind the Ridge",
     story: "Three farms, and only two bells. No sound crosses the ridge, so it can keep two processions apart.",
@@ -76,7 +86,7 @@ pub const levels: List<Level> = [
                           L
       `,
   },
-  Level {
+  Pasture {
     id: "bridge",
     title: "The Narrow Bridge",
     story: "The bridge takes one cow at a time, lowest number first. Its signpost shows who is waiting, and in what order.",
@@ -100,7 +110,7 @@ pub const levels: List<Level> = [
                 R           L           G
       `,
   },
-  Level {
+  Pasture {
     id: "switchback",
     title: "The Switchback",
     story: "The trail doubles back under the crags. A leader who rounds the bend too soon leaves her followers in silence.",
@@ -124,7 +134,7 @@ pub const levels: List<Level> = [
             R               L           G
       `,
   },
-  Level {
+  Pasture {
     id: "gorge",
     title: "Across the Gorge",
     story: "Some cows spent the summer on the wrong bank. Two who meet on a bridge can't pass, so one has to be called back.",
@@ -150,7 +160,7 @@ pub const levels: List<Level> = [
                       ~
       `,
   },
-  Level {
+  Pasture {
     id: "one-bell",
     title: "One Bell for All",
     story: "Three farms share a single bell. It still rings from inside a barn, and a cow at home can wear it again.",
@@ -176,7 +186,7 @@ pub const levels: List<Level> = [
                                   ~
       `,
   },
-  Level {
+  Pasture {
     id: "horn",
     title: "Round the Horn",
     story: "At last there's a bell for every farm. The Horn stands between them, and every move takes one from its wearer.",
@@ -200,7 +210,7 @@ pub const levels: List<Level> = [
             R               L           G
       `,
   },
-  Level {
+  Pasture {
     id: "twin-crags",
     title: "The Twin Crags",
     story: "Two crags cut the pasture into three rooms. What's sorted up here can still be muddled where the trails meet.",
@@ -224,7 +234,7 @@ pub const levels: List<Level> = [
             L           G               R
       `,
   },
-  Level {
+  Pasture {
     id: "valleys",
     title: "Three Valleys",
     story: "Each valley is deaf to the next, and two bells can't be everywhere. Don't leave the farthest cows for last.",
@@ -248,7 +258,7 @@ pub const levels: List<Level> = [
             R               L           G
       `,
   },
-  Level {
+  Pasture {
     id: "quiet",
     title: "The Quiet Side",
     story: "The great bell is away at the smith's. Keep the processions close, or the stragglers will drop out of earshot.",
@@ -272,7 +282,7 @@ pub const levels: List<Level> = [
             G               L           R
       `,
   },
-  Level {
+  Pasture {
     id: "descent",
     title: "The Great Descent",
     story: "Twelve cows, three bells and two bridges, and snow on the way. Keep them moving, or the crossing will jam for good.",

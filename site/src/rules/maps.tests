@@ -4,19 +4,19 @@ import ./mountain { Farm, Mountain }
 import ./search { find_route }
 import ./walk { after_move }
 
-expect Set.of(levels.map(level => level.id)).size == levels.size
+expect Set.of(own_levels.map(level => level.id)).size == own_levels.size
 
-test "each level's route brings everyone home" {
-  level = levels[each(0..levels.size)]
+test "each pasture's own route brings everyone home" {
+  level = own_levels[each(0..own_levels.size)]
   chart = level.chart()
   var herd = chart.herd
   for move in level.route() { herd = after_move(herd, chart.mountain, move) }
   expect herd.is_home()
 }
 
-test "no level can be done in fewer transfers than its par" {
+test "no pasture's own herd can be brought home in fewer transfers than its par" {
   set_time_limit(120s)
-  level = levels[each(0..levels.size)]
+  level = own_levels[each(0..own_levels.size)]
   chart = level.chart()
   expect find_route(chart.herd, chart.mountain, level.par() - 1, 1_000_000_000) is none
 }
@@ -25,13 +25,13 @@ test "no level can be done in fewer transfers than its par" {
 // it.
 test "trying every move finds no route under par" {
   set_time_limit(120s)
-  level = levels[each(0..levels.size)]
+  level = own_levels[each(0..own_levels.size)]
   expect not can_be_done(level.chart(), level.par() - 1)
 }
 
 test "trying every move does find a route at par" {
   set_time_limit(120s)
-  level = levels[each(0..4)]
+  level = own_levels[each(0..4)]
   expect can_be_done(level.chart(), level.par())
 }
 
@@ -65,16 +65,17 @@ fn is_within_steps(herd: Herd, mountain: Mountain, steps: Int) -> Bool {
 }
 
 test "no farm has two barns" {
-  places = levels[each(0..levels.size)].chart().mountain.places
+  places = own_levels[each(0..own_levels.size)].chart().mountain.places
   expect Farm.all.all(farm => places.count(place => place.ground == :barn(farm)) <= 1)
 }
 
 // This finds a mark that's misread, and one that's skipped because it's off the grid.
 test "each chart draws back to the text that it was read from" {
-  level = levels[each(0..levels.size)]
+  level = own_levels[each(0..own_levels.size)]
   chart = level.chart()
-  expect redrawn(chart).trim_end() == level.drawing.trim_end()
-  expect chart.herd.collars.map(collar => (collar.bell, Size(collar.cow + 1))) == level.wearers
+  expect redrawn(chart).trim_end() == level.pasture.drawing.trim_end()
+  expect chart.herd.collars.map(collar => (collar.bell, Size(collar.cow + 1)))
+    == level.pasture.wearers
 }
 
 fn redrawn(chart: Chart) -> Text {
@@ -102,7 +103,7 @@ fn mark_at(chart: Chart, place: Size) -> Text {
   match chart.mountain.places[place].ground {
     :bridge => "="
     :barn(farm) => farm.label[..1]
-    :pasture => {
+    :grass => {
       cow = chart.herd.spots.find(:out(place)) else return "o"
       "{chart.herd.farms[cow].name[..1]}{cow + 1}"
     }
@@ -114,6 +115,6 @@ fn write(edit lines: List<List<u8>>, column: Int, line: Int, text: Str) {
 }
 
 test "no trail runs through a barn" {
-  places = levels[each(0..levels.size)].chart().mountain.places
+  places = own_levels[each(0..own_levels.size)].chart().mountain.places
   expect places.all(place => place.ground is not :barn(_) or place.neighbors.size == 1)
 }
