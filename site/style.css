@@ -10,7 +10,7 @@
   --paper-dark: #f1e7cc;
   --rule: #dfd1ae;
 
-  /* How long a cow takes over one step. This matches `step_time` in src/play.stet. */
+  /* How long a cow takes over one step. This matches `step_time` in src/animation.stet. */
   --step: 400ms;
 }
 

@@ -5,9 +5,6 @@ import ./helpers {
   click_cow, link_a, mute, number_in, open_link, open_pasture, open_your_herd, play_by_keys,
   play_by_mouse, prompt, score, take_suggestion,
 }
-import ./rules/advice { route_for }
-import ./rules/game { Game }
-import ./rules/herd { Collar }
 import ./rules/maps { own_levels }
 import ./rules/samples { query_a }
 import ./rules/search { legal_moves }

@@ -1,7 +1,8 @@
 // The game that's being played, and the move that's being chosen.
 import storage
+import ./animation
 import ./guests
-import ./rules/advice { route_for }
+import ./hints { Hint }
 import ./rules/bells { Bell }
 import ./rules/game { Game }
 import ./rules/herd { Collar, Herd }
@@ -9,22 +10,15 @@ import ./rules/herdbook { Herdbook }
 import ./rules/level { Level }
 import ./rules/maps { own_levels }
 import ./rules/progress { Progress }
-import ./rules/promises { Promises }
 import ./rules/puzzle { Puzzle }
 import ./rules/walk { stretch }
 import ./sound
-
-// This matches `--step` in style.css.
-const step_time = 400ms
 
 live store = storage.slot("who-wears-the-bell", Progress {}, on.outside_change: catch_up())
 pub live saved = @store.value
 
 live herd_store = storage.slot("who-wears-the-bell.herds", Herdbook {})
 pub live herdbook = @herd_store.value
-
-// No game is lost if these can't be saved, so that needs no notice.
-live promises = storage.slot("who-wears-the-bell.promises", Promises {}, shows_notice: false)
 
 // The id of this tab's level. No game is lost if it can't be saved, so that needs no notice.
 live tab_level_id =
@@ -71,38 +65,23 @@ pub var tapped: Size? = none
 // move that was on show when the last press began.
 var seen: Collar? = none
 
-pub type Hint = suggested(move: Collar, transfers_left: Int) | no_route
-
 pub var hint: Hint? = none
-
-// The whole game that was worked out for the last hint, which saves a search while it's followed.
-var last_found: List<Collar> = []
-
-data Step { from: Herd, to: Herd }
-
-// A move is made at once, and then acted out. This is the step that's being shown.
-var walking: Step? = none
 
 pub live pasture_number = maps.pasture_number(@current.level)
 pub live mountain = @current.chart.mountain
-pub live is_walking = @walking is not none
-pub live is_won = @current.herd.is_home() and not @is_walking
-pub live can_move = not @is_walking and not @is_won
+pub live is_won = @current.herd.is_home() and not animation.is_walking
+pub live can_move = not animation.is_walking and not @is_won
 pub live suggested_cow: Size? = if @hint is some(:suggested(move, _)) { move.cow } else { none }
 live pointed = @hovered else @focused
 pub live considered = move_to(@tapped else @pointed else @suggested_cow)
 pub live forecast: List<Herd> = if @considered is some(move) { stages_of(move) } else { [] }
-pub live shown = @walking?.to else @forecast.first() else @current.herd
+pub live shown = animation.herd else @forecast.first() else @current.herd
 
 // No move is on show, so a bell will change necks before the herd that's shown takes a step.
 pub live is_undecided = @can_move and @considered is none
 
 // The bell whose reach is drawn.
 pub live sounded = @held else if @pointed is some(cow) { @current.herd.bell_on(cow) } else { none }
-
-pub fn is_stepping(cow: Size) -> Bool {
-  @walking is some(step) and step.from.spots.get(cow) != step.to.spots.get(cow)
-}
 
 pub fn note_press() { @seen = @considered }
 
@@ -152,16 +131,9 @@ pub fn ask_for_hint() {
   if not @can_move { return }
 
   put_back()
-  (game, found) = (@current, route_for(@current, @last_found))
-  @last_found = found else []
-  route = @promises.change(it => it.advise(game, found)) else []
-  made = game.moves.size
-  if route.get(made) is some(move) {
-    pick_up(move.bell)
-    @hint = :suggested(move, route.size - made)
-  } else {
-    @hint = :no_route
-  }
+  given = hints.ask(@current)
+  if given is :suggested(move, _) { pick_up(move.bell) }
+  @hint = given
 }
 
 fn move_to(target: Size?) -> Collar? {
@@ -182,20 +154,7 @@ fn make_move(move: Collar) {
   @is_as_sent = false
   note_transfer(@current.level)
   save(@current)
-  act_out(stages)
-}
-
-action act_out(stages: List<Herd>) {
-  restart if running
-
-  for at, stage in stages {
-    @walking = Step { from: stages[max(at - 1, 0)], to: stage }
-    sound.jangle(stage.collars.map(collar => collar.bell))
-    await sleep(step_time)
-  }
-
-  @walking = none
-  if @is_won { sound.celebrate() }
+  animation.act_out(stages)
 }
 
 pub fn undo() { switch_to(@current.undone()) }
@@ -255,10 +214,9 @@ fn switch_to(take other: Game) {
 }
 
 fn show(take other: Game) {
-  act_out.stop()
-  @walking = none
+  animation.stop()
   put_back()
-  @last_found = []
+  hints.forget_last_found()
   @is_as_sent = false
   @current = other
 }

@@ -1,4 +1,5 @@
 // One line that always says what to do next.
+import ../animation
 import ../guests
 import ../play
 import ../words { name_and_number }
@@ -9,7 +10,7 @@ live message = if guests.is_dealing {
   "Opening the link…"
 } else if play.is_won {
   "Everyone is home."
-} else if play.is_walking and play.current.moves.last() is some(move) {
+} else if animation.is_walking and play.current.moves.last() is some(move) {
   "{name_and_number(move.cow)} takes the {move.bell.name} bell, and the herd walks on."
 } else if play.tapped is some(cow) and play.held is none {
   "{name_and_number(cow)} has no bell to give. Pick a cow who wears one."

@@ -1,4 +1,5 @@
 // The herd on the mountain, and its bells.
+import ../animation
 import ../play
 import ../rules/herd { Collar, Herd }
 import ../rules/mountain { Mountain }
@@ -53,7 +54,7 @@ view HerdCow(cow: Size, herd: Herd, mountain: Mountain) {
       <Cow
         number={cow + 1}
         farm={farm}
-        is_walking={play.is_stepping(cow)}
+        is_walking={animation.is_stepping(cow)}
         is_grazing={intent == :grazing}
       />
     </g>
@@ -96,7 +97,7 @@ view WornBell(collar: Collar, herd: Herd, mountain: Mountain) {
     id="worn-{collar.bell.name}"
     class="worn bell-{collar.bell.name}"
     class.held={play.held == collar.bell}
-    class.ringing={play.is_walking}
+    class.ringing={animation.is_walking}
     style.translate="{at.x.round()}px {at.y.round()}px"
   >
     <circle class="halo" cy="15" r="25"/>
