@@ -1,6 +1,7 @@
 // What the buttons and the keyboard's shortcuts do.
 import widgets/shortcuts { Command }
 import ./play
+import ./pointing
 import ./sound
 
 pub type Action = hint | undo | restart | put_back | toggle_sound
@@ -18,7 +19,7 @@ pub fn run(command: Action) {
     :hint => play.ask_for_hint()
     :undo => play.undo()
     :restart => play.restart()
-    :put_back => play.put_back()
+    :put_back => pointing.put_back()
     :toggle_sound => sound.toggle()
   }
 }

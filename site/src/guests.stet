@@ -3,6 +3,7 @@ import browser
 import router
 import worker
 import widgets/toasts
+import ./herds
 import ./play
 import ./rules/level { Level }
 import ./rules/link { Fault, Link, is_link, read_transfers }
@@ -35,7 +36,7 @@ pub action deal() {
 
   stop_opening()
   pasture = play.pasture_number
-  barred = play.herdbook.played.map(puzzle => puzzle.query) + [play.current.level.id]
+  barred = herds.book.played.map(puzzle => puzzle.query) + [play.current.level.id]
   seed = Random.below(Int.max_value())
   match await worker.run(() => solver.deal_on(pasture, barred, seed)) {
     some(some(puzzle)) => play.arrive(level_of(puzzle))
@@ -68,7 +69,7 @@ action open_link(text: Text) {
 fn bring_in(text: Str) {
   link = Link.read(text)
   transfers = read_transfers(text)
-  level = known_level(link, play.herdbook.puzzles())
+  level = known_level(link, herds.book.puzzles())
     else match await worker.run(() => solver.solve(link)) {
       some(some(puzzle)) => level_of(puzzle)
       some(none) => return refuse("No way was found to bring its herd home.")

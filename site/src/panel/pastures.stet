@@ -1,5 +1,6 @@
 // The dialog for choosing a level. None is locked, so a hard one never stands in the way.
 import widgets/dialog { Dialog }
+import ../herds
 import ../picture/layout { at_point }
 import ../picture/terrain { Terrain }
 import ../play
@@ -31,7 +32,7 @@ const tiles_at_once = 12
 
 view YourHerds(on.chosen) {
   var drawn = tiles_at_once
-  live played = play.herdbook.played
+  live played = herds.book.played
 
   task draw_more {
     run while @drawn < @played.size

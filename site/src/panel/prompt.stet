@@ -2,6 +2,7 @@
 import ../animation
 import ../guests
 import ../play
+import ../pointing
 import ../words { name_and_number }
 
 live message = if guests.is_dealing {
@@ -12,18 +13,18 @@ live message = if guests.is_dealing {
   "Everyone is home."
 } else if animation.is_walking and play.current.moves.last() is some(move) {
   "{name_and_number(move.cow)} takes the {move.bell.name} bell, and the herd walks on."
-} else if play.tapped is some(cow) and play.held is none {
+} else if pointing.tapped is some(cow) and pointing.held is none {
   "{name_and_number(cow)} has no bell to give. Pick a cow who wears one."
-} else if play.tapped is some(cow) {
+} else if pointing.tapped is some(cow) {
   "The tags show where each cow would stop. Pick {name_and_number(cow)} again to set off."
-} else if play.hint is some(:suggested(move, left)) and play.considered == move {
+} else if pointing.hint is some(:suggested(move, left)) and play.considered == move {
   "Pick {name_and_number(move.cow)} for the {move.bell.name} bell. "
     + "All can be home in {left.with_noun("more transfer", "more transfers")}."
-} else if play.hint == :no_route {
+} else if pointing.hint == :no_route {
   "No way home was found from here. Try undoing a move."
 } else if play.considered is some(move) {
   "If {name_and_number(move.cow)} takes the {move.bell.name} bell, each cow stops at her tag."
-} else if play.held is some(bell) {
+} else if pointing.held is some(bell) {
   "Who wears the {bell.name} bell next? Pick a cow without one."
 } else if play.is_as_sent {
   "{play.current.moves.size.with_noun("transfer", "transfers")} came with the link. "

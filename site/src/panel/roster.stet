@@ -1,6 +1,7 @@
 // The herd as a list, which is also how it's played with a keyboard or a screen reader.
 import ../picture/figures { BellFigure }
 import ../play
+import ../pointing
 import ../rules/bells { Bell }
 import ../words { doing, name_of }
 
@@ -18,7 +19,7 @@ view CowButton(cow: Size) {
     class="plain farm-{farm.name}"
     aria-label="{name_of(cow)}, number {cow + 1}, of {farm.label}"
     aria-describedby="doing-{cow + 1}"
-    aria-pressed={if worn is not none { play.held == worn }}
+    aria-pressed={if worn is not none { pointing.held == worn }}
     on.pointerdown={play.note_press()}
     on.click={
       // A key or a screen reader clicks without pressing a pointer first.

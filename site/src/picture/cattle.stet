@@ -1,6 +1,7 @@
 // The herd on the mountain, and its bells.
 import ../animation
 import ../play
+import ../pointing
 import ../rules/herd { Collar, Herd }
 import ../rules/mountain { Mountain }
 import ../rules/walk { Intent, goal_of, intent_of }
@@ -59,7 +60,7 @@ view HerdCow(cow: Size, herd: Herd, mountain: Mountain) {
       />
     </g>
     <Thought intent={intent}/>
-    if play.suggested_cow == cow {
+    if pointing.suggested_cow == cow {
       <path class="suggestion" d="M0,-38 l-13,-14 h7 v-14 h12 v14 h7Z"/>
     }
     <g class="indoors">
@@ -96,7 +97,7 @@ view WornBell(collar: Collar, herd: Herd, mountain: Mountain) {
   <g
     id="worn-{collar.bell.name}"
     class="worn bell-{collar.bell.name}"
-    class.held={play.held == collar.bell}
+    class.held={pointing.held == collar.bell}
     class.ringing={animation.is_walking}
     style.translate="{at.x.round()}px {at.y.round()}px"
   >
