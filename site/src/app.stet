@@ -4,6 +4,7 @@ import widgets/shortcuts
 import widgets/toasts { ToastList }
 import widgets/tooltips { Tooltips }
 import ./commands
+import ./on_show
 import ./panel/help { Help }
 import ./panel/homecoming { Homecoming }
 import ./panel/offer { Offer }
@@ -15,7 +16,6 @@ import ./panel/score { Score }
 import ./panel/sharing { BrowserCopier, Copier, Sharing }
 import ./panel/tools { Tools }
 import ./picture/scene { Scene }
-import ./play
 import ./rules/maps { pasture_count }
 import ./sound
 
@@ -45,7 +45,7 @@ view Page() {
       <Scene/>
       <Queues/>
       <Prompt/>
-      if play.is_won { <Homecoming on.choose={@is_choosing = true}/> }
+      if on_show.is_won { <Homecoming on.choose={@is_choosing = true}/> }
     </section>
     <Panel on.choose={@is_choosing = true}/>
     if @is_choosing { <Pastures on.close={@is_choosing = false}/> }
@@ -58,15 +58,15 @@ view Panel(on.choose) {
   <section class="panel" aria-label="This pasture">
     <div class="heading">
       <hgroup>
-        <p>"Pasture {play.pasture_number} of {pasture_count}"</p>
-        <h2>{play.current.level.pasture.title}</h2>
-        if play.current.level.guest is not none {
+        <p>"Pasture {on_show.pasture_number} of {pasture_count}"</p>
+        <h2>{on_show.game.level.pasture.title}</h2>
+        if on_show.game.level.guest is not none {
           <p class="guest">"Not the pasture's own herd"</p>
         }
       </hgroup>
       <button class="small" on.click={on.choose()}><Icon name={icons.map}/>"Pastures"</button>
     </div>
-    <p class="story">{play.current.level.pasture.story}</p>
+    <p class="story">{on_show.game.level.pasture.story}</p>
     <Score/>
     <Tools/>
     <Offer/>

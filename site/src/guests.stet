@@ -4,7 +4,7 @@ import router
 import worker
 import widgets/toasts
 import ./herds
-import ./play
+import ./on_show
 import ./rules/level { Level }
 import ./rules/link { Fault, Link, is_link, read_transfers }
 import ./rules/puzzle { Puzzle, known_level, link_to }
@@ -22,11 +22,11 @@ pub live is_dealing = deal.running
 pub live is_opening = open_link.running
 
 // The whole address of the herd on show.
-pub fn own_link() -> Text { address_of(link_to(play.current.level).query()) }
+pub fn own_link() -> Text { address_of(link_to(on_show.game.level).query()) }
 
 // The same, with the transfers so far.
 pub fn game_link() -> Text {
-  address_of(link_to(play.current.level).query_with(transfers_of(play.current)))
+  address_of(link_to(on_show.game.level).query_with(transfers_of(on_show.game)))
 }
 
 fn address_of(search: Str) -> Text { "{window.origin}{@path}?{search}" }
@@ -35,11 +35,11 @@ pub action deal() {
   skip if running
 
   stop_opening()
-  pasture = play.pasture_number
-  barred = herds.book.played.map(puzzle => puzzle.query) + [play.current.level.id]
+  pasture = on_show.pasture_number
+  barred = herds.book.played.map(puzzle => puzzle.query) + [on_show.game.level.id]
   seed = Random.below(Int.max_value())
   match await worker.run(() => solver.deal_on(pasture, barred, seed)) {
-    some(some(puzzle)) => play.arrive(level_of(puzzle))
+    some(some(puzzle)) => arrive(level_of(puzzle))
     some(none) => toasts.show("No fresh herd was found this time. Try again.", kind: :error)
     none => toasts.show("No herd can be dealt. {offline}", kind: :error)
   }
@@ -76,8 +76,10 @@ fn bring_in(text: Str) {
       none => fail SolverMissing {}
     }
 
-  if transfers is some(sent) { play.receive(game_from(level, sent)) } else { play.arrive(level) }
+  if transfers is some(sent) { on_show.put(game_from(level, sent), :sent) } else { arrive(level) }
 }
+
+fn arrive(level: Level) { on_show.put(on_show.progress.resume(level), :arrival) }
 
 fn level_of(puzzle: Puzzle) -> Level { puzzle.level() else panic("a route doesn't lead home") }
 

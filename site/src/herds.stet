@@ -1,4 +1,4 @@
-// Remembers guest herds, and which level this tab is on. Their games are saved by play.stet.
+// Remembers guest herds, and which level this tab is on. Their games are saved by on_show.stet.
 import storage
 import ./rules/herdbook { Herdbook }
 import ./rules/level { Level }

@@ -1,4 +1,5 @@
 // The card that's shown once everyone is home.
+import ../on_show
 import ../play
 import ../rules/maps { own_levels }
 import ../rules/progress { flowers_for }
@@ -6,8 +7,8 @@ import ./edelweiss { Edelweiss }
 import ./sharing { FreshHerd }
 
 pub view Homecoming(on.choose) {
-  (transfers, par) = (play.current.moves.size, play.current.level.par())
-  is_perfect = transfers == par and play.current.level.is_par_fewest()
+  (transfers, par) = (on_show.game.moves.size, on_show.game.level.par())
+  is_perfect = transfers == par and on_show.game.level.is_par_fewest()
 
   <FallingLeaves/>
   <section class="homecoming" aria-label="Homecoming">
@@ -30,7 +31,7 @@ pub view Homecoming(on.choose) {
     <div class="choices">
       <button on.click={play.restart()}>"Play again"</button>
       <FreshHerd/>
-      if own_levels.get(play.pasture_number) is some(next) {
+      if own_levels.get(on_show.pasture_number) is some(next) {
         <button class="primary" autofocus on.click={play.open(next)}>"Next pasture"</button>
       } else {
         <button class="primary" autofocus on.click={on.choose()}>"See all pastures"</button>

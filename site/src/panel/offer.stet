@@ -1,4 +1,5 @@
 // Offers back a game that was set aside.
+import ../on_show
 import ../play
 
 // Taps that are closer together than this make a double tap.
@@ -15,14 +16,14 @@ pub view Offer() {
     press.click_count <= 1 and not is_second_tap
   }
 
-  moves = play.offer else return
+  moves = on_show.offer else return
 
   <section class="offer" aria-label="Your game that was set aside">
     <p>"Your game of {moves.size.with_noun("transfer", "transfers")} is set aside."</p>
-    <button on.click={if is_first(event) { play.take_offer() }}>
+    <button on.click={if is_first(event) { play.take_back() }}>
       "Back to my game"
     </button>
-    <button on.click={if is_first(event) { play.drop_offer() }}>
+    <button on.click={if is_first(event) { on_show.forget() }}>
       "Forget it"
     </button>
   </section>

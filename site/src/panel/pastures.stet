@@ -1,6 +1,7 @@
 // The dialog for choosing a level. None is locked, so a hard one never stands in the way.
 import widgets/dialog { Dialog }
 import ../herds
+import ../on_show
 import ../picture/layout { at_point }
 import ../picture/terrain { Terrain }
 import ../play
@@ -12,7 +13,7 @@ import ../rules/puzzle { Puzzle }
 import ./edelweiss { Edelweiss }
 
 pub view Pastures(on.close) {
-  earned = own_levels.sum(level => play.saved.flowers(level))
+  earned = own_levels.sum(level => on_show.progress.flowers(level))
 
   <Dialog class="paper pastures" aria-label="Pastures" on.close={on.close()}>
     <header>
@@ -76,14 +77,14 @@ view Choice(level: Level, on.chosen) {
   <button
     id={if level.guest is none { "pasture-{number}" }}
     class="plain"
-    aria-current={if level.id == play.current.level.id { "true" }}
+    aria-current={if level.id == on_show.game.level.id { "true" }}
     on.click={choose()}
   >
     <Thumbnail chart={level.chart()}/>
     <b>"{number}. {level.pasture.title}"</b>
     <span class="result">
-      <Edelweiss count={play.saved.flowers(level)}/>
-      if play.saved.best.get(level.id) is some(best) { <small>"Your best: {best}"</small> }
+      <Edelweiss count={on_show.progress.flowers(level)}/>
+      if on_show.progress.best.get(level.id) is some(best) { <small>"Your best: {best}"</small> }
     </span>
   </button>
 }

@@ -1,19 +1,21 @@
 // The herd as a list, which is also how it's played with a keyboard or a screen reader.
+import ../on_show
 import ../picture/figures { BellFigure }
 import ../play
 import ../pointing
+import ../preview
 import ../rules/bells { Bell }
 import ../words { doing, name_of }
 
 pub view Roster() {
   <ul class="roster" aria-label="The herd">
-    for cow in 0..play.shown.spots.size { <li><CowButton cow={cow}/></li> }
+    for cow in 0..preview.herd.spots.size { <li><CowButton cow={cow}/></li> }
   </ul>
 }
 
 view CowButton(cow: Size) {
-  farm = play.shown.farms.get(cow) else return
-  worn = play.current.herd.bell_on(cow)
+  farm = preview.herd.farms.get(cow) else return
+  worn = on_show.game.herd.bell_on(cow)
 
   <button
     class="plain farm-{farm.name}"
@@ -33,8 +35,8 @@ view CowButton(cow: Size) {
   >
     <span class="ear-tag">"{cow + 1}"</span>
     <b>{name_of(cow)}</b>
-    <span id="doing-{cow + 1}" class="doing">{doing(play.shown, play.mountain, cow)}</span>
-    if play.shown.bell_on(cow) is some(bell) { <BellIcon bell={bell}/> }
+    <span id="doing-{cow + 1}" class="doing">{doing(preview.herd, on_show.mountain, cow)}</span>
+    if preview.herd.bell_on(cow) is some(bell) { <BellIcon bell={bell}/> }
   </button>
 }
 

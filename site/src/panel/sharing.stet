@@ -4,7 +4,7 @@ import icons { Icon }
 import widgets/dialog { Dialog }
 import widgets/toasts
 import ../guests
-import ../play
+import ../on_show
 import ../rules/sending { can_send }
 
 // The clipboard is behind a port so that a test can have it refuse.
@@ -51,7 +51,7 @@ view CopyButtons() {
     <Icon name={icons.link}/>"Copy link"
   </button>
   <button
-    disabled={not can_send(play.current)}
+    disabled={not can_send(on_show.game)}
     on.click={copy_link(guests.game_link(), "This game's link")}
   >
     <Icon name={icons.footprints}/>"Copy my game"
