@@ -8,7 +8,7 @@ import ./helpers {
 
 with test_tabs
 
-fn deal(tab: BrowserTab) {
+fn deal_fresh_herd(tab: BrowserTab) {
   tab.click("Fresh herd")
   wait(1s)
 }
@@ -62,7 +62,7 @@ test "an unplayed deal outlasts a reload, and is listed once it's played" {
   tab.reload()
   expect heading(tab) == ["Pasture 2 of 12", "Great and Little"]
 
-  deal(tab)
+  deal_fresh_herd(tab)
   link = copied_link(tab)
   tab.reload()
   expect copied_link(tab) == link and score(tab)[0] == "0"
@@ -124,7 +124,7 @@ test "picking up a bell, or another tab's move, doesn't cancel a deal" {
 
 test "dealing takes the place of a link that's being opened" {
   tab = open_tab(link_one_bell)
-  deal(tab)
+  deal_fresh_herd(tab)
   expect heading(tab) == ["Pasture 1 of 12", "The Fork", "Not the pasture's own herd"]
   expect tab.address() == "/"
 }

@@ -5,6 +5,7 @@ import ./herds
 import ./hints
 import ./pointing
 import ./rules/game { Game }
+import ./rules/level { Level }
 import ./rules/maps
 import ./rules/progress { Progress }
 
@@ -55,6 +56,9 @@ fn save(next: Game, cause: Cause) {
     else => it.record(next)
   })
 }
+
+// Shows a herd that was dealt or linked to.
+pub fn arrive(level: Level) { put(@progress.resume(level), :arrival) }
 
 // Forgets the game that's on offer.
 pub fn forget() {

@@ -1,7 +1,9 @@
 // What the player's controls do.
+import ./address
 import ./animation
-import ./guests
+import ./dealing
 import ./hints
+import ./links
 import ./on_show
 import ./pointing
 import ./preview
@@ -42,7 +44,7 @@ pub fn ask_for_hint() {
 }
 
 fn make_move(move: Collar) {
-  guests.cancel()
+  move_on()
   stages = preview.stages_of(move)
   var next = copy on_show.game
   next.play(move)
@@ -62,15 +64,32 @@ pub fn open(level: Level) {
 }
 
 fn switch_to(other: Game) {
-  guests.cancel()
+  move_on()
   on_show.put(other, :switch)
 }
 
 // Goes back to the game that's on offer.
 pub fn take_back() {
   taken = Game(on_show.game.level, moves: on_show.offer else return)
-
-  // A link that's only waiting for a reload stays in the address.
-  if guests.is_dealing or guests.is_opening { guests.cancel() }
+  cancel_arrivals()
   on_show.put(taken, :taken_back)
+}
+
+pub fn deal() {
+  if dealing.is_running { return }
+
+  move_on()
+  dealing.deal()
+}
+
+// No herd that's on its way may take the place of the game that the player has just chosen.
+fn cancel_arrivals() {
+  dealing.cancel()
+  links.cancel()
+}
+
+// The same, and it also gives up on a link that's waiting in the address for a reload.
+fn move_on() {
+  cancel_arrivals()
+  address.drop_link()
 }

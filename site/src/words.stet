@@ -38,6 +38,8 @@ pub fn bridge_name(mountain: Mountain, bridge: Size) -> Text {
   }
 }
 
+pub const offline = "Part of the page couldn't be loaded, so try again when you're online."
+
 // Why a link is refused.
 pub fn reason_for(fault: Fault) -> Text {
   match fault {
@@ -63,6 +65,8 @@ pub fn reason_for(fault: Fault) -> Text {
       "Transfer {turn} gives a bell to cow {cow}, who already wears one."
     :already_home(turn) => "Transfer {turn} comes after everyone is home."
     :finished => "Its transfers would bring everyone home, and leave nothing to play."
+    :no_route => "No way was found to bring its herd home."
+    :solver_missing => offline
   }
 }
 

@@ -1,14 +1,15 @@
 // One line that always says what to do next.
 import ../animation
-import ../guests
+import ../dealing
+import ../links
 import ../on_show
 import ../pointing
 import ../preview
 import ../words { name_and_number }
 
-live message = if guests.is_dealing {
+live message = if dealing.is_running {
   "Dealing a fresh herd…"
-} else if guests.is_opening {
+} else if links.is_opening {
   "Opening the link…"
 } else if on_show.is_won {
   "Everyone is home."

@@ -3,8 +3,10 @@ import browser
 import icons { Icon }
 import widgets/dialog { Dialog }
 import widgets/toasts
-import ../guests
+import ../address
+import ../dealing
 import ../on_show
+import ../play
 import ../rules/sending { can_send }
 
 // The clipboard is behind a port so that a test can have it refuse.
@@ -27,9 +29,9 @@ pub view Sharing() {
 // The finishing card can cover the prompt, so this also says when it's dealing. It isn't disabled
 // then, since that would lose the focus.
 pub view FreshHerd() {
-  <button aria-disabled={guests.is_dealing} on.click={guests.deal()}>
+  <button aria-disabled={dealing.is_running} on.click={play.deal()}>
     <Icon name={icons.shuffle}/>
-    if guests.is_dealing { "Dealing…" } else { "Fresh herd" }
+    if dealing.is_running { "Dealing…" } else { "Fresh herd" }
   </button>
 }
 
@@ -47,12 +49,12 @@ view CopyButtons() {
     }
   }
 
-  <button on.click={copy_link(guests.own_link(), "This herd's link")}>
+  <button on.click={copy_link(address.of_level(on_show.game.level), "This herd's link")}>
     <Icon name={icons.link}/>"Copy link"
   </button>
   <button
     disabled={not can_send(on_show.game)}
-    on.click={copy_link(guests.game_link(), "This game's link")}
+    on.click={copy_link(address.of_game(on_show.game), "This game's link")}
   >
     <Icon name={icons.footprints}/>"Copy my game"
   </button>

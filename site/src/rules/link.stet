@@ -19,7 +19,8 @@ pub data Transfer { bell: Bell, cow: Size }
 
 pub type Part = pasture | herd | bells | moves
 
-// Cows and places have the numbers that the link gave them, and turns count from 1.
+// Why a link is refused. Cows and places have the numbers that the link gave them, and turns count
+// from 1. With `solver_missing`, nothing is known to be wrong with the link itself.
 pub type Fault =
   | missing(Part)
   | repeated(Part)
@@ -38,6 +39,8 @@ pub type Fault =
   | already_belled(turn: Size, cow: Size)
   | already_home(turn: Size)
   | finished
+  | no_route
+  | solver_missing
 
 pub spec fn Link.describes(self, herd: Herd) -> Bool {
   herd.spots.size == @cows.size

@@ -54,6 +54,9 @@ pub fn Puzzle.level(self) -> Level? {
   level
 }
 
+// The level of a puzzle that has just been solved, and so can't have been damaged.
+pub fn Puzzle.trusted_level(self) -> Level { @level() else panic("a route doesn't lead home") }
+
 // The own level of a query's pasture, and the query's herd.
 fn read_herd(query: Str) -> (Level, Herd) {
   link = Link.read(query)
