@@ -32,7 +32,7 @@ pub fn open_your_herd(tab: BrowserTab, position: Int) {
 }
 
 // The simulated browser has no sound, so a test that rings a bell moves to Chromium, which is
-// slower. Long tests turn the sound off to stay out of it. That holds for all the browser's tabs.
+// slower. So long tests turn the sound off, which holds for all of a browser's tabs.
 pub fn mute(tab: BrowserTab) { tab.click("Turn sound off") }
 
 // A cow's button in the list.
